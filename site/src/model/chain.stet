@@ -1,0 +1,84 @@
+// A chain of households, each of which buys the next one's home. Sales are numbered by their
+// buyers, so in sale 0 household 0 buys from household 1.
+import json { Json }
+import ./availability { Availability }
+import ./days { Day, LikelyDay }
+
+// Real chains are far shorter. This limit and the one on Weeks keep planning instant.
+pub const max_households = 15
+
+pub type Weeks = Int where 1 <= it <= 26, "Choose from 1 to 26 weeks."
+pub type DayCount = Int where 0 <= it <= 365, "Enter a whole number from 0 to 365."
+pub type Pounds = Int where it >= 0
+
+// The things on which a household can be asked to give way.
+pub type Topic = dates | notice | renting | mortgage | pin
+
+pub data Household {
+  name: Text,
+  // The home that they're selling, what it sells for, and the date that's agreed for that sale.
+  home: Text = "",
+  price: Pounds? = none,
+  pinned: Day? = none,
+  availability: Availability = Availability {},
+  // The calendar days that they need between exchange and completing.
+  notice_days: DayCount = 0,
+  // The last day on which they can buy.
+  mortgage_expiry: Day? = none,
+  // How long they'll rent between selling and buying.
+  max_nights: DayCount = 0,
+  refused: List<Topic> = [],
+}
+
+pub data Chain {
+  name: Text,
+  // The day that contracts are exchanged. Notice runs from it, and so does the calendar.
+  exchange: LikelyDay,
+  weeks: Weeks = 6,
+  households: List<Household> = [],
+} where households.size <= max_households
+
+pub Chain is Json
+
+pub fn Chain.sale_count(self) -> Size { max(@households.size - 1, 0) }
+
+pub fn Chain.buyer(self, sale: Size) -> read Household { @households[sale] }
+
+pub fn Chain.seller(self, sale: Size) -> read Household { @households[sale + 1] }
+
+pub fn Chain.last_day(self) -> Day { @exchange + 7 * @weeks }
+
+// The working days that the calendar covers.
+pub fn Chain.calendar(self) -> List<Day> { days.working_days(@exchange, @last_day()) }
+
+pub fn Chain.pin(edit self, sale: Size, day: Day?) {
+  edit seller = @households[sale + 1]
+
+  // A refusal to move one date says nothing about the next.
+  if seller.pinned != day { seller.refused.retain(topic => topic != :pin) }
+  seller.pinned = day
+}
+
+// Keeps the households at these positions, in this order. A date is agreed between a buyer and a
+// seller, so its pin only stays if they're still dealing with each other.
+pub fn Chain.rearrange(edit self, positions: [Size]) {
+  @households = positions.map(position => @households[position])
+  for place, edit household in @households {
+    if place == 0 or positions[place - 1] + 1 != positions[place] { household.pinned = none }
+  }
+}
+
+pub fn Chain.remove(edit self, position: Size) {
+  @rearrange(@positions().filter(other => other != position))
+}
+
+pub fn Chain.insert(edit self, position: Size, take household: Household) {
+  var order = @positions()
+  order.insert(position, @households.size)
+  @households.push(household)
+  @rearrange(order)
+}
+
+pub fn Chain.positions(self) -> List<Size> {
+  List.filled_by(@households.size, position => position)
+}

@@ -1,0 +1,27 @@
+import ./availability { Availability }
+import ./chain { Chain, Household }
+import ./days { Day }
+
+// March 2027 begins on a Monday, and has Good Friday on the 26th and Easter Monday on the 29th.
+pub fn march(day: Int) -> Day { days.of(2027, 3, day) }
+
+// Ann buys from Bob, who buys from Cat, who buys from Dev. The calendar is 1 to 15 March.
+pub fn easy_chain() -> Chain {
+  Chain {
+    name: "Test chain",
+    exchange: march(1),
+    weeks: 2,
+    households: [
+      Household { name: "Ann" },
+      Household { name: "Bob", home: "1 Birch Row", price: 200_000 },
+      Household { name: "Cat", home: "2 Cedar Way", price: 350_500 },
+      Household { name: "Dev", home: "3 Dock Lane" },
+    ],
+  }
+}
+
+pub fn only_on(dates: [Int]) -> Availability {
+  Availability { basis: :only_on, listed: Set.of(dates.map(march)) }
+}
+
+pub fn away_on(dates: [Int]) -> Availability { Availability { listed: Set.of(dates.map(march)) } }

@@ -1,0 +1,55 @@
+// What it means for a plan to work. Nothing here runs: it's what the planner is proved against.
+// A plan is a list that has the completion day of each sale.
+import ./chain { Chain, Household }
+import ./days { Day }
+
+pub spec fn works(chain: Chain, today: Day, plan: [Day]) -> Bool {
+  plan.size >= 1
+    and plan.size == chain.households.size - 1
+    and every sale in 0..plan.size { sale_works(chain, today, plan, sale) }
+}
+
+pub spec fn sale_works(chain: Chain, today: Day, plan: [Day], sale: Int) -> Bool {
+  require 0 <= sale < plan.size and plan.size < chain.households.size
+
+  (buyer, seller, day) = (chain.households[sale], chain.households[sale + 1], plan[sale])
+
+  // No purchase comes before the money that it depends on, or after its mortgage offer expires.
+  is_funded = sale == 0 or plan[sale - 1] <= day
+  is_offer_valid = if buyer.mortgage_expiry is some(expiry) { day <= expiry } else { true }
+
+  // Nobody is left between homes for longer than they've agreed to be.
+  is_gap_agreed = sale == 0 or day - plan[sale - 1] <= buyer.max_nights
+
+  // A pinned date is kept. It's the only kind that may have passed, as it has once a sale is done.
+  is_date_allowed = if seller.pinned is some(pinned) { day == pinned } else { day >= today }
+
+  is_funded
+    and is_offer_valid
+    and is_gap_agreed
+    and is_date_allowed
+    and is_in_calendar(chain, day)
+    and suits(chain, buyer, day)
+    and suits(chain, seller, day)
+}
+
+pub spec fn is_in_calendar(chain: Chain, day: Day) -> Bool {
+  chain.exchange <= day <= chain.exchange + 7 * chain.weeks and days.is_working_day(day)
+}
+
+pub spec fn suits(chain: Chain, household: Household, day: Day) -> Bool {
+  household.availability.is_free(day) and day >= chain.exchange + household.notice_days
+}
+
+// How many of the buyers in the first `sales` sales spend a night between homes.
+pub spec fn bridgers(plan: [Day], sales: Int) -> Int {
+  require sales <= plan.size
+  claim result >= 0
+
+  if sales <= 1 { return 0 }
+  bridgers(plan, sales - 1) + if plan[sales - 2] == plan[sales - 1] { 0 } else { 1 }
+}
+
+pub spec fn is_one_day(plan: [Day]) -> Bool {
+  every sale in 0..plan.size { plan[sale] == plan[0] }
+}
