@@ -53,3 +53,25 @@ pub spec fn bridgers(plan: [Day], sales: Int) -> Int {
 pub spec fn is_one_day(plan: [Day]) -> Bool {
   every sale in 0..plan.size { plan[sale] == plan[0] }
 }
+
+// The harm that the rules are there to prevent, from the side of one household that's buying.
+pub proof fn nobody_is_harmed(chain: Chain, today: Day, plan: [Day], buyer: Size) {
+  require works(chain, today, plan) and buyer < plan.size
+
+  // They never have to pay while any of the money from further down is still to move.
+  claim every below in 0..buyer { plan[below] <= plan[buyer] }
+
+  // Once the nights that they agreed to have run out, they have their keys.
+  claim every day: Day {
+    if buyer > 0 and day >= plan[buyer - 1] + chain.households[buyer].max_nights {
+      plan[buyer] <= day
+    }
+  }
+
+  // No sale that they're waiting for is left until after their own offer has expired.
+  claim if chain.households[buyer].mortgage_expiry is some(expiry) {
+    every sale in 0..=buyer { plan[sale] <= expiry }
+  }
+
+  if buyer > 0 { nobody_is_harmed(chain, today, plan, buyer - 1) }
+}

@@ -1,0 +1,37 @@
+part of planner
+
+// The search allows the first `sales` sales of a plan just when they keep the rules, and charges
+// for each household that moves twice and for each night.
+spec fn is_priced_fairly(
+  chain: Chain,
+  today: Day,
+  calendar: [Day],
+  plan: [Day],
+  sales: Int,
+) -> Bool {
+  require 1 <= sales <= plan.size and plan.size < chain.households.size
+
+  keeps_rules = every sale in 0..sales { rules.sale_works(chain, today, plan, sale) }
+  nights = plan[sales - 1] - plan[0]
+  is_together = every sale in 0..sales { plan[sale] == plan[0] }
+  match search.total(
+    plan[..sales],
+    calendar,
+    (sale, previous, day) => cost(chain, today, sale, previous, day),
+  ) {
+    none => not keeps_rules
+    some(total) => keeps_rules
+      and total == cost_of_moving_twice * bridgers(plan, sales) + nights
+      and 0 <= nights < cost_of_moving_twice
+      and is_together == (bridgers(plan, sales) == 0)
+  }
+}
+
+proof fn pricing_is_fair(chain: Chain, today: Day, calendar: [Day], plan: [Day], sales: Int) {
+  require 1 <= sales <= plan.size and plan.size < chain.households.size
+  require every day: Day { calendar.has(day) == rules.is_in_calendar(chain, day) }
+  claim is_priced_fairly(chain, today, calendar, plan, sales)
+
+  if sales > 1 { pricing_is_fair(chain, today, calendar, plan, sales - 1) }
+  prove plan[..sales][..sales - 1] == plan[..sales - 1]
+}
