@@ -1,0 +1,127 @@
+// Works out who could give way, when there's no plan or the plan takes more than one day.
+import ./asks { Ask }
+import ./chain { Chain, Topic }
+import ./days { Day }
+import ./planner { Plan }
+import ./rules
+import ./search { Cost }
+
+pub const shortlist_size = 3
+
+// Each suggestion leads to a new search for each of its asks, up to this many.
+const max_branches = 3
+
+pub type Goal = any_plan | one_day
+
+// Asks that have to be granted together, and the plan that the page will then propose.
+pub data Suggestion { asks: List<Ask>, plan: Plan }
+
+// A search's answer, and the households and topics that it was told to leave alone.
+data Lead { asks: List<Ask>, spared: List<(Size, Topic)> }
+
+// The gentlest suggestion comes first. Each later one does without something that an earlier one
+// asked for, so that there's somewhere to turn if the answer is no.
+pub fn shortlist(chain: Chain, today: Day, goal: Goal) -> List<Suggestion> {
+  claim result.size <= 3
+  claim every suggestion in result { is_sound(chain, today, goal, suggestion) }
+
+  var found = List<Suggestion>()
+  var leads = List<Lead>()
+  if gentlest(chain, today, goal, []) is some(lead) and not lead.asks.is_empty() {
+    leads.push(lead)
+  }
+
+  while leads.min_by(lead => lead.asks.sum(ask => burden(chain, ask))) is some(best) {
+    invariant found.size < shortlist_size
+    invariant every suggestion in found { is_sound(chain, today, goal, suggestion) }
+
+    lead = copy best
+    found.push(confirm(chain, today, goal, lead.asks) else panic("these asks don't lead to a plan"))
+    if found.size == shortlist_size { break }
+    leads.append(alternatives(chain, today, goal, lead))
+    leads.retain(other => not found.any(suggestion => is_repeated_by(suggestion.asks, other.asks)))
+  }
+
+  found
+}
+
+// A suggestion names at least one household, asks nobody for what they've refused, and leads to a
+// plan that keeps every rule.
+pub spec fn is_sound(chain: Chain, today: Day, goal: Goal, suggestion: Suggestion) -> Bool {
+  suggestion.asks.size > 0
+    and (every ask in suggestion.asks {
+      ask.who < chain.households.size and not ask.is_refused(chain)
+    })
+    and rules.works(asks.granted(chain, suggestion.asks), today, suggestion.plan)
+    and (goal is :any_plan or rules.is_one_day(suggestion.plan))
+}
+
+// The search only proposes. A suggestion's plan comes from the planner, once its asks are granted.
+fn confirm(chain: Chain, today: Day, goal: Goal, wanted: List<Ask>) -> Suggestion? {
+  claim if result is some(suggestion) { is_sound(chain, today, goal, suggestion) }
+
+  if wanted.is_empty() or wanted.any(ask => ask.is_refused(chain)) { return none }
+  plan = try planner.best_plan(asks.granted(chain, wanted), today)
+  if goal is :one_day and plan.any(day => day != plan[0]) { return none }
+  Suggestion { asks: wanted, plan }
+}
+
+fn alternatives(chain: Chain, today: Day, goal: Goal, lead: Lead) -> List<Lead> {
+  var hardest = lead.asks.sorted_by(ask => -burden(chain, ask))
+  hardest.truncate(max_branches)
+  hardest.filter_map(ask => gentlest(chain, today, goal, lead.spared + [(ask.who, ask.topic())]))
+}
+
+// Whether `later` goes back to all of the same people about the same things.
+fn is_repeated_by(earlier: [Ask], later: [Ask]) -> Bool {
+  earlier.all(ask => later.any(other => other.who == ask.who and other.topic() == ask.topic()))
+}
+
+fn gentlest(chain: Chain, today: Day, goal: Goal, take spared: List<(Size, Topic)>) -> Lead? {
+  plan = try search.cheapest(chain.sale_count(), chain.calendar(), (sale, previous, day) => {
+    if not is_negotiable(chain, today, goal, sale, previous, day) { return none }
+
+    // Where the asks are equally hard, those that leave fewer households between homes win.
+    var cost: Cost = if (previous else day) == day { 0 } else { 1 }
+    for ask in asks.for_sale(chain, sale, previous, day) {
+      if ask.is_refused(chain) or spared.has((ask.who, ask.topic())) { return none }
+      cost += burden(chain, ask)
+    }
+
+    cost
+  })
+
+  Lead { asks: asks.for_plan(chain, plan), spared }
+}
+
+// No concession can make money arrive early or change the past. An agreed date is only reopened
+// when there's otherwise no plan at all.
+fn is_negotiable(
+  chain: Chain,
+  today: Day,
+  goal: Goal,
+  sale: Size,
+  previous: Day?,
+  day: Day,
+) -> Bool {
+  if sale >= chain.sale_count() { return false }
+  if previous is some(sold) and (day < sold or (goal is :one_day and day != sold)) { return false }
+  pinned = chain.seller(sale).pinned else return day >= today
+  day == pinned or (goal is :any_plan and min(day, pinned) >= today)
+}
+
+// How hard something is to ask. Moving an agreed date is the last resort. Short of that, fewer asks
+// beat more, and then it's a judgment: rearranging a day is easier than going back to a lender.
+fn burden(chain: Chain, ask: Ask) -> Int {
+  household = chain.households[ask.who]
+  (weight, days_given_up) = match ask.change {
+    :move_on(_) => (20, 0)
+    :cut_notice_to(count) => (15, household.notice_days - count)
+    :rent_for(nights) =>
+      (if household.max_nights == 0 { 40 } else { 15 }, nights - household.max_nights)
+    :extend_offer_to(day) => (30, day - (household.mortgage_expiry else day))
+    :move_pin_to(day) => (100_000_000, (day - (household.pinned else day)).abs())
+  }
+
+  1_000_000 + 20 * (weight + days_given_up)
+}

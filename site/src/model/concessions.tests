@@ -1,0 +1,96 @@
+import ./helpers { away_on, easy_chain, march, only_on }
+import ./slow_model { open_days, small_chain, working_plans }
+
+// Ann's offer runs out on the 5th, and Dev needs notice until the 9th.
+fn stuck_chain() -> Chain {
+  var chain = easy_chain()
+  chain.households[0].mortgage_expiry = march(5)
+  chain.households[3].notice_days = 8
+  chain.households[2].max_nights = 2
+  chain
+}
+
+fn one(who: Size, change: asks.Change, dates: [Int]) -> Suggestion {
+  Suggestion { asks: [Ask { who, change }], plan: dates.map(march) }
+}
+
+test "the shortlist has three ways out, with the gentlest first" {
+  expect shortlist(stuck_chain(), march(1), :any_plan) == [
+    one(2, :rent_for(4), [5, 5, 9]),
+    one(3, :cut_notice_to(4), [5, 5, 5]),
+    one(0, :extend_offer_to(march(8)), [8, 8, 9]),
+  ]
+}
+
+test "a refusal makes room for another way out" {
+  var chain = stuck_chain()
+  chain.households[2].refused = [:renting]
+  expect shortlist(chain, march(1), :any_plan).last() == one(1, :rent_for(3), [5, 8, 9])
+}
+
+test "nobody is asked to rent when the goal is one day" {
+  expect shortlist(stuck_chain(), march(1), :one_day)
+    == [one(3, :cut_notice_to(4), [5, 5, 5]), one(0, :extend_offer_to(march(9)), [9, 9, 9])]
+}
+
+test "an agreed date is moved only as a last resort, and never once it has passed" {
+  var chain = easy_chain()
+  chain.pin(0, march(3))
+  for who in 1..=2 { chain.households[who].availability = away_on([2, 3]) }
+  keep_it: List<Ask> = [
+    Ask { who: 1, change: :move_on(march(3)) },
+    Ask { who: 2, change: :move_on(march(3)) },
+  ]
+  bridge: List<Ask> = [keep_it[0], Ask { who: 1, change: :rent_for(1) }]
+  move_it: List<Ask> = [Ask { who: 1, change: :move_pin_to(march(4)) }]
+  expect shortlist(chain, march(1), :any_plan).map(it => it.asks) == [keep_it, bridge, move_it]
+
+  later = shortlist(chain, march(4), :any_plan).flat_map(it => it.asks)
+  expect later.map(ask => ask.change) == [:move_on(march(3)), :rent_for(1)]
+}
+
+test "nothing is asked of a chain that already works" {
+  expect shortlist(easy_chain(), march(1), each(Goal.any_plan, Goal.one_day)).is_empty()
+}
+
+fn is_enough(chain: Chain, today: Day, goal: Goal, wanted: [Ask]) -> Bool {
+  working_plans(asks.granted(chain, wanted), today)
+    .any(plan => goal is :any_plan or Set.of(plan).size == 1)
+}
+
+// Everything that could be asked, short of moving a pin. Granting them all gives the most room.
+fn possible_asks(chain: Chain) -> List<Ask> {
+  changes = open_days.map(day => asks.Change.move_on(day))
+    + [:cut_notice_to(0), :rent_for(7), :extend_offer_to(march(8))]
+  chain.positions()
+    .flat_map(who => changes.map(change => Ask { who, change }))
+    .filter(ask => not ask.is_refused(chain))
+}
+
+test "suggestions work, ask nothing needless, and are found whenever there are any" {
+  set_time_limit(2m)
+  goal = each(Goal.any_plan, Goal.one_day)
+  for seed in 0..300 {
+    today = march(1 + seed % 2)
+    var chain = small_chain(seed)
+    for who, edit household in chain.households {
+      household.refused = Topic.all.filter(topic => (seed + who + Int(topic)) % 4 == 0)
+    }
+
+    if is_enough(chain, today, goal, []) { continue }
+    found = shortlist(chain, today, goal)
+    for suggestion in found {
+      expect working_plans(asks.granted(chain, suggestion.asks), today).has(suggestion.plan)
+      for ask in suggestion.asks {
+        expect not is_enough(chain, today, goal, suggestion.asks.filter(other => other != ask))
+      }
+    }
+
+    possible = possible_asks(chain)
+    if is_enough(chain, today, goal, possible) {
+      expect found[0].asks.all(ask => ask.topic() != :pin)
+    }
+
+    if possible.any(ask => is_enough(chain, today, goal, [ask])) { expect found[0].asks.size == 1 }
+  }
+}
