@@ -51,6 +51,8 @@ pub fn Chain.last_day(self) -> Day { @exchange + 7 * @weeks }
 // The working days that the calendar covers.
 pub fn Chain.calendar(self) -> List<Day> { days.working_days(@exchange, @last_day()) }
 
+pub fn Chain.has_pins(self) -> Bool { @households.any(household => household.pinned is not none) }
+
 pub fn Chain.pin(edit self, sale: Size, day: Day?) {
   edit seller = @households[sale + 1]
 

@@ -47,6 +47,11 @@ pub fn best_plan(chain: Chain, today: Day) -> Plan? {
   )
 }
 
+// The nights that the household at this position spends between selling and buying.
+pub fn nights_between(plan: [Day], position: Size) -> Int {
+  if 0 < position < plan.size { plan[position] - plan[position - 1] } else { 0 }
+}
+
 fn cost(chain: Chain, today: Day, sale: Size, previous: Day?, day: Day) -> Cost? {
   if not fits(chain, today, sale, previous, day) { return none }
   nights = day - (previous else day)

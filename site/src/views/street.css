@@ -1,0 +1,46 @@
+.street {
+  --ground: 8rem;
+  display: flex;
+  margin: 0;
+  padding: 0;
+  list-style: none;
+  overflow-x: auto;
+  background: linear-gradient(transparent var(--ground), var(--kerb) 0 calc(var(--ground) + 5px), var(--card) 0);
+}
+
+li { position: relative; flex: 1 0 11rem; margin: 0; padding: 2rem 0.5rem 0.9rem }
+
+.plot { display: grid; justify-items: center; gap: 0; width: 100%; text-align: center }
+.plot strong { margin-top: 0.9rem; overflow-wrap: anywhere }
+.plot small { color: var(--muted-foreground); overflow-wrap: anywhere }
+
+.bridging, .tag {
+  display: inline-flex;
+  align-items: center;
+  gap: 0.3rem;
+  padding: 0.2rem 0.65rem;
+  border-radius: 1rem;
+  font-size: 0.8125rem;
+  font-weight: 600;
+  white-space: nowrap;
+}
+
+.bridging { margin-top: 0.35rem; background: var(--bridge-soft); color: var(--bridge-text) }
+
+.sale { position: absolute; z-index: 1; top: 1.4rem; left: 0; translate: -50%; display: grid; justify-items: center }
+.tag { border: 1.5px solid var(--primary); background: var(--card); color: var(--primary-text) }
+button.tag:hover { box-shadow: 0 2px 8px #0003 }
+.tag[aria-pressed="true"] { border-color: var(--pinned); background: var(--pinned); color: var(--card) }
+.tag.unknown { border: 1.5px dashed var(--muted-foreground); color: var(--muted-foreground) }
+
+.arrow {
+  position: absolute;
+  top: 3.6rem;
+  display: grid;
+  justify-items: center;
+  font-size: 0.75rem;
+  line-height: 1;
+  color: var(--muted-foreground);
+}
+
+.arrow :global(svg) { width: 1.4rem; height: 1.4rem }

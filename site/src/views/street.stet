@@ -1,0 +1,56 @@
+// The chain as a street, with each sale's date between the buyer and the seller.
+import icons { Icon }
+import ../desk
+import ../model/chain { Household }
+import ../model/planner
+import ../wording
+import ./house { House }
+
+pub view Street() {
+  <ol class="street" aria-label="The chain, from its first buyer to its last seller">
+    for position, household in desk.chain.households key position {
+      <li>
+        if position > 0 { <SaleTag sale={position - 1} seller={household}/> }
+        <Plot position={position} household={household}/>
+      </li>
+    }
+  </ol>
+}
+
+view Plot(position: Size, household: Household) {
+  live nights = desk.plan.map(plan => planner.nights_between(plan, position)) else 0
+
+  <div class="plot">
+    <House position={position}/>
+    <strong>{household.name}</strong>
+    <small>
+      if position == 0 { "Nothing to sell" } else { {household.home} }
+    </small>
+    if @nights > 0 {
+      <span class="bridging">
+        <Icon name={icons.luggage}/>"Renting for {wording.nights(@nights)}"
+      </span>
+    }
+  </div>
+}
+
+view SaleTag(sale: Size, seller: Household) {
+  live day = if seller.pinned is none { desk.plan?.get(sale) } else { seller.pinned }
+
+  <div class="sale">
+    if @day is some(day) {
+      <button
+        class="plain tag"
+        aria-label="Pin {wording.short_date(day)} for {wording.home(seller)}"
+        aria-pressed={seller.pinned is not none}
+        data-tip={if seller.pinned is none { "Pin this date once it’s agreed" } else { "Unpin" }}
+        on.click={desk.toggle_pin(sale, day)}
+      >
+        <Icon name={icons.pin}/>{wording.short_date(day)}
+      </button>
+    } else {
+      <span class="tag unknown">"No date"</span>
+    }
+    <span class="arrow" aria-hidden="true">"buys"<Icon name={icons.move_right}/></span>
+  </div>
+}

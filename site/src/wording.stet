@@ -1,0 +1,70 @@
+// The sentences that the page says about dates, households and plans.
+import time
+import ./model/chain { Chain, Household, Pounds }
+import ./model/days { Day }
+import ./model/planner { Plan }
+
+const weekday_names = ["Monday", "Tuesday", "Wednesday", "Thursday", "Friday", "Saturday", "Sunday"]
+
+pub fn weekday(day: Day) -> Text { weekday_names[days.date(day).weekday() - 1] }
+
+pub fn month(day: Day) -> Text { time.month_names[days.date(day).month - 1] }
+
+// Such as "Fri 5 Mar".
+pub fn short_date(day: Day) -> Text { "{weekday(day)[..3]} {days.date(day).day} {month(day)[..3]}" }
+
+// Such as "Friday 5 March".
+pub fn long_date(day: Day) -> Text { "{weekday(day)} {days.date(day).day} {month(day)}" }
+
+pub fn full_date(day: Day) -> Text { "{long_date(day)} {days.date(day).year}" }
+
+pub fn pounds(amount: Pounds) -> Text { "£{amount.with_commas()}" }
+
+pub fn nights(count: Int) -> Text { count.with_noun("night", "nights") }
+
+pub fn home(seller: Household) -> Text {
+  if seller.home.is_empty() { "Home of {seller.name}" } else { seller.home }
+}
+
+// Such as "a, b and c".
+pub fn series(items: [Text]) -> Text {
+  if items.size <= 2 { return items.join(" and ") }
+  "{items[..items.size - 1].join(", ")} and {items[items.size - 1]}"
+}
+
+pub fn headline(chain: Chain, found: Plan?) -> Text {
+  if chain.sale_count() == 0 { return "Who’s in the chain?" }
+  plan = found else return "No plan works yet"
+  (first, last) = (plan[0], plan[plan.size - 1])
+  match Set.of(plan).size {
+    1 => "Everyone moves on {full_date(first)}"
+    2 => "Two moving days: {long_date(first)} and {long_date(last)}"
+    count => "{count} moving days, from {long_date(first)} to {long_date(last)}"
+  }
+}
+
+pub fn explanation(chain: Chain, today: Day, found: Plan?) -> Text {
+  if chain.households.is_empty() {
+    return "Start at the bottom, with the buyer who has nothing to sell."
+  }
+
+  if chain.sale_count() == 0 {
+    return "Now add whoever is selling to {chain.households[0].name}."
+  }
+
+  if found is none and chain.last_day() < today {
+    return "The calendar ended on {full_date(chain.last_day())}. Move the exchange date, or look further ahead."
+  }
+
+  plan = found
+    else return "No set of dates up to {long_date(chain.last_day())} keeps to what everyone has agreed."
+
+  gaps = chain.positions()
+    .filter(who => planner.nights_between(plan, who) > 0)
+    .map(
+      who => "{chain.households[who].name} would rent for {nights(planner.nights_between(plan, who))}"
+    )
+  if gaps.is_empty() { return "Nobody spends a night between homes." }
+  reason = if chain.has_pins() { "fits everyone and the pinned dates" } else { "suits everyone" }
+  "No single day {reason}. {series(gaps)} between selling and buying."
+}

@@ -1,0 +1,23 @@
+import ./model/helpers { easy_chain, march }
+
+test "the headline counts days, and not sales" {
+  chain = easy_chain()
+  expect headline(chain, [5, 5, 5].map(march)) == "Everyone moves on Friday 5 March 2027"
+  expect headline(chain, [5, 8, 8].map(march))
+    == "Two moving days: Friday 5 March and Monday 8 March"
+  expect headline(chain, [5, 8, 9].map(march))
+    == "3 moving days, from Friday 5 March to Tuesday 9 March"
+  expect headline(chain, none) == "No plan works yet"
+}
+
+test "the explanation names everyone who bridges" {
+  expect explanation(easy_chain(), march(1), [5, 8, 9].map(march))
+    == "No single day suits everyone. Bob would rent for 3 nights and Cat would rent for 1 night between selling and buying."
+}
+
+test "a calendar that has run out is given as the reason for having no plan" {
+  expect explanation(easy_chain(), march(15), none)
+    .starts_with("No set of dates up to Monday 15 March")
+  expect explanation(easy_chain(), march(16), none)
+    .starts_with("The calendar ended on Monday 15 March 2027")
+}
