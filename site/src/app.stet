@@ -1,13 +1,29 @@
 // Finds a completion date for a chain of home sales, and says who could give way if there's none.
-import icons { Icon }
+import widgets/shortcuts { Command }
 import widgets/tooltips
+import ./desk
+import ./views/top_bar { TopBar }
 import ./views/verdict { Verdict }
 
+type Shortcut = undo | redo
+
+const commands = [
+  Command { id: Shortcut.undo, label: "Undo", keys: "mod+z" },
+  Command { id: Shortcut.redo, label: "Redo", keys: "mod+shift+z" },
+]
+
 view Page() {
-  <div class="page">
-    <header>
-      <span class="brand"><Icon name={icons.key_round}/>"House Chain Moving Day"</span>
-    </header>
+  var listener = shortcuts.Listener()
+
+  fn press(key: KeyEvent) {
+    match @listener.press(key, commands) else return {
+      :undo => desk.undo_change()
+      :redo => desk.redo_change()
+    }
+  }
+
+  <div class="page" on.keydown={press(event)}>
+    <TopBar/>
     <main>
       <Verdict/>
     </main>

@@ -1,13 +1,30 @@
-// The chain that's open, and what follows from it.
+// The chain that's open, what follows from it, and how it's saved.
 import locale
+import storage
+import extra/undo
+import ./model/cabinet { Cabinet, Matter }
+import ./model/chain { Chain }
 import ./model/days { Day }
 import ./model/example
 import ./model/planner
 
 pub var today = current_day()
-pub var chain = example.chain_for(current_day())
 
+var first_visit = Cabinet(example.chain_for(current_day()))
+var history = undo.History<Chain>.new()
+
+// Undoing past another tab's change would erase it.
+live store = storage.slot("chains", @first_visit, on.outside_change: @history.clear())
+
+// Each tab can have a different chain open.
+var chosen_id = @store.value.last_opened
+
+live matter = @store.value.find(@chosen_id)
+
+pub live chain = @matter.chain
 pub live plan = planner.best_plan(@chain, @today)
+pub live can_undo = @history.can_undo()
+pub live can_redo = @history.can_redo()
 
 fn current_day() -> Day {
   (locale.local_date(Clock.now()) else panic("the clock is out of range")).day_number()
@@ -21,7 +38,38 @@ task follow_the_clock {
   }
 }
 
+fn save(take changed: Chain) {
+  saved = Matter { id: @matter.id, chain: changed }
+  @store.change(it => it.put(saved))
+}
+
+// Every change to the open chain goes through here, and is one step to undo.
+pub fn change(make_change: fn(edit Chain)) {
+  var changed = @chain
+  @history.change(edit changed, make_change)
+  save(changed)
+}
+
+pub fn undo_change() {
+  var changed = @chain
+  if @history.undo(edit changed) { save(changed) }
+}
+
+pub fn redo_change() {
+  var changed = @chain
+  if @history.redo(edit changed) { save(changed) }
+}
+
 // Pins the sale to this day, or unpins it if it's pinned there already.
 pub fn toggle_pin(sale: Size, day: Day) {
-  @chain.pin(sale, if @chain.seller(sale).pinned == day { none } else { day })
+  change(it => it.pin(sale, if it.seller(sale).pinned == day { none } else { day }))
+}
+
+pub fn pin_plan() {
+  proposed = copy @plan else return
+  change(it => for sale, day in proposed { it.pin(sale, day) })
+}
+
+pub fn clear_pins() {
+  change(it => for sale in 0..it.sale_count() { it.pin(sale, none) })
 }

@@ -1,4 +1,5 @@
 // The answer in a sentence, above the street that it's about.
+import icons { Icon }
 import ../desk
 import ../wording
 import ./street { Street }
@@ -13,7 +14,26 @@ pub view Verdict() {
         <h1>{wording.headline(desk.chain, desk.plan)}</h1>
         <p>{wording.explanation(desk.chain, desk.today, desk.plan)}</p>
       </hgroup>
+      <PinButtons/>
     </header>
     <Street/>
   </section>
+}
+
+view PinButtons() {
+  live has_loose_dates =
+    desk.plan is not none and desk.chain.households[1..].any(it => it.pinned is none)
+
+  <div class="row screen-only">
+    if desk.chain.has_pins() {
+      <button class="ghost" on.click={desk.clear_pins()}>
+        <Icon name={icons.pin_off}/>"Clear pins"
+      </button>
+    }
+    if desk.plan is not none {
+      <button disabled={not @has_loose_dates} on.click={desk.pin_plan()}>
+        <Icon name={icons.pin}/>"Pin all dates"
+      </button>
+    }
+  </div>
 }

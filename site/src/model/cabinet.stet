@@ -1,0 +1,25 @@
+// All of a conveyancer's chains, as they're saved in her browser. There's always at least one.
+import json { Json }
+import ./chain { Chain }
+
+pub data Matter { key id: Int, chain: Chain }
+
+pub data Cabinet { matters: List<Matter>, last_opened: Int, next_id: Int } where matters.size >= 1
+
+pub Cabinet is Json
+
+pub fn Cabinet.new(take chain: Chain) -> Cabinet {
+  Cabinet { matters: [Matter { id: 1, chain }], last_opened: 1, next_id: 2 }
+}
+
+// Another tab may have deleted this matter, and then the first stands in for it.
+pub fn Cabinet.find(self, id: Int) -> Matter {
+  @matters[@matters.find_where(it => it.id == id) else 0]
+}
+
+pub fn Cabinet.put(edit self, matter: Matter) {
+  match @matters.find_where(it => it.id == matter.id) {
+    some(position) => @matters[position] = matter
+    none => @matters.push(matter)
+  }
+}

@@ -1,0 +1,18 @@
+import json
+import test_tabs { BrowserTab, css, open_blank_tab }
+import ./model/cabinet { Cabinet }
+import ./model/chain { Chain }
+
+// Opens the page with this chain already saved. A test's clock starts on Monday 1 March 2027.
+pub fn open_with(chain: Chain) -> BrowserTab {
+  tab = open_blank_tab()
+  tab.store(:local, "chains", json.encode(Cabinet(chain)))
+  tab.visit("/")
+  tab
+}
+
+pub fn headline(tab: BrowserTab) -> Text { tab.texts(css("h1")).join("") }
+
+pub fn dates(tab: BrowserTab) -> List<Text> { tab.texts(css(".street .tag")) }
+
+pub fn pins(tab: BrowserTab) -> List<Text> { tab.texts(css(".street [aria-pressed=true]")) }
