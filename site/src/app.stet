@@ -2,6 +2,7 @@
 import widgets/shortcuts { Command }
 import widgets/tooltips
 import ./desk
+import ./views/payment_table { PaymentTable }
 import ./views/top_bar { TopBar }
 import ./views/verdict { Verdict }
 
@@ -26,6 +27,9 @@ view Page() {
     <TopBar/>
     <main>
       <Verdict/>
+      if desk.chain.sale_count() > 0 {
+        <PaymentTable/>
+      }
     </main>
     <tooltips.Tooltips/>
   </div>

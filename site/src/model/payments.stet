@@ -1,0 +1,38 @@
+// The order in which money moves up the chain.
+import ./chain { Chain, Pounds }
+import ./days { Day }
+import ./planner { Plan }
+import ./rules
+
+// The payer and the payee are positions in the chain.
+pub data Payment { day: Day, payer: Size, payee: Size, amount: Pounds? }
+
+pub fn in_order(chain: Chain, plan: Plan) -> List<Payment> {
+  claim result.size == plan.size
+  claim every sale, payment in result {
+    payment.day == plan[sale]
+      and payment.payer == sale
+      and payment.payee == sale + 1
+      and payment.amount == chain.households[payment.payee].price
+  }
+
+  List.filled_by(plan.size, sale => Payment {
+    day: plan[sale],
+    payer: sale,
+    payee: sale + 1,
+    amount: chain.seller(sale).price,
+  })
+}
+
+// Anyone who is due money gets it earlier in the list than they pay, and on the same day or before.
+pub proof fn nobody_pays_before_being_paid(chain: Chain, today: Day, plan: Plan) {
+  require rules.works(chain, today, plan)
+
+  claim if in_order(chain, plan) returns payments {
+    every i, received in payments {
+      every j, paid in payments {
+        if received.payee == paid.payer { i < j and received.day <= paid.day }
+      }
+    }
+  }
+}
