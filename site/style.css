@@ -8,6 +8,7 @@
   --paper: light-dark(#f6f3ec, #151412);
   --kerb: light-dark(#a9bd9a, #4a5c44);
   --pinned: light-dark(#27346b, #b3c0f7);
+  --trial: light-dark(#8a3fb0, #d3a2ee);
   --bridge: #e39a22;
   --bridge-soft: light-dark(#fdebc8, #46330f);
   --bridge-text: light-dark(#704300, #f8cf86);

@@ -1,8 +1,10 @@
 // Finds a completion date for a chain of home sales, and says who could give way if there's none.
 import widgets/shortcuts { Command }
+import widgets/toasts
 import widgets/tooltips
 import ./desk
 import ./views/payment_table { PaymentTable }
+import ./views/shortlist { Shortlist }
 import ./views/top_bar { TopBar }
 import ./views/verdict { Verdict }
 
@@ -28,9 +30,11 @@ view Page() {
     <main>
       <Verdict/>
       if desk.chain.sale_count() > 0 {
+        <Shortlist/>
         <PaymentTable/>
       }
     </main>
+    <toasts.ToastList/>
     <tooltips.Tooltips/>
   </div>
 }

@@ -44,8 +44,8 @@ test "undo can't erase what another tab has done" {
 }
 
 test "a page that's left open overnight stops proposing yesterday" {
-  tab = open_with(easy_chain())
+  tab = open_with(easy_chain(), zone: "Pacific/Kiritimati")  // It's 11 at night there.
   expect headline(tab) == "Everyone moves on Monday 1 March 2027"
-  wait(16h)
+  wait(61m)
   expect headline(tab) == "Everyone moves on Tuesday 2 March 2027"
 }

@@ -3,7 +3,9 @@ import locale
 import storage
 import extra/undo
 import ./model/cabinet { Cabinet, Matter }
-import ./model/chain { Chain }
+import ./model/asks { Ask }
+import ./model/chain { Chain, Topic }
+import ./model/concessions
 import ./model/days { Day }
 import ./model/example
 import ./model/planner
@@ -23,6 +25,8 @@ live matter = @store.value.find(@chosen_id)
 
 pub live chain = @matter.chain
 pub live plan = planner.best_plan(@chain, @today)
+pub live goal = concessions.goal_for(@chain, @plan)
+pub live suggestions = @goal.map(it => concessions.shortlist(@chain, @today, it)) else []
 pub live can_undo = @history.can_undo()
 pub live can_redo = @history.can_redo()
 
@@ -72,4 +76,14 @@ pub fn pin_plan() {
 
 pub fn clear_pins() {
   change(it => for sale in 0..it.sale_count() { it.pin(sale, none) })
+}
+
+pub fn grant(agreed: [Ask]) { change(it => it = asks.granted(it, agreed)) }
+
+pub fn refuse(ask: Ask) {
+  change(it => it.households[ask.who].refused.push(ask.topic()))
+}
+
+pub fn reopen(position: Size, topic: Topic) {
+  change(it => it.households[position].refused.retain(other => other != topic))
 }

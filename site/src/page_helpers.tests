@@ -4,8 +4,9 @@ import ./model/cabinet { Cabinet }
 import ./model/chain { Chain }
 
 // Opens the page with this chain already saved. A test's clock starts on Monday 1 March 2027.
-pub fn open_with(chain: Chain) -> BrowserTab {
+pub fn open_with(chain: Chain, zone: Str = "UTC") -> BrowserTab {
   tab = open_blank_tab()
+  tab.set_time_zone(zone)
   tab.store(:local, "chains", json.encode(Cabinet(chain)))
   tab.visit("/")
   tab

@@ -59,12 +59,19 @@ pub fn explanation(chain: Chain, today: Day, found: Plan?) -> Text {
   plan = found
     else return "No set of dates up to {long_date(chain.last_day())} keeps to what everyone has agreed."
 
-  gaps = chain.positions()
-    .filter(who => planner.nights_between(plan, who) > 0)
-    .map(
-      who => "{chain.households[who].name} would rent for {nights(planner.nights_between(plan, who))}"
-    )
-  if gaps.is_empty() { return "Nobody spends a night between homes." }
+  who_rents = gaps(chain, plan) else return "Nobody spends a night between homes."
   reason = if chain.has_pins() { "fits everyone and the pinned dates" } else { "suits everyone" }
-  "No single day {reason}. {series(gaps)} between selling and buying."
+  "No single day {reason}, but the gap can be bridged. {who_rents}"
+}
+
+pub fn gaps(chain: Chain, plan: Plan) -> Text? {
+  var parts = List<Text>()
+  for position, household in chain.households {
+    count = planner.nights_between(plan, position)
+    if count > 0 {
+      parts.push("{household.name} would rent for {nights(count)}")
+    }
+  }
+
+  if parts.is_empty() { none } else { "{series(parts)}." }
 }

@@ -12,7 +12,7 @@ test "the headline counts days, and not sales" {
 
 test "the explanation names everyone who bridges" {
   expect explanation(easy_chain(), march(1), [5, 8, 9].map(march))
-    == "No single day suits everyone. Bob would rent for 3 nights and Cat would rent for 1 night between selling and buying."
+    == "No single day suits everyone, but the gap can be bridged. Bob would rent for 3 nights and Cat would rent for 1 night."
 }
 
 test "a calendar that has run out is given as the reason for having no plan" {

@@ -19,6 +19,13 @@ pub data Suggestion { asks: List<Ask>, plan: Plan }
 // A search's answer, and the households and topics that it was told to leave alone.
 data Lead { asks: List<Ask>, spared: List<(Size, Topic)> }
 
+// What's still to be gained, given the plan that a chain has now.
+pub fn goal_for(chain: Chain, found: Plan?) -> Goal? {
+  if chain.sale_count() == 0 { return none }
+  plan = found else return :any_plan
+  if plan.first() == plan.last() { none } else { :one_day }
+}
+
 // The gentlest suggestion comes first. Each later one does without something that an earlier one
 // asked for, so that there's somewhere to turn if the answer is no.
 pub fn shortlist(chain: Chain, today: Day, goal: Goal) -> List<Suggestion> {

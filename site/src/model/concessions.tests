@@ -1,14 +1,5 @@
-import ./helpers { away_on, easy_chain, march, only_on }
+import ./helpers { away_on, easy_chain, march, stuck_chain }
 import ./slow_model { open_days, small_chain, working_plans }
-
-// Ann's offer runs out on the 5th, and Dev needs notice until the 9th.
-fn stuck_chain() -> Chain {
-  var chain = easy_chain()
-  chain.households[0].mortgage_expiry = march(5)
-  chain.households[3].notice_days = 8
-  chain.households[2].max_nights = 2
-  chain
-}
 
 fn one(who: Size, change: asks.Change, dates: [Int]) -> Suggestion {
   Suggestion { asks: [Ask { who, change }], plan: dates.map(march) }

@@ -20,6 +20,15 @@ pub fn easy_chain() -> Chain {
   }
 }
 
+// Ann's offer runs out on the 5th, and Dev needs notice until the 9th.
+pub fn stuck_chain() -> Chain {
+  var chain = easy_chain()
+  chain.households[0].mortgage_expiry = march(5)
+  chain.households[3].notice_days = 8
+  chain.households[2].max_nights = 2
+  chain
+}
+
 pub fn only_on(dates: [Int]) -> Availability {
   Availability { basis: :only_on, listed: Set.of(dates.map(march)) }
 }

@@ -5,10 +5,11 @@ import ../wording
 import ./street { Street }
 
 pub view Verdict() {
-  live is_stuck = desk.plan is none and desk.chain.sale_count() > 0
-  live is_split = desk.plan is some(plan) and plan.first() != plan.last()
-
-  <section class="verdict panel" class.stuck={@is_stuck} class.divided={@is_split}>
+  <section
+    class="verdict panel"
+    class.stuck={desk.goal == :any_plan}
+    class.divided={desk.goal == :one_day}
+  >
     <header>
       <hgroup aria-live="polite">
         <h1>{wording.headline(desk.chain, desk.plan)}</h1>

@@ -1,0 +1,109 @@
+// The concessions to ask for, and a record of those that have been turned down.
+import icons { Icon }
+import widgets/toasts
+import ../desk
+import ../model/asks { Ask }
+import ../model/concessions { Suggestion }
+import ../requests
+
+pub view Shortlist() {
+  <section class="panel shortlist" tabindex="-1">
+    <h2>"Who could give way"</h2>
+    <p class="hint">{introduction()}</p>
+    <ol>
+      for at, suggestion in desk.suggestions key at { <Option at={at} suggestion={suggestion}/> }
+    </ol>
+    if desk.chain.households.any(it => not it.refused.is_empty()) { <Refusals/> }
+  </section>
+}
+
+fn introduction() -> Text {
+  match (desk.goal, desk.suggestions.is_empty()) {
+    (none, _) => "Nobody has to. One day already suits the whole chain."
+    (some(:one_day), false) =>
+      "The plan works as it stands. Any one of these would bring it down to a single day."
+    (some(:one_day), true) => "The plan works as it stands. A single day would mean removing a pin or going back to someone who has said no."
+    (some(:any_plan), false) => "Any one of these would get the chain moving."
+    (some(:any_plan), true) => "There’s nothing left to ask for. Try looking further ahead, removing a pin, or going back to someone who has said no."
+  }
+}
+
+// An answer brings another suggestion under the pointer, which a double click mustn't answer too.
+fn is_first_click(click: PointerEvent) -> Bool { click.click_count <= 1 }
+
+action copy_message(text: Text) {
+  skip if running
+
+  if await Clipboard.write(text) {
+    toasts.show("Copied, ready to paste into an email.", kind: :success)
+  } else {
+    toasts.show("This browser wouldn’t copy it.", kind: :error)
+  }
+}
+
+view Option(at: Size, suggestion: Suggestion) {
+  <li class="option">
+    for i, ask in suggestion.asks key i { <Request ask={ask} option={at + 1}/> }
+    <p class="outcome">
+      <Icon name={icons.corner_down_right}/>{requests.outcome(desk.chain, suggestion)}
+    </p>
+    <div class="row screen-only">
+      <button
+        class="small"
+        class.primary={at == 0}
+        aria-label="Agreed: option {at + 1}"
+        on.click={if is_first_click(event) { desk.grant(suggestion.asks) }}
+      >
+        <Icon name={icons.check}/>"Agreed"
+      </button>
+      <button
+        class="small ghost"
+        aria-label="Copy request: option {at + 1}"
+        on.click={copy_message(requests.message(desk.chain, suggestion))}
+      >
+        <Icon name={icons.mail}/>"Copy request"
+      </button>
+    </div>
+  </li>
+}
+
+view Request(ask: Ask, option: Int) {
+  live who = requests.who(desk.chain, ask)
+
+  <div class="request">
+    <p>
+      <strong>{@who}</strong>
+      <span>{requests.what(desk.chain, ask)}</span>
+      <small>{requests.at_present(desk.chain, ask)}</small>
+    </p>
+    <button
+      class="small ghost screen-only"
+      aria-label="Said no: {@who}, option {option}"
+      data-tip="Record that they {requests.refusal(ask.topic())}"
+      on.click={if is_first_click(event) { desk.refuse(ask) }}
+    >
+      <Icon name={icons.x}/>"Said no"
+    </button>
+  </div>
+}
+
+view Refusals() {
+  <h3>"Already said no"</h3>
+  <ul class="refusals">
+    for position, household in desk.chain.households key position {
+      for i, topic in household.refused key i {
+        sentence = "{requests.parties(desk.chain, position, topic)} {requests.refusal(topic)}"
+        <li>
+          <span>{sentence}</span>
+          <button
+            class="small ghost screen-only"
+            aria-label="Ask again: {sentence}"
+            on.click={if is_first_click(event) { desk.reopen(position, topic) }}
+          >
+            "Ask again"
+          </button>
+        </li>
+      }
+    }
+  </ul>
+}
