@@ -1,4 +1,5 @@
 @import "stet/look";
+@import "./calendar.css";
 
 @palette { color: #1d6b5f; gray: warm }
 
@@ -27,5 +28,11 @@ main { display: grid; grid-template-columns: minmax(0, 1fr); gap: 1rem }
   background: var(--card);
 }
 
-.panel h2 { margin: 0; font-size: 1.3rem }
+.panel h2 { margin: 0; font: 700 1.35rem var(--font-heading) }
+.payments { --background: var(--card) }
 .hint { margin: 0.15rem 0 0.75rem; font-size: 0.875rem; color: var(--muted-foreground) }
+
+@media screen and (min-width: 75rem) {
+  main { grid-template-columns: minmax(0, 1fr) 22.5rem }
+  .verdict, .payments { grid-column: 1 / -1 }
+}

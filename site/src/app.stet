@@ -3,6 +3,7 @@ import widgets/shortcuts { Command }
 import widgets/toasts
 import widgets/tooltips
 import ./desk
+import ./views/calendar { Calendar }
 import ./views/payment_table { PaymentTable }
 import ./views/shortlist { Shortlist }
 import ./views/top_bar { TopBar }
@@ -30,6 +31,7 @@ view Page() {
     <main>
       <Verdict/>
       if desk.chain.sale_count() > 0 {
+        <Calendar/>
         <Shortlist/>
         <PaymentTable/>
       }

@@ -5,7 +5,7 @@ import extra/undo
 import ./model/cabinet { Cabinet, Matter }
 import ./model/asks { Ask }
 import ./model/chain { Chain, Topic }
-import ./model/concessions
+import ./model/concessions { Suggestion }
 import ./model/days { Day }
 import ./model/example
 import ./model/planner
@@ -21,12 +21,17 @@ live store = storage.slot("chains", @first_visit, on.outside_change: @history.cl
 // Each tab can have a different chain open.
 var chosen_id = @store.value.last_opened
 
+// The suggestion that the calendar is trying out, while the pointer or the focus is on it.
+var previewed: Size? = none
+
 live matter = @store.value.find(@chosen_id)
 
 pub live chain = @matter.chain
 pub live plan = planner.best_plan(@chain, @today)
 pub live goal = concessions.goal_for(@chain, @plan)
 pub live suggestions = @goal.map(it => concessions.shortlist(@chain, @today, it)) else []
+pub live preview: Suggestion? = @suggestions.get(try @previewed)
+pub live shown_plan = @preview?.plan else @plan else []
 pub live can_undo = @history.can_undo()
 pub live can_redo = @history.can_redo()
 
@@ -43,6 +48,7 @@ task follow_the_clock {
 }
 
 fn save(take changed: Chain) {
+  @previewed = none
   saved = Matter { id: @matter.id, chain: changed }
   @store.change(it => it.put(saved))
 }
@@ -77,6 +83,8 @@ pub fn pin_plan() {
 pub fn clear_pins() {
   change(it => for sale in 0..it.sale_count() { it.pin(sale, none) })
 }
+
+pub fn show_preview(at: Size?) { @previewed = at }
 
 pub fn grant(agreed: [Ask]) { change(it => it = asks.granted(it, agreed)) }
 

@@ -26,6 +26,16 @@ pub fn home(seller: Household) -> Text {
   if seller.home.is_empty() { "Home of {seller.name}" } else { seller.home }
 }
 
+// How much room a household gives the chain, in a few words.
+pub fn terms(chain: Chain, position: Size) -> Text {
+  if position == 0 { return "Only buying" }
+  if position == chain.sale_count() { return "Only selling" }
+  match chain.households[position].max_nights {
+    0 => "Won’t rent"
+    count => "Will rent up to {nights(count)}"
+  }
+}
+
 // Such as "a, b and c".
 pub fn series(items: [Text]) -> Text {
   if items.size <= 2 { return items.join(" and ") }

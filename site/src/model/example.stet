@@ -22,7 +22,7 @@ pub fn chain_for(today: Day) -> Chain {
         price: 215_000,
         notice_days: 7,
         mortgage_expiry: monday + 31,
-        availability: away(monday, [(9, 10), (14, 14)]),
+        availability: away(monday, [(9, 10)]),
       },
       Household {
         name: "The Okafors",
@@ -38,13 +38,13 @@ pub fn chain_for(today: Day) -> Chain {
         home: "8 Orchard Rise",
         price: 465_000,
         notice_days: 3,
-        availability: away(monday, [(16, 22)]),
+        availability: away(monday, [(15, 22)]),
       },
       Household {
         name: "Margaret Bell",
         home: "The Old Forge",
         price: 610_000,
-        notice_days: 14,
+        notice_days: 15,
         availability: away(monday, [(24, 24), (31, 31)]),
       },
     ],

@@ -6,6 +6,7 @@ test "in any week of the year, the example is split and has ways to be put right
     today = days.of(2027, 1, 1) + week * 7 + week % 3
     chain = chain_for(today)
     expect planner.best_plan(chain, today) == [18, 18, 23, 23].map(it => Day(chain.exchange + it))
-    expect concessions.shortlist(chain, today, :one_day).size == 3
+    found = concessions.shortlist(chain, today, :one_day)
+    expect found.flat_map(it => it.asks).map(ask => ask.topic()) == [:notice, :dates, :mortgage]
   }
 }

@@ -6,7 +6,7 @@ import ../model/payments
 import ../model/planner { Plan }
 import ../wording
 
-data Line { number: Int, date: Text, from: Text, to: Text, home: Text, amount: Text, after: Text }
+data Line { number: Text, date: Text, from: Text, to: Text, home: Text, amount: Text, after: Text }
 Line is fields.Fields
 
 // The order is the point of this table, so it can't be sorted.
@@ -25,7 +25,7 @@ fn lines(chain: Chain, plan: Plan) -> List<Line> {
   var found = List<Line>()
   for at, payment in ordered {
     found.push(Line {
-      number: at + 1,
+      number: "{at + 1}",
       date: wording.short_date(payment.day),
       from: chain.households[payment.payer].name,
       to: chain.households[payment.payee].name,
@@ -46,7 +46,7 @@ fn waits_for(earlier_number: Int, nights_held: Int) -> Text {
 
 pub view PaymentTable() {
   live rows = lines(desk.chain, desk.plan else [])
-  live table = data_table.table(@rows, line => "{line.number}", columns, is_paged: false)
+  live table = data_table.table(@rows, line => line.number, columns, is_paged: false)
 
   <section class="panel payments">
     <h2>"Order of payments"</h2>

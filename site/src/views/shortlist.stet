@@ -42,7 +42,13 @@ action copy_message(text: Text) {
 }
 
 view Option(at: Size, suggestion: Suggestion) {
-  <li class="option">
+  <li
+    class="option"
+    on.pointerenter={desk.show_preview(at)}
+    on.pointerleave={desk.show_preview(none)}
+    on.focusin={desk.show_preview(at)}
+    on.focusout={desk.show_preview(none)}
+  >
     for i, ask in suggestion.asks key i { <Request ask={ask} option={at + 1}/> }
     <p class="outcome">
       <Icon name={icons.corner_down_right}/>{requests.outcome(desk.chain, suggestion)}

@@ -1,0 +1,47 @@
+// What the calendar shows about each day: what stops a household, and where a sale could be pinned.
+import ./chain { Chain }
+import ./days { Day }
+import ./planner { fits }
+
+pub table Obstacle | label: Str {
+  away             | "Unavailable"
+  notice           | "Notice still running"
+  expired          | "Mortgage offer expired"
+}
+
+pub fn obstacles(chain: Chain, position: Size, day: Day) -> List<Obstacle> {
+  household = chain.households[position]
+  Obstacle.all.filter(obstacle => match obstacle {
+    :away => not household.availability.is_free(day)
+    :notice => day < chain.exchange + household.notice_days
+    :expired => position < chain.sale_count() and day > (household.mortgage_expiry else day)
+  })
+}
+
+// For each sale, the days from today on to which it could be pinned and still leave a plan.
+pub fn pinnable_days(chain: Chain, today: Day) -> List<List<Day>> {
+  calendar = chain.calendar()
+  var pinnable = List<List<Day>>()
+  var reached: List<Day?> = [none]
+  for sale, onward in onward_days(chain, today, calendar) {
+    var loose = copy chain
+    loose.pin(sale, none)
+    pinnable.push(onward.filter(day => reached.any(sold => fits(loose, today, sale, sold, day))))
+    reached = calendar
+      .filter(day => reached.any(sold => fits(chain, today, sale, sold, day)))
+      .map(day => some(day))
+  }
+
+  pinnable
+}
+
+// For each sale, the days that leave a way to complete all the sales above it.
+fn onward_days(chain: Chain, today: Day, calendar: List<Day>) -> List<List<Day>> {
+  var onward = List.filled(chain.sale_count(), calendar)
+  for sale in reverse 1..onward.size {
+    onward[sale - 1] =
+      calendar.filter(sold => onward[sale].any(day => fits(chain, today, sale, sold, day)))
+  }
+
+  onward
+}

@@ -1,0 +1,63 @@
+// A column for each working day, with a row for each household and each sale. The plan runs down
+// it as a line, which steps sideways wherever someone is between homes.
+import ../desk
+import ../model/days { Day }
+import ../model/openings { Obstacle }
+import ../wording
+import ./calendar_rows { HouseholdRow, SaleRow, starts_week }
+
+pub view Calendar() {
+  live calendar = desk.chain.calendar()
+  live pinnable = openings.pinnable_days(desk.chain, desk.today)
+
+  <section class="panel calendar" class.trial={desk.preview is not none}>
+    <h2>
+      "Who can move when" if desk.preview is not none { <small>" if this is agreed"</small> }
+    </h2>
+    <p class="hint">"Click on a home’s row to pin its sale to that day."</p>
+    <div class="scroller" id="calendar">
+      <div class="days" role="grid" aria-label="Calendar">
+        <Dates calendar={@calendar}/>
+        for position in desk.chain.positions() {
+          <HouseholdRow position={position} calendar={@calendar}/>
+          if @pinnable.get(position) is some(open_days) {
+            <SaleRow sale={position} calendar={@calendar} pinnable={open_days}/>
+          }
+        }
+      </div>
+    </div>
+    <Legend/>
+  </section>
+}
+
+view Dates(calendar: List<Day>) {
+  <div class="lane dates" role="row">
+    <div class="label" role="columnheader"><small>"Working days"</small></div>
+    for column, day in calendar key day {
+      is_new_month = column == 0 or days.date(calendar[column - 1]).month != days.date(day).month
+      <div
+        class="cell"
+        class.new-week={starts_week(calendar, column)}
+        class.past={day < desk.today}
+        class.moving={desk.shown_plan.has(day)}
+        role="columnheader"
+        aria-label={wording.long_date(day)}
+      >
+        if is_new_month { <span class="month">{wording.month(day)[..3]}</span> }
+        <small>{wording.weekday(day)[..1]}</small>
+        <b>"{days.date(day).day}"</b>
+      </div>
+    }
+  </div>
+}
+
+view Legend() {
+  <ul class="legend">
+    <li><span class="swatch slot"></span>"Free"</li>
+    for obstacle in Obstacle.all {
+      <li><span class="swatch slot is-{obstacle.name}"></span>{obstacle.label}</li>
+    }
+    <li><span class="swatch"><i class="wait"></i></span>"Between homes"</li>
+    <li><span class="swatch"><i class="opening"></i></span>"Would also work"</li>
+  </ul>
+}

@@ -1,0 +1,84 @@
+import icons { Icon }
+import ../desk
+import ../model/days { Day }
+import ../model/openings
+import ../wording { short_date }
+
+pub fn starts_week(calendar: [Day], column: Size) -> Bool {
+  column > 0 and days.date(calendar[column - 1]).monday() != days.date(calendar[column]).monday()
+}
+
+pub view HouseholdRow(position: Size, calendar: List<Day>) {
+  household = desk.chain.households.get(position) else return
+  is_asked = desk.preview is some(it) and it.asks.any(ask => ask.who == position)
+
+  <div class="lane household" class.asked={is_asked} role="row">
+    <div class="label" role="rowheader">
+      <strong>{household.name}</strong>
+      <small>{wording.terms(desk.chain, position)}</small>
+    </div>
+    for column, day in calendar key day {
+      obstacles = openings.obstacles(desk.chain, position, day)
+      state = if obstacles.is_empty() { "Free" } else { obstacles.map(it => it.label).join(", ") }
+      <button
+        class="plain cell slot"
+        class.new-week={starts_week(calendar, column)}
+        class.past={day < desk.today}
+        class.is-away={obstacles.has(:away)}
+        class.is-notice={obstacles.has(:notice)}
+        class.is-expired={obstacles.has(:expired)}
+        role="gridcell"
+        aria-label="{household.name}, {short_date(day)}: {state}"
+      >
+        <Thread
+          day={day}
+          sold={desk.shown_plan.get(position - 1)}
+          bought={desk.shown_plan.get(position)}
+        />
+      </button>
+    }
+  </div>
+}
+
+// The part of the plan's line that passes through one of a household's days.
+view Thread(day: Day, sold: Day?, bought: Day?) {
+  if sold == day { <i class="money-in"></i> }
+  if bought == day { <i class="money-out"></i> }
+  if sold is some(first) and bought is some(last) and first < last and first <= day <= last {
+    <i class="wait" class.begins={day == first} class.ends={day == last}></i>
+  }
+}
+
+pub view SaleRow(sale: Size, calendar: List<Day>, pinnable: List<Day>) {
+  seller = desk.chain.households.get(sale + 1) else return
+
+  <div class="lane completion" role="row">
+    <div class="label" role="rowheader"><small>"↓ {wording.home(seller)}"</small></div>
+    for column, day in calendar key day {
+      is_planned = desk.shown_plan.get(sale) == day
+      <button
+        class="plain cell"
+        class.new-week={starts_week(calendar, column)}
+        role="gridcell"
+        aria-label="{wording.home(seller)}, {short_date(day)}: {sale_state(seller.pinned == day, is_planned, pinnable.has(day), day < desk.today)}"
+        on.click={desk.toggle_pin(sale, day)}
+      >
+        if seller.pinned == day {
+          <i class="stop pinned"><Icon name={icons.pin}/></i>
+        } else if is_planned {
+          <i class="stop"><Icon name={icons.key_round}/></i>
+        } else if pinnable.has(day) {
+          <i class="opening"></i>
+        }
+      </button>
+    }
+  </div>
+}
+
+table sale_state(is_pinned: Bool, is_planned: Bool, is_pinnable: Bool, is_past: Bool) -> Str {
+  true | _    | _    | _    => "Pinned"
+  _    | true | _    | _    => "Proposed"
+  _    | _    | true | _    => "Would also work"
+  _    | _    | _    | true => "Past"
+  _    | _    | _    | _    => "Wouldn’t work"
+}
