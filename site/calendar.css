@@ -49,6 +49,7 @@
   .household .cell { height: 2.5rem }
   .completion .cell:not(:has(i))::before { content: ""; width: 3px; height: 3px; border-radius: 50%; background: var(--hatch) }
   .past:not(.moving, :has(i)) { opacity: 0.4 }
+  button.cell.brushed, button.cell.brushed:hover { box-shadow: inset 0 0 0 2.5px var(--pinned) }
   button.cell:hover { box-shadow: inset 0 0 0 1.5px var(--muted-foreground) }
 
   .dates .label { align-content: end; padding-bottom: 0.4rem }

@@ -95,3 +95,7 @@ pub fn refuse(ask: Ask) {
 pub fn reopen(position: Size, topic: Topic) {
   change(it => it.households[position].refused.retain(other => other != topic))
 }
+
+pub fn set_free(position: Size, marked: [Day], is_free: Bool) {
+  change(it => for day in marked { it.households[position].availability.set_free(day, is_free) })
+}

@@ -4,19 +4,28 @@ import ../desk
 import ../model/days { Day }
 import ../model/openings { Obstacle }
 import ../wording
+import ./brush
+import ./cursor
 import ./calendar_rows { HouseholdRow, SaleRow, starts_week }
 
 pub view Calendar() {
   live calendar = desk.chain.calendar()
   live pinnable = openings.pinnable_days(desk.chain, desk.today)
 
-  <section class="panel calendar" class.trial={desk.preview is not none}>
+  <section
+    class="panel calendar"
+    class.trial={desk.preview is not none}
+    on.pointerup={brush.release()}
+    on.pointerleave={brush.cancel()}
+  >
     <h2>
       "Who can move when" if desk.preview is not none { <small>" if this is agreed"</small> }
     </h2>
-    <p class="hint">"Click on a home’s row to pin its sale to that day."</p>
+    <p class="hint">
+      "Click or drag over a household’s days to rule them in or out. Click a dot to pin that sale."
+    </p>
     <div class="scroller" id="calendar">
-      <div class="days" role="grid" aria-label="Calendar">
+      <div class="days" role="grid" aria-label="Calendar" on.keydown={cursor.press(event)}>
         <Dates calendar={@calendar}/>
         for position in desk.chain.positions() {
           <HouseholdRow position={position} calendar={@calendar}/>

@@ -54,3 +54,47 @@ test "pointing at a suggestion shows its plan, and changes nothing" {
   tab.hover(css("h1"))
   expect tab.count(css(".moving")) == 0
 }
+
+test "a click rules a day out, and another frees it" {
+  tab = open_with(easy_chain())
+  tab.click("Cat, Mon 1 Mar: Free")
+  expect headline(tab) == "Everyone moves on Tuesday 2 March 2027"
+  tab.click("Cat, Mon 1 Mar: Unavailable")
+  expect headline(tab) == "Everyone moves on Monday 1 March 2027"
+}
+
+fn begin_drag(tab: BrowserTab, from: Str, to: Str) {
+  tab.hover(from)
+  tab.pointer_down()
+  tab.hover(to)
+}
+
+test "a drag marks the row that it began in, in either direction, as one step" {
+  tab = open_with(easy_chain())
+  begin_drag(tab, "Bob, Tue 9 Mar: Free", "Cat, Thu 4 Mar: Free")
+  expect marked(tab, "Bob", ".brushed") == [4, 5, 8, 9]
+  tab.pointer_up()
+  expect marked(tab, "Bob", ".is-away") == [4, 5, 8, 9]
+    and marked(tab, "Cat", ".is-away").is_empty()
+  begin_drag(tab, "Bob, Mon 8 Mar: Unavailable", "Bob, Wed 10 Mar: Free")
+  tab.pointer_up()
+  expect marked(tab, "Bob", ".is-away") == [4, 5]
+  tab.click("Undo")
+  expect marked(tab, "Bob", ".is-away") == [4, 5, 8, 9]
+}
+
+test "a drag is given up by Escape, or by leaving the calendar" {
+  tab = open_with(easy_chain())
+  begin_drag(tab, "Bob, Tue 2 Mar: Free", "Bob, Thu 4 Mar: Free")
+  if each(true, false) { tab.press("escape") } else { tab.hover(css("h1")) }
+  tab.pointer_up()
+  expect tab.count(css(".cell.is-away, .brushed")) == 0
+}
+
+test "the calendar can be worked by the keyboard" {
+  tab = open_with(easy_chain())
+  tab.focus("Ann, Mon 1 Mar: Free")
+  for key in ["up", "left", "right", "enter", "down", "end", "right", "enter"] { tab.press(key) }
+  expect marked(tab, "Ann", ".is-away") == [2] and pins(tab) == ["Mon 15 Mar"]
+  expect tab.count(css(".cell[tabindex='0']")) == 1
+}

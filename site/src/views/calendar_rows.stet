@@ -3,6 +3,8 @@ import ../desk
 import ../model/days { Day }
 import ../model/openings
 import ../wording { short_date }
+import ./brush
+import ./cursor
 
 pub fn starts_week(calendar: [Day], column: Size) -> Bool {
   column > 0 and days.date(calendar[column - 1]).monday() != days.date(calendar[column]).monday()
@@ -20,22 +22,27 @@ pub view HouseholdRow(position: Size, calendar: List<Day>) {
     for column, day in calendar key day {
       obstacles = openings.obstacles(desk.chain, position, day)
       state = if obstacles.is_empty() { "Free" } else { obstacles.map(it => it.label).join(", ") }
-      <button
-        class="plain cell slot"
+      <Cell
+        row={position * 2}
+        column={column}
+        day={day}
+        class="slot"
+        class.brushed={brush.covers(position, day)}
         class.new-week={starts_week(calendar, column)}
         class.past={day < desk.today}
         class.is-away={obstacles.has(:away)}
         class.is-notice={obstacles.has(:notice)}
         class.is-expired={obstacles.has(:expired)}
-        role="gridcell"
         aria-label="{household.name}, {short_date(day)}: {state}"
+        on.pointerdown={brush.press(position, day, event)}
+        on.click={brush.toggle(position, day)}
       >
         <Thread
           day={day}
           sold={desk.shown_plan.get(position - 1)}
           bought={desk.shown_plan.get(position)}
         />
-      </button>
+      </Cell>
     }
   </div>
 }
@@ -56,11 +63,13 @@ pub view SaleRow(sale: Size, calendar: List<Day>, pinnable: List<Day>) {
     <div class="label" role="rowheader"><small>"↓ {wording.home(seller)}"</small></div>
     for column, day in calendar key day {
       is_planned = desk.shown_plan.get(sale) == day
-      <button
-        class="plain cell"
+      state = sale_state(seller.pinned == day, is_planned, pinnable.has(day), day < desk.today)
+      <Cell
+        row={sale * 2 + 1}
+        column={column}
+        day={day}
         class.new-week={starts_week(calendar, column)}
-        role="gridcell"
-        aria-label="{wording.home(seller)}, {short_date(day)}: {sale_state(seller.pinned == day, is_planned, pinnable.has(day), day < desk.today)}"
+        aria-label="{wording.home(seller)}, {short_date(day)}: {state}"
         on.click={desk.toggle_pin(sale, day)}
       >
         if seller.pinned == day {
@@ -70,7 +79,7 @@ pub view SaleRow(sale: Size, calendar: List<Day>, pinnable: List<Day>) {
         } else if pinnable.has(day) {
           <i class="opening"></i>
         }
-      </button>
+      </Cell>
     }
   </div>
 }
@@ -81,4 +90,18 @@ table sale_state(is_pinned: Bool, is_planned: Bool, is_pinnable: Bool, is_past: 
   _    | _    | true | _    => "Would also work"
   _    | _    | _    | true => "Past"
   _    | _    | _    | _    => "Wouldn’t work"
+}
+
+view Cell(row: Int, column: Int, day: Day, children: view(), ...button) {
+  <button
+    class="plain cell"
+    role="gridcell"
+    id={cursor.id(row, column)}
+    tabindex={cursor.tab_index(row, column)}
+    on.focus={cursor.put(row, column)}
+    on.pointerenter={brush.reach(day)}
+    ...
+  >
+    children()
+  </button>
 }
