@@ -1,0 +1,85 @@
+// A household as it's typed into its form, and the checks that turn that into a Household.
+import time { Date }
+import unicode
+import ./availability { Availability, Span }
+import ./chain { DayCount, Household, Pounds }
+import ./days { LikelyDay }
+
+pub data Mistake { message: Text }
+
+pub data Entry {
+  name: Text,
+  home: Text,
+  price: Text,
+  notice_days: DayCount?,
+  mortgage_expiry: Date?,
+  max_nights: DayCount?,
+  availability: Availability,
+  // Dates that have been typed, but not yet added to `availability`.
+  from: Date? = none,
+  to: Date? = none,
+}
+
+pub fn Entry.new(household: Household) -> Entry {
+  Entry {
+    name: household.name,
+    home: household.home,
+    price: household.price.map(it => it.with_commas()) else "",
+    notice_days: household.notice_days,
+    mortgage_expiry: household.mortgage_expiry.map(days.date),
+    max_nights: household.max_nights,
+    availability: household.availability,
+  }
+}
+
+pub fn Entry.add_dates(edit self) {
+  from = @from else fail Mistake { message: "Choose the first of those days." }
+  span = Span { first: read_day(from), last: read_day(@to else from) }
+  if span.last < span.first {
+    fail Mistake { message: "Those days end before they begin." }
+  }
+
+  if span.last - span.first > 366 { fail Mistake { message: "Add up to a year at a time." } }
+  if days.working_days(span.first, span.last).is_empty() {
+    fail Mistake {
+      message: "Sales can’t complete at a weekend or on a bank holiday, so choose a working day.",
+    }
+  }
+
+  @availability.list(span)
+  (@from, @to) = (none, none)
+}
+
+// Dates that were typed but never added count too, since dropping them would change the plan.
+pub fn Entry.finish(take self, original: Household, others: [Household]) -> Household {
+  name: Text = unicode.trim(@name)
+  if name.is_empty() { fail Mistake { message: "Give the household a name." } }
+  if others.any(other => unicode.name_key(other.name) == unicode.name_key(name)) {
+    fail Mistake { message: "Another household has that name. Add something to tell them apart." }
+  }
+
+  if @from is not none or @to is not none { @add_dates() }
+  Household {
+    ..original,
+    name,
+    home: unicode.trim(@home),
+    price: read_price(@price),
+    notice_days: @notice_days else 0,
+    mortgage_expiry: @mortgage_expiry.map(date => read_day(date)),
+    max_nights: @max_nights else 0,
+    availability: @availability,
+  }
+}
+
+pub fn read_day(date: Date) -> LikelyDay {
+  LikelyDay.of(date.day_number()) else fail Mistake { message: "Check the year {date.year}." }
+}
+
+fn read_price(typed: Str) -> Pounds? {
+  if typed.is_blank() { return none }
+  if typed.replace("£", "").replace(",", "").trim().to_int() is some(amount) and amount >= 0 {
+    return amount
+  }
+
+  fail Mistake { message: "Enter the price in whole pounds, such as 325,000." }
+}

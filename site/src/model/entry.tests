@@ -1,0 +1,47 @@
+import ./helpers { easy_chain, march }
+
+fn finished(change: fn(edit Entry)) -> Household {
+  households = easy_chain().households
+  var entry = Entry(households[1])
+  change(edit entry)
+  entry.finish(households[1], households[2..])
+}
+
+fn complaint(change: fn(edit Entry)) -> Text {
+  _ = finished(change) catch mistake { return mistake.message }
+  ""
+}
+
+test "an untouched form gives back the same household, with its pin and its refusals" {
+  bob = Household {
+    ..easy_chain().households[1],
+    notice_days: 3,
+    max_nights: 4,
+    mortgage_expiry: march(9),
+    pinned: march(8),
+    refused: [:notice],
+  }
+
+  expect Entry(bob).finish(bob, []) == bob
+}
+
+test "a price can be written as people write it, or left out" {
+  expect finished(it => it.price = " £1,250,000 ").price == 1_250_000
+  expect finished(it => it.price = " ").price is none
+  expect complaint(it => it.price = each("-5", "325k", "1.50")).starts_with("Enter the price")
+}
+
+test "a household needs a name of its own" {
+  expect complaint(it => it.name = "  ") == "Give the household a name."
+  expect complaint(it => it.name = " cat").starts_with("Another household has that name.")
+}
+
+test "dates that make no sense are explained" {
+  expect complaint(it => it.mortgage_expiry = Date.of(27, 3, 1)) == "Check the year 27."
+  expect complaint(it => it.to = Date.of(2027, 3, 1)) == "Choose the first of those days."
+  expect complaint(it => it.from = Date.of(2027, 3, 6)).starts_with("Sales can’t complete")
+  expect complaint(it => (it.from, it.to) = (Date.of(2027, 3, 2), Date.of(2027, 3, 1)))
+    == "Those days end before they begin."
+  expect complaint(it => (it.from, it.to) = (Date.of(2027, 3, 2), Date.of(2072, 3, 3)))
+    == "Add up to a year at a time."
+}
