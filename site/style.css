@@ -30,9 +30,17 @@ main { display: grid; grid-template-columns: minmax(0, 1fr); gap: 1rem }
 
 .panel h2 { margin: 0; font: 700 1.35rem var(--font-heading) }
 .payments { --background: var(--card) }
+.loose-end { margin: 0 }
 .hint { margin: 0.15rem 0 0.75rem; font-size: 0.875rem; color: var(--muted-foreground) }
 
 @media screen and (min-width: 75rem) {
   main { grid-template-columns: minmax(0, 1fr) 22.5rem }
-  .verdict, .payments { grid-column: 1 / -1 }
+  .verdict, .loose-end, .payments { grid-column: 1 / -1 }
 }
+
+.form-dialog { width: min(42rem, 100vw - 1.5rem); max-width: none }
+.form-dialog form { max-width: none }
+.form-dialog h2 { font-family: var(--font-heading); font-size: 1.5rem; overflow-wrap: anywhere }
+.fields { display: grid; grid-template-columns: repeat(auto-fit, minmax(9rem, 1fr)); align-items: start; gap: 0.75rem }
+.fields.range { align-items: end }
+.spans { outline: none }

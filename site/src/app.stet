@@ -4,10 +4,12 @@ import widgets/toasts
 import widgets/tooltips
 import ./desk
 import ./views/calendar { Calendar }
+import ./views/forms { OpenForm }
 import ./views/payment_table { PaymentTable }
 import ./views/shortlist { Shortlist }
 import ./views/top_bar { TopBar }
 import ./views/verdict { Verdict }
+import ./wording
 
 type Shortcut = undo | redo
 
@@ -30,12 +32,16 @@ view Page() {
     <TopBar/>
     <main>
       <Verdict/>
+      for warning in wording.loose_ends(desk.chain) {
+        <p class="alert warning loose-end">{warning}</p>
+      }
       if desk.chain.sale_count() > 0 {
         <Calendar/>
         <Shortlist/>
         <PaymentTable/>
       }
     </main>
+    <OpenForm/>
     <toasts.ToastList/>
     <tooltips.Tooltips/>
   </div>

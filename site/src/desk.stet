@@ -7,6 +7,7 @@ import ./model/asks { Ask }
 import ./model/chain { Chain, Topic }
 import ./model/concessions { Suggestion }
 import ./model/days { Day }
+import ./model/entry { Mistake }
 import ./model/example
 import ./model/planner
 
@@ -58,6 +59,15 @@ pub fn change(make_change: fn(edit Chain)) {
   var changed = @chain
   @history.change(edit changed, make_change)
   save(changed)
+}
+
+// Saves what a form has made of the chain that it saw when it opened.
+pub fn replace_chain(seen: Chain, changed: Chain) {
+  if seen != @chain {
+    fail Mistake { message: "This chain has been changed in another tab. Cancel, and try again." }
+  }
+
+  change(it => it = changed)
 }
 
 pub fn undo_change() {

@@ -17,3 +17,5 @@ pub fn headline(tab: BrowserTab) -> Text { tab.texts(css("h1")).join("") }
 pub fn dates(tab: BrowserTab) -> List<Text> { tab.texts(css(".street .tag")) }
 
 pub fn pins(tab: BrowserTab) -> List<Text> { tab.texts(css(".street [aria-pressed=true]")) }
+
+pub fn names(tab: BrowserTab) -> List<Text> { tab.texts(css(".street strong")) }

@@ -26,13 +26,19 @@ pub fn release() {
   desk.set_free(done.position, covered, done.makes_free)
 }
 
-pub fn toggle(position: Size, day: Day) { desk.set_free(position, [day], not is_free(position, day)) }
-
-pub fn covers(position: Size, day: Day) -> Bool {
-  @stroke is some(held) and held.position == position and min(held.from, held.to) <= day <= max(held.from, held.to)
+pub fn toggle(position: Size, day: Day) {
+  desk.set_free(position, [day], not is_free(position, day))
 }
 
-fn is_free(position: Size, day: Day) -> Bool { desk.chain.households[position].availability.is_free(day) }
+pub fn covers(position: Size, day: Day) -> Bool {
+  @stroke is some(held)
+    and held.position == position
+    and min(held.from, held.to) <= day <= max(held.from, held.to)
+}
+
+fn is_free(position: Size, day: Day) -> Bool {
+  desk.chain.households[position].availability.is_free(day)
+}
 
 task cancel_on_escape {
   run while @stroke is not none

@@ -10,7 +10,9 @@ live cell = (@wanted.0.clamp(0, @last_row), @wanted.1.clamp(0, @last_column))
 
 pub fn id(row: Int, column: Int) -> HtmlName { "cell-{row}-{column}" }
 
-pub fn tab_index(row: Int, column: Int) -> Int { if @cell == (row, column) { 0 } else { -1 } }
+pub fn tab_index(row: Int, column: Int) -> Int {
+  if @cell == (row, column) { 0 } else { -1 }
+}
 
 pub fn put(row: Int, column: Int) { @wanted = (row, column) }
 

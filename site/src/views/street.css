@@ -12,6 +12,10 @@ li { position: relative; flex: 1 0 11rem; margin: 0; padding: 2rem 0.5rem 0.9rem
 
 .plot { display: grid; justify-items: center; gap: 0; width: 100%; text-align: center }
 .plot strong { margin-top: 0.9rem; overflow-wrap: anywhere }
+.plot strong :global(svg) { width: 0.75rem; height: 0.75rem; margin-left: 0.4rem; vertical-align: 0; color: var(--muted-foreground) }
+.plot:hover { background: none }
+.plot:hover strong { color: var(--primary-text); text-decoration: underline }
+.vacant { padding-bottom: 2.5rem; opacity: 0.3; filter: grayscale(1) }
 .plot small { color: var(--muted-foreground); overflow-wrap: anywhere }
 
 .bridging, .tag {

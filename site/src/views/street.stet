@@ -4,6 +4,7 @@ import ../desk
 import ../model/chain { Household }
 import ../model/planner
 import ../wording
+import ./forms
 import ./house { House }
 
 pub view Street() {
@@ -14,15 +15,22 @@ pub view Street() {
         <Plot position={position} household={household}/>
       </li>
     }
+    if desk.chain.sale_count() == 0 {
+      <li class="vacant" aria-hidden="true"><House position={desk.chain.households.size}/></li>
+    }
   </ol>
 }
 
 view Plot(position: Size, household: Household) {
   live nights = desk.plan.map(plan => planner.nights_between(plan, position)) else 0
 
-  <div class="plot">
+  <button
+    class="plain plot"
+    aria-label="Edit {household.name}"
+    on.click={forms.open(:household(position))}
+  >
     <House position={position}/>
-    <strong>{household.name}</strong>
+    <strong>{household.name}<Icon name={icons.pencil}/></strong>
     <small>
       if position == 0 { "Nothing to sell" } else { {household.home} }
     </small>
@@ -31,7 +39,7 @@ view Plot(position: Size, household: Household) {
         <Icon name={icons.luggage}/>"Renting for {wording.nights(@nights)}"
       </span>
     }
-  </div>
+  </button>
 }
 
 view SaleTag(sale: Size, seller: Household) {

@@ -1,11 +1,23 @@
 import icons { Icon }
 import ../desk
+import ../wording
+import ./forms
 
 pub view TopBar() {
   <header>
     <span class="brand">
       <Icon name={icons.key_round}/><span class="wide-only">"House Chain Moving Day"</span>
     </span>
+    <button
+      class="ghost details"
+      data-tip="Change the chain’s name, dates or order"
+      on.click={forms.open(:chain)}
+    >
+      <Icon name={icons.calendar_cog}/>
+      <span>
+        "Exchange {wording.short_date(desk.chain.exchange)} · {desk.chain.weeks.with_noun("week", "weeks")}"
+      </span>
+    </button>
     <div class="tools screen-only">
       <button
         class="ghost icon"

@@ -1,7 +1,9 @@
 // The answer in a sentence, above the street that it's about.
 import icons { Icon }
 import ../desk
+import ../model/chain { max_households }
 import ../wording
+import ./forms
 import ./street { Street }
 
 pub view Verdict() {
@@ -15,13 +17,14 @@ pub view Verdict() {
         <h1>{wording.headline(desk.chain, desk.plan)}</h1>
         <p>{wording.explanation(desk.chain, desk.today, desk.plan)}</p>
       </hgroup>
-      <PinButtons/>
+      <Buttons/>
     </header>
     <Street/>
   </section>
 }
 
-view PinButtons() {
+view Buttons() {
+  live is_full = desk.chain.households.size == max_households
   live has_loose_dates =
     desk.plan is not none and desk.chain.households[1..].any(it => it.pinned is none)
 
@@ -36,5 +39,13 @@ view PinButtons() {
         <Icon name={icons.pin}/>"Pin all dates"
       </button>
     }
+    <button
+      class.primary={desk.chain.sale_count() == 0}
+      disabled={@is_full}
+      on.click={forms.open(:new_household)}
+    >
+      <Icon name={icons.plus}/>
+      if @is_full { "Full at {max_households} households" } else { "Add household" }
+    </button>
   </div>
 }

@@ -1,0 +1,86 @@
+import test_tabs { css, open_tab }
+import ../model/helpers { easy_chain, stuck_chain }
+import ../page_helpers { headline, names, open_with }
+
+with test_tabs
+
+test "a chain is entered from nothing, and every field counts" {
+  tab = open_with(Chain { ..easy_chain(), households: [] })
+  expect headline(tab) == "Who’s in the chain?"
+  tab.click("Add household")
+  tab.type("Name", "Ann")
+  tab.type(css("#expiry"), "2027-03-05")
+  tab.click("Save")
+  expect tab.is_visible("Now add whoever is selling to Ann.")
+
+  tab.click("Add household")
+  tab.type("Name", "Cat")
+  tab.type(css("#notice"), "8")
+  tab.click("Save")
+  expect headline(tab) == "No plan works yet"
+
+  tab.click("Add household")
+  tab.type("Name", "Bob")
+  tab.type("Place in the chain", "Selling to Ann")
+  tab.type("Home they’re selling", "1 Birch Row")
+  tab.type("Sale price (£)", "200,000")
+  tab.type(css("#nights"), "4")
+  tab.click("Save")
+  expect names(tab) == ["Ann", "Bob", "Cat"]
+  expect headline(tab) == "Two moving days: Friday 5 March and Tuesday 9 March"
+  expect tab.texts(css(".payments tbody tr:has(td + td)")) == [
+    "1 Fri 5 Mar Ann Bob 1 Birch Row £200,000 Nothing",
+    "2 Tue 9 Mar Bob Cat Home of Cat — No. 1, held 4 nights",
+  ]
+}
+
+test "listed days can be the ones ruled out, or the only ones that suit" {
+  tab = open_with(easy_chain())
+  tab.click("Edit Bob")
+  tab.type("From", "2027-03-01")
+  tab.type("To (optional)", "2027-03-08")
+  tab.click("Add these days")
+  tab.type("From", "2027-03-11")  // This one is typed, but never added.
+  tab.click("Save")
+  expect headline(tab) == "Everyone moves on Tuesday 9 March 2027"
+
+  tab.click("Edit Bob")
+  tab.click("Remove Mon 1 Mar to Mon 8 Mar")
+  tab.type("When they can move", "Only on the days listed below")
+  tab.click("Save")
+  expect headline(tab) == "Everyone moves on Thursday 11 March 2027"
+}
+
+test "a mistake keeps the form open, and Cancel keeps nothing" {
+  tab = open_with(stuck_chain())
+  tab.click("Edit Dev")
+  tab.type(css("#notice"), "-1")
+  tab.click("Save")
+  tab.type(css("#notice"), "0")
+  tab.type("Name", "Ann")
+  tab.click("Save")
+  expect tab.has_text(css("dialog .alert"), "Another household has that name.")
+  tab.click("Cancel")
+  expect headline(tab) == "No plan works yet" and tab.is_disabled("Undo")
+  tab.click("Edit Dev")
+  expect tab.value(css("#notice")) == "8"
+}
+
+test "a household can be removed, and brought back" {
+  tab = open_with(stuck_chain())
+  tab.click("Edit Dev")
+  tab.click("Remove")
+  expect names(tab) == ["Ann", "Bob", "Cat"]
+  tab.click("Undo")
+  expect names(tab) == ["Ann", "Bob", "Cat", "Dev"]
+}
+
+test "a form doesn't save over another tab's change" {
+  (first, second) = (open_with(easy_chain()), open_tab("/"))
+  first.click("Edit Cat")
+  second.click("Edit Ann")
+  second.click("Remove")
+  first.click("Save")
+  expect first.has_text(css("dialog .alert"), "changed in another tab")
+  expect names(second) == ["Bob", "Cat", "Dev"]
+}
