@@ -1,4 +1,5 @@
 // Finds a completion date for a chain of home sales, and says who could give way if there's none.
+import widgets/dialog
 import widgets/shortcuts { Command }
 import widgets/toasts
 import widgets/tooltips
@@ -42,6 +43,7 @@ view Page() {
       }
     </main>
     <OpenForm/>
+    <dialog.ConfirmDialog/>
     <toasts.ToastList/>
     <tooltips.Tooltips/>
   </div>

@@ -25,8 +25,8 @@ var chosen_id = @store.value.last_opened
 // The suggestion that the calendar is trying out, while the pointer or the focus is on it.
 var previewed: Size? = none
 
-live matter = @store.value.find(@chosen_id)
-
+pub live matters = @store.value.matters
+pub live matter = @store.value.find(@chosen_id)
 pub live chain = @matter.chain
 pub live plan = planner.best_plan(@chain, @today)
 pub live goal = concessions.goal_for(@chain, @plan)
@@ -46,6 +46,22 @@ task follow_the_clock {
     await sleep(1m)
     if current_day() != @today { @today = current_day() }
   }
+}
+
+pub fn open(id: Int) {
+  if id != @chosen_id { @history.clear() }
+  @chosen_id = id
+  @store.change(it => it.last_opened = id)
+}
+
+pub fn blank_chain() -> Chain { Chain { name: "New chain", exchange: @today } }
+
+pub fn add(added: Chain) { open(@store.change(it => it.add(added))) }
+
+pub fn delete(id: Int) {
+  blank = blank_chain()
+  @store.change(it => it.remove(id, blank))
+  open(@matter.id)
 }
 
 fn save(take changed: Chain) {

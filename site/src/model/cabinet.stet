@@ -23,3 +23,16 @@ pub fn Cabinet.put(edit self, matter: Matter) {
     none => @matters.push(matter)
   }
 }
+
+// Returns the new matter's id.
+pub fn Cabinet.add(edit self, take chain: Chain) -> Int {
+  @matters.push(Matter { id: @next_id, chain })
+  @next_id += 1
+  @next_id - 1
+}
+
+// If this was the only matter, `blank` takes its place.
+pub fn Cabinet.remove(edit self, id: Int, take blank: Chain) {
+  if @matters.all(it => it.id == id) { _ = @add(blank) }
+  @matters.retain(it => it.id != id)
+}

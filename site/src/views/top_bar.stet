@@ -1,6 +1,7 @@
 import icons { Icon }
 import ../desk
 import ../wording
+import ./chain_menu { ChainMenu }
 import ./forms
 
 pub view TopBar() {
@@ -8,6 +9,7 @@ pub view TopBar() {
     <span class="brand">
       <Icon name={icons.key_round}/><span class="wide-only">"House Chain Moving Day"</span>
     </span>
+    <ChainMenu/>
     <button
       class="ghost details"
       data-tip="Change the chain’s name, dates or order"
