@@ -53,12 +53,12 @@ pub fn Chain.calendar(self) -> List<Day> { days.working_days(@exchange, @last_da
 
 pub fn Chain.has_pins(self) -> Bool { @households.any(household => household.pinned is not none) }
 
-pub fn Chain.pin(edit self, sale: Size, day: Day?) {
-  edit seller = @households[sale + 1]
+pub fn Chain.pin(edit self, sale: Size, day: Day?) { @households[sale + 1].pin(day) }
 
+fn Household.pin(edit self, day: Day?) {
   // A refusal to move one date says nothing about the next.
-  if seller.pinned != day { seller.refused.retain(topic => topic != :pin) }
-  seller.pinned = day
+  if @pinned != day { @refused.retain(topic => topic != :pin) }
+  @pinned = day
 }
 
 // Keeps the households at these positions, in this order. A date is agreed between a buyer and a
@@ -66,7 +66,7 @@ pub fn Chain.pin(edit self, sale: Size, day: Day?) {
 pub fn Chain.rearrange(edit self, positions: [Size]) {
   @households = positions.map(position => @households[position])
   for place, edit household in @households {
-    if place == 0 or positions[place - 1] + 1 != positions[place] { household.pinned = none }
+    if place == 0 or positions[place - 1] + 1 != positions[place] { household.pin(none) }
   }
 }
 

@@ -41,3 +41,10 @@ test "a refusal to move a date ends when another date is pinned" {
   chain.pin(0, march(8))
   expect chain.seller(0).refused == [:notice]
 }
+
+test "a refusal to move a date isn't put down to a new buyer" {
+  var chain = pinned_chain()
+  chain.households[2].refused = [:pin]
+  chain.remove(1)
+  expect chain.seller(0).refused.is_empty()
+}
