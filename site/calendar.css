@@ -1,7 +1,6 @@
 /* The calendar's views are in several files, so they share this sheet. */
 .calendar {
   --line: var(--primary);
-  --free: light-dark(#dcefdf, #22402f);
   --hatch: light-dark(#cfcabf, #4a463f);
   --danger-hatch: light-dark(#e8a79f, #7a3a34);
 

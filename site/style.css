@@ -7,6 +7,7 @@
   --font-heading: "Iowan Old Style", Charter, Georgia, "Liberation Serif", serif;
   --radius: 0.55rem;
   --paper: light-dark(#f6f3ec, #151412);
+  --free: light-dark(#dcefdf, #22402f);
   --kerb: light-dark(#a9bd9a, #4a5c44);
   --pinned: light-dark(#27346b, #b3c0f7);
   --trial: light-dark(#8a3fb0, #d3a2ee);

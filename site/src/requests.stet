@@ -42,15 +42,12 @@ pub fn at_present(chain: Chain, ask: Ask) -> Text {
   }
 }
 
-pub fn outcome(chain: Chain, suggestion: Suggestion) -> Text {
-  "{wording.headline(chain, suggestion.plan)}. {wording.gaps(chain, suggestion.plan) else ""}".trim()
-}
-
 // A suggestion as plain text, to paste into an email to the other conveyancers.
 pub fn message(chain: Chain, suggestion: Suggestion) -> Text {
   lines =
     suggestion.asks.map(ask => "- {who(chain, ask)}: {what(chain, ask)}. {at_present(chain, ask)}")
-  "Could the following be agreed?\n\n{lines.join("\n")}\n\nIf so: {outcome(chain, suggestion)}"
+  outcome = wording.summary(chain, suggestion.plan)
+  "Could the following be agreed?\n\n{lines.join("\n")}\n\nIf so: {outcome}"
 }
 
 pub table refusal(topic: Topic) -> Str {

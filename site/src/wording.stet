@@ -46,7 +46,7 @@ pub fn headline(chain: Chain, found: Plan?) -> Text {
   if chain.sale_count() == 0 { return "Who’s in the chain?" }
   plan = found else return "No plan works yet"
   (first, last) = (plan[0], plan[plan.size - 1])
-  match Set.of(plan).size {
+  match planner.day_count(plan) {
     1 => "Everyone moves on {full_date(first)}"
     2 => "Two moving days: {long_date(first)} and {long_date(last)}"
     count => "{count} moving days, from {long_date(first)} to {long_date(last)}"
@@ -74,7 +74,11 @@ pub fn explanation(chain: Chain, today: Day, found: Plan?) -> Text {
   "No single day {reason}, but the gap can be bridged. {who_rents}"
 }
 
-pub fn gaps(chain: Chain, plan: Plan) -> Text? {
+pub fn summary(chain: Chain, plan: Plan) -> Text {
+  "{headline(chain, plan)}. {gaps(chain, plan) else ""}".trim()
+}
+
+fn gaps(chain: Chain, plan: Plan) -> Text? {
   var parts = List<Text>()
   for position, household in chain.households {
     count = planner.nights_between(plan, position)

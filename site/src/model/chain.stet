@@ -4,10 +4,11 @@ import json { Json }
 import ./availability { Availability }
 import ./days { Day, LikelyDay }
 
-// Real chains are far shorter. This limit and the one on Weeks keep planning instant.
+// Real chains are far shorter. These limits keep planning quick.
 pub const max_households = 15
+pub const max_weeks = 26
 
-pub type Weeks = Int where 1 <= it <= 26, "Choose from 1 to 26 weeks."
+pub type Weeks = Int where 1 <= it <= max_weeks, "Choose from 1 to 26 weeks."
 pub type DayCount = Int where 0 <= it <= 365, "Enter a whole number from 0 to 365."
 pub type Pounds = Int where it >= 0
 

@@ -23,7 +23,7 @@ data Lead { asks: List<Ask>, spared: List<(Size, Topic)> }
 pub fn goal_for(chain: Chain, found: Plan?) -> Goal? {
   if chain.sale_count() == 0 { return none }
   plan = found else return :any_plan
-  if plan.first() == plan.last() { none } else { :one_day }
+  if planner.day_count(plan) == 1 { none } else { :one_day }
 }
 
 // The gentlest suggestion comes first. Each later one does without something that an earlier one

@@ -47,6 +47,8 @@ pub fn best_plan(chain: Chain, today: Day) -> Plan? {
   )
 }
 
+pub fn day_count(plan: [Day]) -> Size { Set.of(plan).size }
+
 // The nights that the household at this position spends between selling and buying.
 pub fn nights_between(plan: [Day], position: Size) -> Int {
   if 0 < position < plan.size { plan[position] - plan[position - 1] } else { 0 }

@@ -6,6 +6,8 @@ li, p { margin: 0 }
 .option { display: grid; align-content: start; gap: 0.45rem; padding: 0.7rem 0.8rem; border: 1px solid var(--border); border-radius: 0.65rem; break-inside: avoid }
 .option:hover, .option:focus-within { border-color: var(--trial) }
 
+.later { display: grid; justify-items: start; gap: 0.35rem; margin-bottom: 0.6rem; padding: 0.7rem 0.8rem; border-radius: 0.65rem; background: var(--free) }
+
 .request { position: relative }
 .request + .request { padding-top: 0.45rem; border-top: 1px dashed var(--border) }
 .request p { display: grid; overflow-wrap: anywhere }

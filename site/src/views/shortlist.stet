@@ -4,12 +4,15 @@ import widgets/toasts
 import ../desk
 import ../model/asks { Ask }
 import ../model/concessions { Suggestion }
+import ../model/horizon
 import ../requests
+import ../wording
 
 pub view Shortlist() {
   <section class="panel shortlist" tabindex="-1">
     <h2>"Who could give way"</h2>
     <p class="hint">{introduction()}</p>
+    <WaitLonger/>
     <ol>
       for at, suggestion in desk.suggestions key at { <Option at={at} suggestion={suggestion}/> }
     </ol>
@@ -41,6 +44,20 @@ action copy_message(text: Text) {
   }
 }
 
+view WaitLonger() {
+  live found = horizon.look_further(desk.chain, desk.today, desk.plan)
+
+  if @found is some(later) {
+    <div class="later">
+      <p><strong>"Nobody has to, if the chain can wait"</strong></p>
+      <p>{wording.summary(desk.chain, later.plan)}</p>
+      <button class="small screen-only" on.click={desk.change(it => it.weeks = later.weeks)}>
+        "Look {later.weeks} weeks ahead"
+      </button>
+    </div>
+  }
+}
+
 view Option(at: Size, suggestion: Suggestion) {
   <li
     class="option"
@@ -51,7 +68,7 @@ view Option(at: Size, suggestion: Suggestion) {
   >
     for i, ask in suggestion.asks key i { <Request ask={ask} option={at + 1}/> }
     <p class="outcome">
-      <Icon name={icons.corner_down_right}/>{requests.outcome(desk.chain, suggestion)}
+      <Icon name={icons.corner_down_right}/>{wording.summary(desk.chain, suggestion.plan)}
     </p>
     <div class="row screen-only">
       <button

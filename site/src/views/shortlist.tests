@@ -69,3 +69,13 @@ test "a request can be copied for an email" {
     If so: Everyone moves on Friday 5 March 2027.
     """
 }
+
+test "she's told when waiting would save asking anyone" {
+  var chain = easy_chain()
+  chain.households[1].notice_days = 25  // That ends on Good Friday.
+  tab = open_with(chain)
+  expect tab.texts(css(".later p + p")) == ["Everyone moves on Tuesday 30 March 2027."]
+  tab.click("Look 5 weeks ahead")
+  expect headline(tab) == "Everyone moves on Tuesday 30 March 2027"
+  expect tab.count(css(".later, .option")) == 0
+}
