@@ -31,12 +31,12 @@ main { display: grid; grid-template-columns: minmax(0, 1fr); gap: 1rem }
 
 .panel h2 { margin: 0; font: 700 1.35rem var(--font-heading) }
 .payments { --background: var(--card) }
-.loose-end { margin: 0 }
+main > .alert { margin: 0 }
 .hint { margin: 0.15rem 0 0.75rem; font-size: 0.875rem; color: var(--muted-foreground) }
 
 @media screen and (min-width: 75rem) {
   main { grid-template-columns: minmax(0, 1fr) 22.5rem }
-  .verdict, .loose-end, .payments { grid-column: 1 / -1 }
+  .verdict, main > .alert, .payments { grid-column: 1 / -1 }
 }
 
 .form-dialog { width: min(42rem, 100vw - 1.5rem); max-width: none }

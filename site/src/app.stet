@@ -32,6 +32,11 @@ view Page() {
   <div class="page" on.keydown={press(event)}>
     <TopBar/>
     <main>
+      if desk.is_unreadable {
+        <p class="alert danger" role="alert">
+          "The chains saved in this browser couldn’t be read, so this is the example."
+        </p>
+      }
       <Verdict/>
       for warning in wording.loose_ends(desk.chain) {
         <p class="alert warning loose-end">{warning}</p>

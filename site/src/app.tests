@@ -1,5 +1,6 @@
 import test_tabs { css, open_tab, wait }
-import ./model/helpers { easy_chain }
+import ./model/chain { Chain, Household, max_households, max_weeks }
+import ./model/helpers { easy_chain, march, stuck_chain }
 import ./page_helpers { dates, headline, open_with, pins }
 
 with test_tabs
@@ -48,4 +49,35 @@ test "a page that's left open overnight stops proposing yesterday" {
   expect headline(tab) == "Everyone moves on Monday 1 March 2027"
   wait(61m)
   expect headline(tab) == "Everyone moves on Tuesday 2 March 2027"
+}
+
+test "saved chains that can't be read aren't passed off as a first visit, or erased" {
+  tab = open_tab("/")
+  tab.store(:local, "chains", "damaged")
+  tab.reload()
+  expect tab.has_text(css(".alert"), "couldn’t be read")
+  tab.click("Pin all dates")
+  expect tab.stored(:local, "chains.unread") == "damaged"
+}
+
+test "the longest chain on the longest calendar can be put right" {
+  set_time_limit(2m)
+  var chain = Chain { name: "Long", exchange: march(1), weeks: max_weeks }
+  for n in 0..max_households {
+    chain.households.push(Household {
+      name: "H{n}",
+      notice_days: 12 * n,
+      mortgage_expiry: march(9),
+    })
+  }
+
+  tab = open_with(chain)
+  expect tab.is_disabled("Full at 15 households") and headline(tab) == "No plan works yet"
+  tab.click("Agreed: option 1")
+  expect tab.count(css(".street button.tag")) == 14
+}
+
+test "random use never breaks the page" {
+  set_time_limit(2m)
+  open_with(stuck_chain()).run_random_steps(60)
 }

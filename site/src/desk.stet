@@ -33,6 +33,7 @@ pub live goal = concessions.goal_for(@chain, @plan)
 pub live suggestions = @goal.map(it => concessions.shortlist(@chain, @today, it)) else []
 pub live preview: Suggestion? = @suggestions.get(try @previewed)
 pub live shown_plan = @preview?.plan else @plan else []
+pub live is_unreadable = @store.is_unreadable
 pub live can_undo = @history.can_undo()
 pub live can_redo = @history.can_redo()
 

@@ -42,7 +42,7 @@ pub fn series(items: [Text]) -> Text {
   "{items[..items.size - 1].join(", ")} and {items[items.size - 1]}"
 }
 
-pub fn headline(chain: Chain, found: Plan?) -> Text {
+pub fn headline(chain: Chain, found: read Plan?) -> Text {
   if chain.sale_count() == 0 { return "Who’s in the chain?" }
   plan = found else return "No plan works yet"
   (first, last) = (plan[0], plan[plan.size - 1])

@@ -98,3 +98,10 @@ test "the calendar can be worked by the keyboard" {
   expect marked(tab, "Ann", ".is-away") == [2] and pins(tab) == ["Mon 15 Mar"]
   expect tab.count(css(".cell[tabindex='0']")) == 1
 }
+
+test "the second half of a double click is ignored" {
+  tab = open_with(easy_chain())
+  tab.double_click("Bob, Tue 2 Mar: Free")
+  tab.double_click("1 Birch Row, Wed 3 Mar: Would also work")
+  expect marked(tab, "Bob", ".is-away") == [2] and pins(tab) == ["Wed 3 Mar"]
+}

@@ -4,6 +4,7 @@ import ../model/days { Day }
 import ../model/openings
 import ../wording { short_date }
 import ./brush
+import ./clicks { is_first_click }
 import ./cursor
 
 pub fn starts_week(calendar: [Day], column: Size) -> Bool {
@@ -35,7 +36,7 @@ pub view HouseholdRow(position: Size, calendar: List<Day>) {
         class.is-expired={obstacles.has(:expired)}
         aria-label="{household.name}, {short_date(day)}: {state}"
         on.pointerdown={brush.press(position, day, event)}
-        on.click={brush.toggle(position, day)}
+        on.click={if is_first_click(event) { brush.toggle(position, day) }}
       >
         <Thread
           day={day}
@@ -70,7 +71,7 @@ pub view SaleRow(sale: Size, calendar: List<Day>, pinnable: List<Day>) {
         day={day}
         class.new-week={starts_week(calendar, column)}
         aria-label="{wording.home(seller)}, {short_date(day)}: {state}"
-        on.click={desk.toggle_pin(sale, day)}
+        on.click={if is_first_click(event) { desk.toggle_pin(sale, day) }}
       >
         if seller.pinned == day {
           <i class="stop pinned"><Icon name={icons.pin}/></i>

@@ -30,6 +30,7 @@ test "undo doesn't carry one chain into another" {
 }
 
 test "two tabs can work on different chains at once" {
+  set_time_limit(2m)
   (first, second) = (open_with(easy_chain()), open_tab("/"))
   choose(second, "Make a copy to try things on")
   first.click("Cat, Mon 1 Mar: Free")

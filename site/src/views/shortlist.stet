@@ -7,6 +7,7 @@ import ../model/concessions { Suggestion }
 import ../model/horizon
 import ../requests
 import ../wording
+import ./clicks { is_first_click }
 
 pub view Shortlist() {
   <section class="panel shortlist" tabindex="-1">
@@ -30,9 +31,6 @@ fn introduction() -> Text {
     (some(:any_plan), true) => "There’s nothing left to ask for. Try looking further ahead, removing a pin, or going back to someone who has said no."
   }
 }
-
-// An answer brings another suggestion under the pointer, which a double click mustn't answer too.
-fn is_first_click(click: PointerEvent) -> Bool { click.click_count <= 1 }
 
 action copy_message(text: Text) {
   skip if running
