@@ -1,6 +1,6 @@
 /* The calendar's views are in several files, so they share this sheet. */
 .calendar {
-  --line: var(--primary);
+  --line: var(--primary-text);
   --hatch: light-dark(#cfcabf, #4a463f);
   --danger-hatch: light-dark(#e8a79f, #7a3a34);
 
@@ -35,7 +35,7 @@
     flex: 1 0 auto;
     display: grid;
     place-items: center;
-    width: 1.45rem;
+    width: 1.3rem;
     height: 2rem;
     min-height: 0;
     margin-left: 2px;
@@ -55,7 +55,7 @@
   .dates .cell { height: auto; margin-block: 1.25rem 0.25rem; padding-block: 0.15rem; font-size: 0.8125rem; line-height: 1.15 }
   .dates .cell small { font-size: 0.6875rem; color: inherit }
   .dates .moving { background: var(--line); color: var(--card) }
-  .month { position: absolute; bottom: calc(100% + 0.15rem); left: 0; font-weight: 700; color: var(--foreground) }
+  .month { position: absolute; bottom: calc(100% + 0.15rem); left: 0; font-size: 0.6875rem; font-weight: 700; color: var(--muted-foreground) }
 
   .slot { background: var(--free) }
   .is-notice { background: repeating-linear-gradient(135deg, var(--hatch) 0 1.5px, var(--paper) 0 6px) }
@@ -70,7 +70,7 @@
   .wait { inset: calc(50% - 4px) -8px; border-radius: 4px; background: var(--bridge) }
   .wait.begins { left: calc(50% - 4px) }
   .wait.ends { right: calc(50% - 4px) }
-  .opening { width: 0.6rem; height: 0.6rem; border: 2px solid var(--primary); border-radius: 50% }
+  .opening { width: 10px; height: 10px; border: 2px solid var(--primary-text); border-radius: 50% }
   &.trial .days .opening { visibility: hidden }
 
   .stop { z-index: 2; display: grid; place-items: center; width: 1.45rem; height: 1.45rem; border-radius: 50%; background: var(--line); color: var(--card) }
@@ -82,5 +82,17 @@
   .swatch { position: relative; display: grid; place-items: center; width: 1.1rem; height: 1.1rem; border-radius: 3px; line-height: 1 }
   .swatch .wait { inset-inline: 0 }
 
-  @media (max-width: 40rem) { .scroller { --label-width: 7.5rem } }
+  @media screen and (max-width: 40rem) {
+    .scroller { --label-width: 8.75rem }
+    .label strong { font-size: 0.8125rem }
+  }
+
+  /* Paper can't scroll, so the days shrink to fit it. */
+  @media print {
+    .hint { display: none }
+    .scroller { --label-width: 9rem; overflow: visible }
+    .days { min-width: 0 }
+    .cell { width: 0 }
+    .household .cell, .completion .cell { height: 1.8rem }
+  }
 }

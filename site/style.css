@@ -30,7 +30,8 @@ main { display: grid; grid-template-columns: minmax(0, 1fr); gap: 1rem }
 }
 
 .panel h2 { margin: 0; font: 700 1.35rem var(--font-heading) }
-.payments { --background: var(--card) }
+.payments :is(table, tr, th, td) { background: var(--card) }
+.payments td { white-space: normal }
 main > .alert { margin: 0 }
 .hint { margin: 0.15rem 0 0.75rem; font-size: 0.875rem; color: var(--muted-foreground) }
 
@@ -45,3 +46,9 @@ main > .alert { margin: 0 }
 .fields { display: grid; grid-template-columns: repeat(auto-fit, minmax(9rem, 1fr)); align-items: start; gap: 0.75rem }
 .fields.range { align-items: end }
 .spans { outline: none }
+
+@media print {
+  html, body { background: none; print-color-adjust: exact }
+  .screen-only { display: none !important }
+  .panel { break-inside: avoid }
+}

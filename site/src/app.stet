@@ -6,6 +6,7 @@ import widgets/tooltips
 import ./desk
 import ./views/calendar { Calendar }
 import ./views/forms { OpenForm }
+import ./views/guide { Guide }
 import ./views/payment_table { PaymentTable }
 import ./views/shortlist { Shortlist }
 import ./views/top_bar { TopBar }
@@ -47,6 +48,7 @@ view Page() {
         <PaymentTable/>
       }
     </main>
+    <Guide/>
     <OpenForm/>
     <dialog.ConfirmDialog/>
     <toasts.ToastList/>

@@ -81,3 +81,12 @@ test "random use never breaks the page" {
   set_time_limit(2m)
   open_with(stuck_chain()).run_random_steps(60)
 }
+
+test "on a phone the page fits, and the calendar opens at the plan" {
+  tab = open_tab("/")
+  tab.resize(390, 800)
+  tab.reload()
+  wait(1s)
+  expect not tab.overflows_horizontally(css("html"))
+  expect 150.0 < tab.bounding_boxes(css(".moving"))[0].x < 340.0
+}

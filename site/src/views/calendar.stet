@@ -1,5 +1,6 @@
 // A column for each working day, with a row for each household and each sale. The plan runs down
 // it as a line, which steps sideways wherever someone is between homes.
+import page
 import ../desk
 import ../model/days { Day }
 import ../model/openings { Obstacle }
@@ -11,6 +12,16 @@ import ./calendar_rows { HouseholdRow, SaleRow, starts_week }
 pub view Calendar() {
   live calendar = desk.chain.calendar()
   live pinnable = openings.pinnable_days(desk.chain, desk.today)
+
+  task follow_the_plan {
+    restart on desk.shown_plan
+
+    // The calendar holds still while she's working in it.
+    await next_draw()
+    if Window.find("#calendar:hover, #calendar :focus-visible", "id").is_empty() {
+      reveal_first_moving_day()
+    }
+  }
 
   <section
     class="panel calendar"
@@ -39,6 +50,16 @@ pub view Calendar() {
   </section>
 }
 
+fn reveal_first_moving_day() {
+  frame = page.rect("#calendar") else return
+  whole = page.rect("#calendar .days") else return
+  labels = page.rect("#calendar .label") else return
+  day = page.rect("#calendar .moving") else return
+  if day.x >= frame.x + labels.width and day.x + day.width <= frame.x + frame.width { return }
+  left = day.x - whole.x - labels.width - 2.0 * day.width
+  Window.scroll("calendar", left.to_int_clamped(0, 100_000), 0)
+}
+
 view Dates(calendar: List<Day>) {
   <div class="lane dates" role="row">
     <div class="label" role="columnheader"><small>"Working days"</small></div>
@@ -52,7 +73,9 @@ view Dates(calendar: List<Day>) {
         role="columnheader"
         aria-label={wording.long_date(day)}
       >
-        if is_new_month { <span class="month">{wording.month(day)[..3]}</span> }
+        if is_new_month or starts_week(calendar, column) {
+          <span class="month">{wording.month(day)[..3]}</span>
+        }
         <small>{wording.weekday(day)[..1]}</small>
         <b>"{days.date(day).day}"</b>
       </div>

@@ -6,3 +6,7 @@ header { display: flex; align-items: center; gap: clamp(0.4rem, 2vw, 1.25rem); p
 @media screen and (max-width: 56rem) {
   .details span { position: absolute; width: 1px; overflow: hidden; clip-path: inset(50%) }
 }
+
+@media print {
+  .brand span { display: none }
+}

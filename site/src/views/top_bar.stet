@@ -39,6 +39,14 @@ pub view TopBar() {
       >
         <Icon name={icons.redo_2}/>
       </button>
+      <button
+        class="ghost icon wide-only"
+        aria-label="Print"
+        data-tip="Print"
+        on.click={Window.print()}
+      >
+        <Icon name={icons.printer}/>
+      </button>
     </div>
   </header>
 }

@@ -11,5 +11,5 @@
 
 header { display: flex; flex-wrap: wrap; align-items: start; gap: 0.75rem 1.5rem; margin: 0; padding: 1.25rem 1.5rem 0 }
 hgroup { flex: 1 1 26rem }
-h1 { margin: 0; font-size: clamp(1.35rem, 2.4vw, 1.9rem); line-height: 1.2 }
+h1 { margin: 0; font-size: clamp(1.35rem, 2.4vw, 1.9rem); line-height: 1.2; text-wrap: wrap }
 p { margin: 0.3rem 0 0; font-size: 1rem; color: var(--foreground) }
