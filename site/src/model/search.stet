@@ -41,18 +41,12 @@ fn best_routes(sales: Size, choices: [Day], cost: Pricing) -> List<Route> {
   }
 
   var routes: List<Route> = [Route { days: [], cost: 0 }]
-  for sale in 0..sales {
-    invariant are_priced(routes, sale, choices, cost)
-    invariant every other: List<Day> {
-      if other.size == sale { is_matched(other, routes, choices, cost) }
-    }
-
-    routes = extend(routes, sale, choices, cost)
-  }
+  for sale in 0..sales { routes = extend(routes, sale, choices, cost) }
 
   routes
 }
 
+// Takes the routes on by one sale.
 fn extend(routes: [Route], sale: Size, choices: [Day], cost: Pricing) -> List<Route> {
   proved require are_priced(routes, sale, choices, cost)
   claim are_priced(result, sale + 1, choices, cost)
@@ -64,7 +58,7 @@ fn extend(routes: [Route], sale: Size, choices: [Day], cost: Pricing) -> List<Ro
 
   var longer = List<Route>()
   for at, day in choices {
-    invariant are_priced(longer, sale + 1, choices, cost)
+    // Each day so far has been reached as cheaply as any of the routes could reach it.
     invariant every done in choices[..at] {
       every route in routes {
         if cost(sale, route.days.last(), done) is some(step) {

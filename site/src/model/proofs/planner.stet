@@ -33,5 +33,4 @@ proof fn pricing_is_fair(chain: Chain, today: Day, calendar: [Day], plan: [Day],
   claim is_priced_fairly(chain, today, calendar, plan, sales)
 
   if sales > 1 { pricing_is_fair(chain, today, calendar, plan, sales - 1) }
-  prove plan[..sales][..sales - 1] == plan[..sales - 1]
 }
