@@ -85,3 +85,17 @@ test "suggestions work, ask nothing needless, and are found whenever there are a
     if possible.any(ask => is_enough(chain, today, goal, [ask])) { expect found[0].asks.size == 1 }
   }
 }
+
+test "agreed dates that work aren't reopened for the sake of a single day" {
+  var chain = easy_chain()
+  chain.households[1].max_nights = 3
+  chain.pin(0, march(5))
+  chain.pin(1, march(8))
+  expect shortlist(chain, march(1), :one_day).is_empty()
+}
+
+test "a pin that's left outside the calendar is moved to the nearest day inside it" {
+  var chain = easy_chain()
+  chain.pin(0, march(22))
+  expect shortlist(chain, march(1), :any_plan) == [one(1, :move_pin_to(march(15)), [15, 15, 15])]
+}

@@ -1,6 +1,7 @@
 import test_tabs { BrowserTab, css }
 import ../model/helpers { away_on, easy_chain, march, only_on, stuck_chain }
 import ../page_helpers { dates, headline, open_with, pins }
+import ../model/chain
 
 with test_tabs
 
@@ -104,4 +105,19 @@ test "the second half of a double click is ignored" {
   tab.double_click("Bob, Tue 2 Mar: Free")
   tab.double_click("1 Birch Row, Wed 3 Mar: Would also work")
   expect marked(tab, "Bob", ".is-away") == [2] and pins(tab) == ["Wed 3 Mar"]
+}
+
+test "the rows and columns are labelled, and only days before today are past" {
+  tab = open_with(chain.Chain { ..easy_chain(), exchange: march(1) - 4, weeks: 1 })
+  expect tab.texts(css(".dates .cell")) == ["Feb T 25", "F 26", "Mar M 1", "T 2", "W 3", "T 4"]
+  expect tab.texts(css(".dates .past b")) == ["25", "26"]
+  expect tab.count(css(".household .past")) == 8
+  expect tab.texts(css(".completion .label")) == ["↓ 1 Birch Row", "↓ 2 Cedar Way", "↓ 3 Dock Lane"]
+  expect tab.is_visible("1 Birch Row, Fri 26 Feb: Past")
+}
+
+test "once a suggestion is agreed, the calendar shows the real plan and not the next suggestion" {
+  tab = open_with(stuck_chain())
+  tab.press_in("Agreed: option 1", "enter")
+  expect tab.texts(css(".moving b")) == ["5", "9"] and tab.count(css(".trial")) == 0
 }
