@@ -14,7 +14,12 @@ pub fn of(year: Int, month: Int, day: Int) -> Day {
   (Date.of(year, month, day) else panic("there's no such date")).day_number()
 }
 
-pub fn is_working_day(day: Day) -> Bool { date(day).weekday() <= 5 and not is_bank_holiday(day) }
+pub fn is_working_day(day: Day) -> Bool {
+  // It's never a Saturday or a Sunday, the first of which were days 2 and 3.
+  claim if day.floor_mod(7) is 2 | 3 { not result }
+
+  date(day).weekday() <= 5 and not is_bank_holiday(day)
+}
 
 pub fn working_days(first: Day, last: Day) -> List<Day> {
   claim every day in result { first <= day <= last and is_working_day(day) }

@@ -1,3 +1,5 @@
+import ./slow_calendar { open_days_between }
+
 fn holidays(year: Int) -> Text {
   date(of(year, 1, 1))
     .through(date(of(year, 12, 31)))
@@ -13,6 +15,13 @@ test "the bank holidays are the published ones" {
   expect holidays(2028) == "3/1 14/4 17/4 1/5 29/5 28/8 25/12 26/12"
   expect holidays(2016) == "1/1 25/3 28/3 2/5 30/5 29/8 26/12 27/12"
   expect holidays(2017) == "2/1 14/4 17/4 1/5 29/5 28/8 25/12 26/12"
+}
+
+test "the working days match the slow calendar's, in every year that a chain can reach" {
+  for year in 2000..=2100 {
+    (first, last) = (of(year, 1, 1), of(year, 12, 31))
+    expect working_days(first, last) == open_days_between(first, last)
+  }
 }
 
 test "working days include both ends, and skip the Easter weekend" {
