@@ -1,5 +1,5 @@
 import ./helpers { away_on, easy_chain, march, stuck_chain }
-import ./slow_model { open_days, small_chain, working_plans }
+import ./slow_model { open_days, small_case, working_plans }
 
 fn one(who: Size, change: asks.Change, dates: [Int]) -> Suggestion {
   Suggestion { asks: [Ask { who, change }], plan: dates.map(march) }
@@ -51,8 +51,8 @@ fn is_enough(chain: Chain, today: Day, goal: Goal, wanted: [Ask]) -> Bool {
 
 // Everything that could be asked, short of moving a pin. Granting them all gives the most room.
 fn possible_asks(chain: Chain) -> List<Ask> {
-  changes = open_days.map(day => asks.Change.move_on(day))
-    + [:cut_notice_to(0), :rent_for(7), :extend_offer_to(march(8))]
+  changes = open_days(chain).map(day => asks.Change.move_on(day))
+    + [:cut_notice_to(0), :rent_for(14), :extend_offer_to(chain.exchange + 14)]
   chain.positions()
     .flat_map(who => changes.map(change => Ask { who, change }))
     .filter(ask => not ask.is_refused(chain))
@@ -62,12 +62,7 @@ test "suggestions work, ask nothing needless, and are found whenever there are a
   set_time_limit(2m)
   goal = each(Goal.any_plan, Goal.one_day)
   for seed in 0..300 {
-    today = march(1 + seed % 2)
-    var chain = small_chain(seed)
-    for who, edit household in chain.households {
-      household.refused = Topic.all.filter(topic => (seed + who + Int(topic)) % 4 == 0)
-    }
-
+    (chain, today) = small_case(seed)
     if is_enough(chain, today, goal, []) { continue }
     found = shortlist(chain, today, goal)
     for suggestion in found {

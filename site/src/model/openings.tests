@@ -1,15 +1,14 @@
-import ./helpers { march }
-import ./slow_model { open_days, small_chain, working_plans }
+import ./slow_model { open_days, small_case, working_plans }
 
 test "a day is pinnable just if some plan has the sale on it, once its own pin is lifted" {
-  for seed in 0..200 {
-    (chain, today) = (small_chain(seed), march(1 + seed % 2))
+  for seed in 0..400 {
+    (chain, today) = small_case(seed)
     found = pinnable_days(chain, today)
     for sale in 0..chain.sale_count() {
       var loose = copy chain
       loose.households[sale + 1].pinned = none
       plans = working_plans(loose, today)
-      expect found[sale] == open_days.filter(day => plans.any(plan => plan[sale] == day))
+      expect found[sale] == open_days(chain).filter(day => plans.any(plan => plan[sale] == day))
     }
   }
 }

@@ -1,5 +1,5 @@
 import ./helpers { away_on, easy_chain, march, only_on }
-import ./slow_model { small_chain, working_plans }
+import ./slow_model { small_case, working_plans }
 
 fn dates(chain: Chain, today: Int = 1) -> List<Int>? {
   (try best_plan(chain, march(today))).map(day => Int(days.date(day).day))
@@ -73,20 +73,21 @@ fn rank(plan: [Day]) -> (Int, Int, Int) {
 }
 
 test "the plan has the fewest days, then the fewest nights, then the soonest end" {
-  var split = 0, stuck = 0
-  for seed in 0..600 {
-    (chain, today) = (small_chain(seed), march(1 + seed % 2))
+  var split = 0, stuck = 0, under_way = 0
+  for seed in 0..1200 {
+    (chain, today) = small_case(seed)
     plans = working_plans(chain, today)
     found = best_plan(chain, today)
     expect found.map(plan => rank(plan)) == plans.map(plan => rank(plan)).min()
     if found is some(plan) {
       expect plans.has(plan)
       if rank(plan).0 > 1 { split += 1 }
+      if plan[0] < today { under_way += 1 }
     } else {
       stuck += 1
     }
   }
 
   // The sample has to have every kind of chain in it.
-  expect split >= 15 and 100 <= stuck <= 400
+  expect split >= 30 and 200 <= stuck <= 800 and under_way >= 30
 }

@@ -4,7 +4,8 @@ import ./days { Day }
 pub fn open_days_between(first: Day, last: Day) -> List<Day> {
   var closed = Set<Day>()
   for year in days.date(first).year..=days.date(last).year { closed.extend(bank_holidays(year)) }
-  List.filled_by(last - first + 1, offset => Day(first + offset))
+  List
+    .filled_by(last - first + 1, offset => Day(first + offset))
     .filter(day => not is_weekend(day) and not closed.has(day))
 }
 

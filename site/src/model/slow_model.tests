@@ -1,56 +1,104 @@
-// A slow and obvious version of the rules, which tries every plan for a small chain.
+// A slow and obvious version of the rules, which tries every plan for a small chain. It calls none
+// of the code that it checks.
 import random
-import ./chain { Chain, Household }
+import ./availability { Availability }
+import ./chain { Chain, Household, Topic }
 import ./days { Day }
-import ./helpers { away_on, march, only_on }
+import ./slow_calendar { open_days_between }
 
-pub const open_days: List<Day> = [1, 2, 3, 4, 5, 8].map(march)
+const exchanges: List<Day> = [
+  days.of(2027, 3, 1),    // An ordinary Monday.
+  days.of(2027, 3, 23),   // Just before Easter.
+  days.of(2027, 5, 1),    // A Saturday, before a bank holiday.
+  days.of(2027, 8, 23),   // A week before a bank holiday.
+  days.of(2027, 12, 22),  // Christmas and New Year both fall at weekends.
+  days.of(2028, 2, 24),   // Just before a leap day.
+]
 
-// From two to five households, with enough trouble that about half of these chains have no plan.
-pub fn small_chain(seed: Int) -> Chain {
+// A chain of two to five households and a day to look at it on, which is anywhere from before
+// exchange to after the calendar has ended. Over half of these have no plan.
+pub fn small_case(seed: Int) -> (Chain, Day) {
   var rng = random.new(seed)
-  var chain = Chain { name: "Small", exchange: march(1), weeks: 1 }
+  exchange = exchanges[rng.below(exchanges.size)]
+  var chain = Chain { name: "Small", exchange, weeks: 1 + rng.below(2) }
+  (open, length) = (open_days(chain), 7 * chain.weeks)
   for position in 0..2 + rng.below(4) {
     var household = Household { name: "H{position}" }
-    busy = [1, 2, 3, 4, 5, 8].filter(_ => rng.below(4) == 0)
-    free = [1, 2, 3, 4, 5, 8].filter(day => not busy.has(day))
-    household.availability = if rng.below(2) == 0 { away_on(busy) } else { only_on(free) }
-    household.max_nights = rng.below(7)
-    if rng.below(4) == 0 { household.notice_days = rng.below(9) }
-    if rng.below(4) == 0 { household.mortgage_expiry = march(1) + rng.below(9) - 1 }
-    if rng.below(6) == 0 { household.pinned = march(1 + rng.below(9)) }
+    busy = open.filter(_ => rng.below(4) == 0)
+    household.availability = if rng.below(2) == 0 {
+      Availability { basis: :any_day_except, listed: Set.of(busy) }
+    } else {
+      Availability { basis: :only_on, listed: Set.of(open.filter(day => not busy.has(day))) }
+    }
+
+    household.max_nights = rng.below(8)
+    household.refused = Topic.all.filter(_ => rng.below(4) == 0)
+    if rng.below(4) == 0 { household.notice_days = rng.below(length + 2) }
+    if rng.below(4) == 0 {
+      household.mortgage_expiry = exchange - 1 + rng.below(length + 3)
+    }
+
+    if rng.below(6) == 0 { household.pinned = exchange - 1 + rng.below(length + 3) }
     chain.households.push(household)
   }
 
-  chain
+  today: Day = exchange - 1 + rng.below(if rng.below(2) == 0 { 3 } else { length + 3 })
+
+  // In some chains the first sale has just completed.
+  if rng.below(3) == 0 and open.last_where(day => day < today) is some(day) {
+    chain.households[1].pinned = day
+  }
+
+  (chain, today)
+}
+
+pub fn open_days(chain: Chain) -> List<Day> {
+  open_days_between(chain.exchange, chain.exchange + 7 * chain.weeks)
 }
 
 pub fn working_plans(chain: Chain, today: Day) -> List<List<Day>> {
+  conceivable_plans(chain, today).filter(plan => objections(chain, plan).is_empty())
+}
+
+// The plans that would work if everyone gave way on everything. Money still moves in order, a
+// completed sale stays where it is, and nothing else happens in the past.
+pub fn conceivable_plans(chain: Chain, today: Day) -> List<List<Day>> {
+  open = open_days(chain)
   var plans: List<List<Day>> = [[]]
-  for _ in 1..chain.households.size {
+  for seller in chain.households[1..] {
+    is_completed = seller.pinned is some(pinned) and pinned < today
+    choices = open.filter(day => if is_completed { seller.pinned == day } else { day >= today })
     plans = plans.flat_map(
-      plan => open_days.filter(day => plan.all(it => it <= day)).map(day => plan + [day])
+      plan => choices.filter(day => plan.all(it => it <= day)).map(day => plan + [day])
     )
   }
 
-  plans.filter(plan => chain.positions().all(position => is_content(chain, today, plan, position)))
+  plans
 }
 
-fn is_content(chain: Chain, today: Day, plan: [Day], position: Int) -> Bool {
-  household = chain.households[position]
-  (sells, buys) = (plan.get(position - 1), plan.get(position))
-  for event in [sells, buys] {
-    day = event else continue
-    is_listed = household.availability.listed.has(day)
-    if is_listed == (household.availability.basis is :any_day_except) { return false }
-    if day < chain.exchange + household.notice_days { return false }
+// Who would object to this plan, and about what. A household objects to each day that it's away.
+pub fn objections(chain: Chain, plan: [Day]) -> List<(Size, Topic)> {
+  var found = List<(Size, Topic)>()
+  for who, household in chain.households {
+    (sells, buys) = (plan.get(who - 1), plan.get(who))
+    first = sells else buys else continue
+    last = buys else first
+    if is_away(household, first) { found.push((who, :dates)) }
+    if last != first and is_away(household, last) { found.push((who, :dates)) }
+    if first < chain.exchange + household.notice_days { found.push((who, :notice)) }
+    if last > first + household.max_nights { found.push((who, :renting)) }
+    if buys is some(bought) and household.mortgage_expiry is some(expiry) and bought > expiry {
+      found.push((who, :mortgage))
+    }
+
+    if sells is some(sold) and household.pinned is some(pinned) and pinned != sold {
+      found.push((who, :pin))
+    }
   }
 
-  if sells is some(sold) {
-    if household.pinned is none and sold < today { return false }
-    if household.pinned is some(pinned) and pinned != sold { return false }
-    if buys is some(bought) and bought > sold + household.max_nights { return false }
-  }
+  found
+}
 
-  not (buys is some(bought) and household.mortgage_expiry is some(expiry) and bought > expiry)
+fn is_away(household: Household, day: Day) -> Bool {
+  household.availability.listed.has(day) == (household.availability.basis is :any_day_except)
 }
