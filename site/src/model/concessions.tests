@@ -1,5 +1,5 @@
 import ./helpers { away_on, easy_chain, march, stuck_chain }
-import ./slow_model { open_days, small_case, working_plans }
+import ./slow_model { conceivable_plans, objections, open_days, small_case, working_plans }
 
 fn one(who: Size, change: asks.Change, dates: [Int]) -> Suggestion {
   Suggestion { asks: [Ask { who, change }], plan: dates.map(march) }
@@ -61,7 +61,7 @@ fn possible_asks(chain: Chain) -> List<Ask> {
 test "suggestions work, ask nothing needless, and are found whenever there are any" {
   set_time_limit(2m)
   goal = each(Goal.any_plan, Goal.one_day)
-  for seed in 0..300 {
+  for seed in 0..1000 {
     (chain, today) = small_case(seed)
     if is_enough(chain, today, goal, []) { continue }
     found = shortlist(chain, today, goal)
@@ -78,6 +78,60 @@ test "suggestions work, ask nothing needless, and are found whenever there are a
     }
 
     if possible.any(ask => is_enough(chain, today, goal, [ask])) { expect found[0].asks.size == 1 }
+  }
+}
+
+// The pins that would be moved, and then all of the asks.
+fn upheaval(topics: [Topic]) -> (Int, Int) { (topics.count(topic => topic is :pin), topics.size) }
+
+// The upheaval of each plan that meets the goal, and that nobody has already said no to.
+fn ways_out(chain: Chain, today: Day, goal: Goal) -> List<(Int, Int)> {
+  conceivable_plans(chain, today).filter_map(plan => {
+    against = objections(chain, plan)
+    topics = against.map(((_, topic)) => topic)
+    if against.any(((who, topic)) => chain.households[who].refused.has(topic)) { return none }
+    if goal is :one_day and (Set.of(plan).size > 1 or topics.has(:pin)) { return none }
+    upheaval(topics)
+  })
+}
+
+test "any way out is found, even by moving a pin, and the fewest pins and asks come first" {
+  set_time_limit(2m)
+  var only_by_pin = 0, only_by_pin_under_way = 0, hopeless = 0
+  for seed in 0..4000 {
+    (chain, today) = small_case(seed)
+    for goal in Goal.all {
+      least = ways_out(chain, today, goal).min()
+      found = shortlist(chain, today, goal)
+      upheavals = found.map(it => upheaval(it.asks.map(ask => ask.topic())))
+      expect upheavals.first() == if least == (0, 0) { none } else { least }
+      expect upheavals == upheavals.sorted()
+      if least is none { hopeless += 1 }
+      if least is some((pins, _)) and pins > 0 {
+        only_by_pin += 1
+        if found[0].plan[0] < today { only_by_pin_under_way += 1 }
+      }
+    }
+  }
+
+  // The sample has to have every kind of chain in it.
+  expect only_by_pin >= 100 and only_by_pin_under_way >= 10 and hopeless >= 100
+}
+
+test "a suggestion asks just those who would object to its plan, and isn't repeated" {
+  set_time_limit(2m)
+  goal = each(Goal.any_plan, Goal.one_day)
+  for seed in 0..2000 {
+    (chain, today) = small_case(seed)
+    var earlier = List<List<(Size, Topic)>>()
+    for suggestion in shortlist(chain, today, goal) {
+      asked = suggestion.asks.map(ask => (ask.who, ask.topic()))
+      expect conceivable_plans(chain, today).has(suggestion.plan)
+      expect asked.sorted_by(((who, topic)) => (who, Int(topic)))
+        == objections(chain, suggestion.plan)
+      expect not earlier.any(others => others.all(other => asked.has(other)))
+      earlier.push(asked)
+    }
   }
 }
 
