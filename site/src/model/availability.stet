@@ -14,15 +14,27 @@ pub fn Availability.is_free(self, day: Day) -> Bool { @listed.has(day) == (@basi
 pub fn Availability.set_free(edit self, day: Day, is_free: Bool) {
   claim @is_free(day) == is_free
   claim every other: Day { other == day or @is_free(other) == (old self).is_free(other) }
+  claim @basis == old @basis
 
   if is_free == (@basis is :only_on) { @listed.add(day) } else { @listed.swap_remove(day) }
 }
 
 pub fn Availability.list(edit self, span: Span) {
+  claim @basis == old @basis
+  claim every day: Day {
+    is_added = span.first <= day <= span.last and days.is_working_day(day)
+    @listed.has(day) == ((old @listed).has(day) or is_added)
+  }
+
   @listed.extend(days.working_days(span.first, span.last))
 }
 
 pub fn Availability.unlist(edit self, span: Span) {
+  claim @basis == old @basis
+  claim every day: Day {
+    @listed.has(day) == ((old @listed).has(day) and not (span.first <= day <= span.last))
+  }
+
   @listed.retain(day => day < span.first or day > span.last)
 }
 

@@ -2,6 +2,7 @@
 import ./chain { Chain }
 import ./days { Day }
 import ./planner { fits }
+import ./rules
 
 pub table Obstacle | label: Str {
   away             | "Unavailable"
@@ -10,6 +11,14 @@ pub table Obstacle | label: Str {
 }
 
 pub fn obstacles(chain: Chain, position: Size, day: Day) -> List<Obstacle> {
+  require position < chain.households.size
+
+  // A day is shown as free just when the rules would let this household move on it.
+  claim result.is_empty()
+    == (rules.suits(chain, chain.households[position], day)
+      and (position == chain.households.size - 1
+        or rules.is_offer_valid(chain.households[position], day)))
+
   household = chain.households[position]
   Obstacle.all.filter(obstacle => match obstacle {
     :away => not household.availability.is_free(day)

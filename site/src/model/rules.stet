@@ -16,7 +16,7 @@ pub spec fn sale_works(chain: Chain, today: Day, plan: [Day], sale: Int) -> Bool
 
   // No purchase comes before the money that it depends on, or after its mortgage offer expires.
   is_funded = sale == 0 or plan[sale - 1] <= day
-  is_offer_valid = if buyer.mortgage_expiry is some(expiry) { day <= expiry } else { true }
+  is_in_time = is_offer_valid(buyer, day)
 
   // Nobody is left between homes for longer than they've agreed to be.
   is_gap_agreed = sale == 0 or day - plan[sale - 1] <= buyer.max_nights
@@ -25,7 +25,7 @@ pub spec fn sale_works(chain: Chain, today: Day, plan: [Day], sale: Int) -> Bool
   is_date_allowed = if seller.pinned is some(pinned) { day == pinned } else { day >= today }
 
   is_funded
-    and is_offer_valid
+    and is_in_time
     and is_gap_agreed
     and is_date_allowed
     and is_in_calendar(chain, day)
@@ -33,12 +33,24 @@ pub spec fn sale_works(chain: Chain, today: Day, plan: [Day], sale: Int) -> Bool
     and suits(chain, seller, day)
 }
 
+pub spec fn is_offer_valid(buyer: Household, day: Day) -> Bool {
+  if buyer.mortgage_expiry is some(expiry) { day <= expiry } else { true }
+}
+
 pub spec fn is_in_calendar(chain: Chain, day: Day) -> Bool {
   chain.exchange <= day <= chain.exchange + 7 * chain.weeks and days.is_working_day(day)
 }
 
 pub spec fn suits(chain: Chain, household: Household, day: Day) -> Bool {
-  household.availability.is_free(day) and day >= chain.exchange + household.notice_days
+  is_available(household, day) and day >= chain.exchange + household.notice_days
+}
+
+// This mustn't call Availability.is_free, or a slip there would change the rule with the code.
+pub spec fn is_available(household: Household, day: Day) -> Bool {
+  match household.availability.basis {
+    :any_day_except => not household.availability.listed.has(day)
+    :only_on => household.availability.listed.has(day)
+  }
 }
 
 // How many of the buyers in the first `sales` sales spend a night between homes.
