@@ -1,7 +1,8 @@
 // The things that a household can be asked to give up, and which of them a date would need.
-import ./chain { Chain, DayCount, Topic }
+import ./chain { Chain, DayCount, Household, Topic }
 import ./days { Day }
 import ./planner
+import ./rules { is_available }
 
 pub type Change =
   | move_on(Day)
@@ -23,18 +24,87 @@ pub fn Ask.topic(self) -> Topic {
   }
 }
 
-pub fn Ask.is_refused(self, chain: Chain) -> Bool { chain.households[@who].refused.has(@topic()) }
+pub fn Ask.is_refused(self, chain: Chain) -> Bool {
+  require @who < chain.households.size
+  claim result == has_said_no(chain.households[@who], @change)
+
+  chain.households[@who].refused.has(@topic())
+}
+
+// This mustn't call is_refused or topic, or a slip there would change the rule with the code.
+pub spec fn has_said_no(household: Household, change: Change) -> Bool {
+  match change {
+    :move_on(_) => household.refused.has(:dates)
+    :cut_notice_to(_) => household.refused.has(:notice)
+    :rent_for(_) => household.refused.has(:renting)
+    :extend_offer_to(_) => household.refused.has(:mortgage)
+    :move_pin_to(_) => household.refused.has(:pin)
+  }
+}
+
+// The household at `who` has given just what it was asked for, and all else about it is the same.
+pub spec fn has_given(asks: [Ask], who: Size, before: Household, after: Household) -> Bool {
+  are_days_right = every day: Day {
+    is_available(after, day)
+      == (is_available(before, day) or asks.has(Ask { who, change: :move_on(day) }))
+  }
+
+  is_notice_right = if any ask in asks { ask.who == who and ask.change is :cut_notice_to(_) } {
+    asks.has(Ask { who, change: :cut_notice_to(after.notice_days) })
+  } else {
+    after.notice_days == before.notice_days
+  }
+
+  are_nights_right = if any ask in asks { ask.who == who and ask.change is :rent_for(_) } {
+    asks.has(Ask { who, change: :rent_for(after.max_nights) })
+  } else {
+    after.max_nights == before.max_nights
+  }
+
+  is_offer_right = if any ask in asks { ask.who == who and ask.change is :extend_offer_to(_) } {
+    after.mortgage_expiry is some(day) and asks.has(Ask { who, change: :extend_offer_to(day) })
+  } else {
+    after.mortgage_expiry == before.mortgage_expiry
+  }
+
+  is_pin_right = if any ask in asks { ask.who == who and ask.change is :move_pin_to(_) } {
+    after.pinned is some(day) and asks.has(Ask { who, change: :move_pin_to(day) })
+  } else {
+    after.pinned == before.pinned
+  }
+
+  are_days_right
+    and is_notice_right
+    and are_nights_right
+    and is_offer_right
+    and is_pin_right
+    and after.name == before.name
+    and after.home == before.home
+    and after.price == before.price
+    and after.refused == before.refused
+}
 
 // The chain as it would be if everyone said yes.
 pub fn granted(take chain: Chain, asks: [Ask]) -> Chain {
   // Nobody gives anything up without being named.
   claim result.households.size == (old chain).households.size
   claim result.exchange == (old chain).exchange and result.weeks == (old chain).weeks
+  claim result.name == (old chain).name
   claim every who, household in (old chain).households {
     asks.any(ask => ask.who == who) or identical(result.households[who], household)
   }
 
-  for ask in asks {
+  // Those who are named give just what they were asked for.
+  claim every who, household in (old chain).households {
+    has_given(asks, who, household, result.households[who])
+  }
+
+  for at, ask in asks {
+    invariant chain.households.size == (old chain).households.size
+    invariant every who, before in (old chain).households {
+      has_given(asks[..at], who, before, chain.households[who])
+    }
+
     edit household = chain.households[ask.who]
     match ask.change {
       :move_on(day) => household.availability.set_free(day, true)

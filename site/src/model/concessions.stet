@@ -57,7 +57,8 @@ pub fn shortlist(chain: Chain, today: Day, goal: Goal) -> List<Suggestion> {
 pub spec fn is_sound(chain: Chain, today: Day, goal: Goal, suggestion: Suggestion) -> Bool {
   suggestion.asks.size > 0
     and (every ask in suggestion.asks {
-      ask.who < chain.households.size and not ask.is_refused(chain)
+      ask.who < chain.households.size
+        and not asks.has_said_no(chain.households[ask.who], ask.change)
     })
     and rules.works(asks.granted(chain, suggestion.asks), today, suggestion.plan)
     and (goal is :any_plan or rules.is_one_day(suggestion.plan))
