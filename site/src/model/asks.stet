@@ -118,9 +118,39 @@ pub fn granted(take chain: Chain, asks: [Ask]) -> Chain {
   chain
 }
 
+pub spec fn is_needed_for_sale(
+  chain: Chain,
+  sale: Int,
+  previous: Day?,
+  day: Day,
+  ask: Ask,
+) -> Bool {
+  household = chain.households.get(ask.who) else return false
+  (is_buyer, is_seller) = (ask.who == sale, ask.who == sale + 1)
+  match ask.change {
+    :move_on(asked) => (is_seller or (is_buyer and previous != day))
+      and asked == day
+      and not is_available(household, day)
+    :cut_notice_to(count) => (is_seller or (is_buyer and previous is none))
+      and count == day - chain.exchange
+      and count < household.notice_days
+    :rent_for(nights) =>
+      is_buyer and previous is some(sold) and nights == day - sold and nights > household.max_nights
+    :extend_offer_to(asked) =>
+      is_buyer and asked == day and not rules.is_offer_valid(household, day)
+    :move_pin_to(asked) =>
+      is_seller and asked == day and household.pinned is some(pinned) and pinned != day
+  }
+}
+
 // What has to be asked for a sale to complete on this day of the calendar, if its buyer sold on
 // `previous`. It leaves out whatever was already asked of the buyer for that earlier sale.
 pub fn for_sale(chain: Chain, sale: Size, previous: Day?, day: Day) -> List<Ask> {
+  require sale < chain.sale_count()
+  claim every ask: Ask {
+    result.has(ask) == is_needed_for_sale(chain, sale, previous, day, ask)
+  }
+
   buyer = chain.buyer(sale)
   var asks = List<Ask>()
   for who in sale..=sale + 1 {
@@ -150,7 +180,32 @@ pub fn for_sale(chain: Chain, sale: Size, previous: Day?, day: Day) -> List<Ask>
   asks
 }
 
+// The plan goes past one of a household's limits, and this ask moves that limit just far enough.
+pub spec fn is_needed(chain: Chain, plan: [Day], ask: Ask) -> Bool {
+  household = chain.households.get(ask.who) else return false
+  (sells, buys) = (plan.get(ask.who - 1), plan.get(ask.who))
+  match ask.change {
+    :move_on(day) => (sells == day or buys == day) and not is_available(household, day)
+    :cut_notice_to(count) => (sells else buys) is some(first)
+      and count == first - chain.exchange
+      and count < household.notice_days
+    :rent_for(nights) => sells is some(sold)
+      and buys is some(bought)
+      and nights == bought - sold
+      and nights > household.max_nights
+    :extend_offer_to(day) => buys == day and not rules.is_offer_valid(household, day)
+    :move_pin_to(day) => sells == day and household.pinned is some(pinned) and pinned != day
+  }
+}
+
+pub spec fn are_needs_of(chain: Chain, plan: [Day], asks: [Ask]) -> Bool {
+  every ask: Ask { asks.has(ask) == is_needed(chain, plan, ask) }
+}
+
 pub fn for_plan(chain: Chain, plan: planner.Plan) -> List<Ask> {
+  require plan.size == chain.sale_count()
+  claim are_needs_of(chain, plan, result)
+
   var asks = List<Ask>()
   for sale, day in plan { asks.append(for_sale(chain, sale, plan.get(sale - 1), day)) }
   asks.sorted_by(ask => ask.who)

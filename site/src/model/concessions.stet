@@ -6,6 +6,8 @@ import ./planner { Plan }
 import ./rules
 import ./search { Cost }
 
+part proofs/concessions
+
 pub const shortlist_size = 3
 
 // Each suggestion leads to a new search for each of its asks, up to this many.
@@ -39,6 +41,7 @@ pub fn shortlist(chain: Chain, today: Day, goal: Goal) -> List<Suggestion> {
   }
 
   while leads.min_by(lead => lead.asks.sum(ask => burden(chain, ask))) is some(best) {
+    invariant every lead in leads { is_promising(chain, today, goal, lead.asks) }
     invariant found.size < shortlist_size
     invariant every suggestion in found { is_sound(chain, today, goal, suggestion) }
 
@@ -52,20 +55,89 @@ pub fn shortlist(chain: Chain, today: Day, goal: Goal) -> List<Suggestion> {
   found
 }
 
-// A suggestion names at least one household, asks nobody for what they've refused, and leads to a
-// plan that keeps every rule.
+// A suggestion names at least one household, asks only for what may be asked, and leads to a plan
+// that keeps every rule.
 pub spec fn is_sound(chain: Chain, today: Day, goal: Goal, suggestion: Suggestion) -> Bool {
   suggestion.asks.size > 0
-    and (every ask in suggestion.asks {
-      ask.who < chain.households.size
-        and not asks.has_said_no(chain.households[ask.who], ask.change)
-    })
+    and (every ask in suggestion.asks { may_be_asked(chain, today, goal, ask) })
     and rules.works(asks.granted(chain, suggestion.asks), today, suggestion.plan)
     and (goal is :any_plan or rules.is_one_day(suggestion.plan))
 }
 
+// An ask loosens a limit that the household really has, and hasn't refused to loosen.
+pub spec fn may_be_asked(chain: Chain, today: Day, goal: Goal, ask: Ask) -> Bool {
+  household = chain.households.get(ask.who) else return false
+  not asks.has_said_no(household, ask.change) and match ask.change {
+    :move_on(day) => not rules.is_available(household, day)
+    :cut_notice_to(count) => count < household.notice_days
+    :rent_for(nights) => nights > household.max_nights
+    :extend_offer_to(day) => household.mortgage_expiry is some(expiry) and day > expiry
+    // The rules let a pin be in the past, so it's only this that stops one moving to or from there.
+    :move_pin_to(day) => goal is :any_plan
+      and household.pinned is some(pinned)
+      and pinned != day
+      and pinned >= today
+      and day >= today
+  }
+}
+
+// The harm that a suggestion mustn't do, from the side of one household as it is today.
+pub proof fn nobody_gives_more_than_asked(
+  chain: Chain,
+  today: Day,
+  goal: Goal,
+  suggestion: Suggestion,
+  who: Size,
+) {
+  require is_sound(chain, today, goal, suggestion) and who < chain.households.size
+  require asks.granted(chain, suggestion.asks) returns _  // It did in `confirm`.
+
+  spec household = chain.households[who]
+  spec sells = suggestion.plan.get(who - 1)
+  spec buys = suggestion.plan.get(who)
+
+  // A sale that has completed stays where it is, and no other is put in the past.
+  claim if who > 0 {
+    if household.pinned is some(pinned) and pinned < today {
+      sells == pinned
+    } else {
+      sells is some(sold) and sold >= today
+    }
+  }
+
+  // Wherever the plan goes past one of their limits, they're named, and asked to go that far.
+  claim if sells is some(sold) and household.pinned is some(pinned) and sold != pinned {
+    suggestion.asks.has(Ask { who, change: :move_pin_to(sold) })
+  }
+
+  claim if buys is some(bought) and household.mortgage_expiry is some(expiry) and bought > expiry {
+    any ask in suggestion.asks {
+      ask.who == who and ask.change is :extend_offer_to(day) and bought <= day
+    }
+  }
+
+  claim if sells is some(sold) and buys is some(bought) and bought - sold > household.max_nights {
+    any ask in suggestion.asks {
+      ask.who == who and ask.change is :rent_for(nights) and bought - sold <= nights
+    }
+  }
+
+  claim if (sells else buys) is some(first) and first - chain.exchange < household.notice_days {
+    any ask in suggestion.asks {
+      ask.who == who and ask.change is :cut_notice_to(count) and first - chain.exchange >= count
+    }
+  }
+
+  claim every day: Day {
+    if (sells == day or buys == day) and not rules.is_available(household, day) {
+      suggestion.asks.has(Ask { who, change: :move_on(day) })
+    }
+  }
+}
+
 // The search only proposes. A suggestion's plan comes from the planner, once its asks are granted.
 fn confirm(chain: Chain, today: Day, goal: Goal, wanted: List<Ask>) -> Suggestion? {
+  proved require is_promising(chain, today, goal, wanted)
   claim if result is some(suggestion) { is_sound(chain, today, goal, suggestion) }
 
   if wanted.is_empty() or wanted.any(ask => ask.is_refused(chain)) { return none }
@@ -86,20 +158,41 @@ fn is_repeated_by(earlier: [Ask], later: [Ask]) -> Bool {
 }
 
 fn gentlest(chain: Chain, today: Day, goal: Goal, take spared: List<(Size, Topic)>) -> Lead? {
-  plan = try search.cheapest(chain.sale_count(), chain.calendar(), (sale, previous, day) => {
-    if not is_negotiable(chain, today, goal, sale, previous, day) { return none }
+  claim if result is some(lead) { is_promising(chain, today, goal, lead.asks) }
 
-    // Where the asks are equally hard, those that leave fewer households between homes win.
-    var cost: Cost = if (previous else day) == day { 0 } else { 1 }
-    for ask in asks.for_sale(chain, sale, previous, day) {
-      if ask.is_refused(chain) or spared.has((ask.who, ask.topic())) { return none }
-      cost += burden(chain, ask)
-    }
+  calendar = chain.calendar()
+  plan = try search.cheapest(
+    chain.sale_count(),
+    calendar,
+    (sale, previous, day) => cost(chain, today, goal, spared, sale, previous, day),
+  )
 
-    cost
-  })
-
+  proof allowed_steps_are_open(chain, today, goal, spared, calendar, plan, plan.size)
+  prove is_way_out(chain, today, goal, plan)
   Lead { asks: asks.for_plan(chain, plan), spared }
+}
+
+fn cost(
+  chain: Chain,
+  today: Day,
+  goal: Goal,
+  spared: [(Size, Topic)],
+  sale: Size,
+  previous: Day?,
+  day: Day,
+) -> Cost? {
+  claim if result is not none { is_step_open(chain, today, goal, sale, previous, day) }
+
+  if not is_negotiable(chain, today, goal, sale, previous, day) { return none }
+
+  // Where the asks are equally hard, those that leave fewer households between homes win.
+  var total: Cost = if (previous else day) == day { 0 } else { 1 }
+  for ask in asks.for_sale(chain, sale, previous, day) {
+    if ask.is_refused(chain) or spared.has((ask.who, ask.topic())) { return none }
+    total += burden(chain, ask)
+  }
+
+  total
 }
 
 // No concession can make money arrive early or change the past. An agreed date is only reopened
