@@ -147,6 +147,9 @@ pub spec fn is_needed_for_sale(
 // `previous`. It leaves out whatever was already asked of the buyer for that earlier sale.
 pub fn for_sale(chain: Chain, sale: Size, previous: Day?, day: Day) -> List<Ask> {
   require sale < chain.sale_count()
+  require chain.exchange <= (previous else day) <= day <= chain.last_day()
+  claim never panics
+  claim result.size <= 7
   claim every ask: Ask {
     result.has(ask) == is_needed_for_sale(chain, sale, previous, day, ask)
   }

@@ -13,6 +13,9 @@ pub const shortlist_size = 3
 // Each suggestion leads to a new search for each of its asks, up to this many.
 const max_branches = 3
 
+// This outweighs any difference in how hard asks are, so fewer asks always beat more.
+const cost_of_asking = 1_000_000
+
 pub type Goal = any_plan | one_day
 
 // Asks that have to be granted together, and the plan that the page will then propose.
@@ -34,14 +37,23 @@ pub fn shortlist(chain: Chain, today: Day, goal: Goal) -> List<Suggestion> {
   claim result.size <= 3
   claim every suggestion in result { is_sound(chain, today, goal, suggestion) }
 
+  // Nobody is asked for anything if the goal is met already. If it isn't, no way out is missed.
+  claim if is_met(chain, today, goal) { result.is_empty() }
+  claim every plan: Plan {
+    if is_way_out(chain, today, goal, plan) and not is_met(chain, today, goal) { result.size > 0 }
+  }
+
   var found = List<Suggestion>()
   var leads = List<Lead>()
   if gentlest(chain, today, goal, []) is some(lead) and not lead.asks.is_empty() {
     leads.push(lead)
   }
 
+  spec had_no_lead = leads.is_empty()
+  prove had_no_lead or not is_met(chain, today, goal)
   while leads.min_by(lead => lead.asks.sum(ask => burden(chain, ask))) is some(best) {
     invariant every lead in leads { is_promising(chain, today, goal, lead.asks) }
+    invariant (found.is_empty() and leads.is_empty()) == had_no_lead
     invariant found.size < shortlist_size
     invariant every suggestion in found { is_sound(chain, today, goal, suggestion) }
 
@@ -79,6 +91,27 @@ pub spec fn may_be_asked(chain: Chain, today: Day, goal: Goal, ask: Ask) -> Bool
       and pinned >= today
       and day >= today
   }
+}
+
+pub spec fn is_met(chain: Chain, today: Day, goal: Goal) -> Bool {
+  any plan: Plan {
+    rules.works(chain, today, plan) and (goal is :any_plan or rules.is_one_day(plan))
+  }
+}
+
+// A plan that meets the goal, and only goes past limits that households may be asked to loosen.
+pub spec fn is_way_out(chain: Chain, today: Day, goal: Goal, plan: [Day]) -> Bool {
+  plan.size >= 1
+    and plan.size == chain.households.size - 1
+    and (goal is :any_plan or rules.is_one_day(plan))
+    and (every sale, day in plan {
+      rules.is_in_calendar(chain, day)
+        and (sale == 0 or plan[sale - 1] <= day)
+        and (day >= today or chain.households[sale + 1].pinned == day)
+    })
+    and every ask: Ask {
+      if asks.is_needed(chain, plan, ask) { may_be_asked(chain, today, goal, ask) }
+    }
 }
 
 // The harm that a suggestion mustn't do, from the side of one household as it is today.
@@ -135,13 +168,17 @@ pub proof fn nobody_gives_more_than_asked(
   }
 }
 
-// The search only proposes. A suggestion's plan comes from the planner, once its asks are granted.
+// A suggestion's plan comes from the planner, once its asks are granted. What the search proposes
+// always passes these checks.
 fn confirm(chain: Chain, today: Day, goal: Goal, wanted: List<Ask>) -> Suggestion? {
-  proved require is_promising(chain, today, goal, wanted)
-  claim if result is some(suggestion) { is_sound(chain, today, goal, suggestion) }
+  proved require is_promising(chain, today, goal, wanted) and not is_met(chain, today, goal)
+  claim result is some(suggestion) and is_sound(chain, today, goal, suggestion)
 
+  prove wanted.size > 0 by { promising_asks_are_needed(chain, today, goal, wanted) }
   if wanted.is_empty() or wanted.any(ask => ask.is_refused(chain)) { return none }
-  plan = try planner.best_plan(asks.granted(chain, wanted), today)
+  eased = asks.granted(chain, wanted)
+  proof granting_meets_goal(chain, today, goal, wanted, eased)
+  plan = try planner.best_plan(eased, today)
   if goal is :one_day and plan.any(day => day != plan[0]) { return none }
   Suggestion { asks: wanted, plan }
 }
@@ -158,18 +195,57 @@ fn is_repeated_by(earlier: [Ask], later: [Ask]) -> Bool {
 }
 
 fn gentlest(chain: Chain, today: Day, goal: Goal, take spared: List<(Size, Topic)>) -> Lead? {
-  claim if result is some(lead) { is_promising(chain, today, goal, lead.asks) }
+  claim if result is some(lead) {
+    if chain.sale_count() == 0 {
+      lead.asks.is_empty()
+    } else {
+      is_promising(chain, today, goal, lead.asks)
+    }
+  }
+
+  claim every plan: Plan {
+    if (old spared).is_empty() and is_way_out(chain, today, goal, plan) { result is not none }
+  }
+
+  claim if result is some(lead) and lead.asks.is_empty() and chain.sale_count() > 0 {
+    is_met(chain, today, goal)
+  }
+
+  claim if (old spared).is_empty() and is_met(chain, today, goal) {
+    result is some(lead) and lead.asks.is_empty()
+  }
 
   calendar = chain.calendar()
+  prove every plan: Plan {
+    if plan.size == chain.sale_count() and plan.size > 0 {
+      is_priced_fairly(chain, today, goal, spared, calendar, plan)
+    }
+  } by {
+    pricing_is_fair(chain, today, goal, spared, calendar, plan)
+  }
+
+  prove every plan: Plan {
+    if rules.works(chain, today, plan) and (goal is :any_plan or rules.is_one_day(plan)) {
+      is_way_out(chain, today, goal, plan) and needs_nothing(chain, plan)
+    }
+  } by {
+    working_plan_needs_nothing(chain, today, goal, plan)
+  }
+
   plan = try search.cheapest(
     chain.sale_count(),
     calendar,
     (sale, previous, day) => cost(chain, today, goal, spared, sale, previous, day),
   )
 
-  proof allowed_steps_are_open(chain, today, goal, spared, calendar, plan, plan.size)
-  prove is_way_out(chain, today, goal, plan)
-  Lead { asks: asks.for_plan(chain, plan), spared }
+  wanted = asks.for_plan(chain, plan)
+  prove if wanted.size > 0 { asks.is_needed(chain, plan, wanted[0]) }
+  prove if spared.is_empty() and is_met(chain, today, goal) { needs_nothing(chain, plan) }
+  prove if wanted.is_empty() and chain.sale_count() > 0 { is_met(chain, today, goal) } by {
+    granting_meets_goal(chain, today, goal, wanted, chain)
+  }
+
+  Lead { asks: wanted, spared }
 }
 
 fn cost(
@@ -181,7 +257,15 @@ fn cost(
   previous: Day?,
   day: Day,
 ) -> Cost? {
+  claim never panics
   claim if result is not none { is_step_open(chain, today, goal, sale, previous, day) }
+  claim if spared.is_empty() and is_step_open(chain, today, goal, sale, previous, day) {
+    result is not none
+  }
+
+  claim if result is some(total) {
+    if is_step_free(chain, sale, previous, day) { total <= 1 } else { total >= cost_of_asking }
+  }
 
   if not is_negotiable(chain, today, goal, sale, previous, day) { return none }
 
@@ -206,6 +290,7 @@ fn is_negotiable(
   day: Day,
 ) -> Bool {
   if sale >= chain.sale_count() { return false }
+  if (previous else day) < chain.exchange or day > chain.last_day() { return false }
   if previous is some(sold) and (day < sold or (goal is :one_day and day != sold)) { return false }
   pinned = chain.seller(sale).pinned else return day >= today
   day == pinned or (goal is :any_plan and min(day, pinned) >= today)
@@ -224,5 +309,5 @@ fn burden(chain: Chain, ask: Ask) -> Int {
     :move_pin_to(day) => (100_000_000, (day - (household.pinned else day)).abs())
   }
 
-  1_000_000 + 20 * (weight + days_given_up)
+  cost_of_asking + 20 * (weight + days_given_up)
 }

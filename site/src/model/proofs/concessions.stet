@@ -12,6 +12,8 @@ spec fn is_step_open(
   seller = chain.households.get(sale + 1) else return false
   sold = previous else day
   (if goal is :one_day { sold == day } else { sold <= day })
+    and chain.exchange <= sold
+    and day <= chain.last_day()
     and (day >= today or seller.pinned == day)
     and every ask: Ask {
       if asks.is_needed_for_sale(chain, sale, previous, day, ask) {
@@ -29,8 +31,18 @@ spec fn is_open_up_to(chain: Chain, today: Day, goal: Goal, plan: [Day], sales: 
   }
 }
 
-spec fn is_way_out(chain: Chain, today: Day, goal: Goal, plan: [Day]) -> Bool {
-  plan.size == chain.sale_count() and is_open_up_to(chain, today, goal, plan, plan.size)
+spec fn is_step_free(chain: Chain, sale: Int, previous: Day?, day: Day) -> Bool {
+  every ask: Ask { not asks.is_needed_for_sale(chain, sale, previous, day, ask) }
+}
+
+spec fn is_free_up_to(chain: Chain, plan: [Day], sales: Int) -> Bool {
+  require sales <= plan.size
+
+  every sale in 0..sales { is_step_free(chain, sale, plan.get(sale - 1), plan[sale]) }
+}
+
+spec fn needs_nothing(chain: Chain, plan: [Day]) -> Bool {
+  every ask: Ask { not asks.is_needed(chain, plan, ask) }
 }
 
 // These are the asks that some way out needs.
@@ -40,7 +52,57 @@ spec fn is_promising(chain: Chain, today: Day, goal: Goal, wanted: [Ask]) -> Boo
   }
 }
 
-proof fn allowed_steps_are_open(
+spec fn price(
+  chain: Chain,
+  today: Day,
+  goal: Goal,
+  spared: [(Size, Topic)],
+  calendar: [Day],
+  plan: [Day],
+) -> Int? {
+  search.total(
+    plan,
+    calendar,
+    (sale, previous, day) => cost(chain, today, goal, spared, sale, previous, day),
+  )
+}
+
+// The search allows only ways out, and all of them if nobody is spared. One that needs no asks
+// costs less than any that does.
+spec fn is_priced_fairly(
+  chain: Chain,
+  today: Day,
+  goal: Goal,
+  spared: [(Size, Topic)],
+  calendar: [Day],
+  plan: [Day],
+) -> Bool {
+  match price(chain, today, goal, spared, calendar, plan) {
+    none => not (spared.is_empty() and is_way_out(chain, today, goal, plan))
+    some(total) => is_way_out(chain, today, goal, plan)
+      and (total < cost_of_asking) == needs_nothing(chain, plan)
+  }
+}
+
+proof fn pricing_is_fair(
+  chain: Chain,
+  today: Day,
+  goal: Goal,
+  spared: [(Size, Topic)],
+  calendar: [Day],
+  plan: [Day],
+) {
+  require plan.size == chain.sale_count() and plan.size > 0
+  require every day: Day { calendar.has(day) == rules.is_in_calendar(chain, day) }
+  claim is_priced_fairly(chain, today, goal, spared, calendar, plan)
+
+  steps_add_up(chain, today, goal, spared, calendar, plan, plan.size)
+  needs_go_by_sale(chain, plan)
+  prove is_open_up_to(chain, today, goal, plan, plan.size) == is_way_out(chain, today, goal, plan)
+  prove is_free_up_to(chain, plan, plan.size) == needs_nothing(chain, plan)
+}
+
+proof fn steps_add_up(
   chain: Chain,
   today: Day,
   goal: Goal,
@@ -51,15 +113,109 @@ proof fn allowed_steps_are_open(
 ) {
   require 0 <= sales <= plan.size
   require every day: Day { calendar.has(day) == rules.is_in_calendar(chain, day) }
-  claim if search.total(
-    plan[..sales],
-    calendar,
-    (sale, previous, day) => cost(chain, today, goal, spared, sale, previous, day),
-  ) is not none {
-    is_open_up_to(chain, today, goal, plan, sales)
+  claim match price(chain, today, goal, spared, calendar, plan[..sales]) {
+    none => not (spared.is_empty() and is_open_up_to(chain, today, goal, plan, sales))
+    some(total) => is_open_up_to(chain, today, goal, plan, sales)
+      and if is_free_up_to(chain, plan, sales) {
+        0 <= total <= sales
+      } else {
+        total >= cost_of_asking
+      }
+  }
+
+  claim if goal is :one_day and is_open_up_to(chain, today, goal, plan, sales) {
+    every sale in 0..sales { plan[sale] == plan[0] }
   }
 
   if sales > 0 {
-    allowed_steps_are_open(chain, today, goal, spared, calendar, plan, sales - 1)
+    steps_add_up(chain, today, goal, spared, calendar, plan, sales - 1)
   }
+}
+
+proof fn needs_go_by_sale(chain: Chain, plan: [Day]) {
+  claim every ask: Ask {
+    asks.is_needed(chain, plan, ask) == any sale in 0..plan.size {
+      asks.is_needed_for_sale(chain, sale, plan.get(sale - 1), plan[sale], ask)
+    }
+  }
+}
+
+proof fn working_plan_needs_nothing(chain: Chain, today: Day, goal: Goal, plan: [Day]) {
+  require rules.works(chain, today, plan) and (goal is :any_plan or rules.is_one_day(plan))
+  claim needs_nothing(chain, plan) and is_way_out(chain, today, goal, plan)
+}
+
+proof fn granting_meets_goal(chain: Chain, today: Day, goal: Goal, wanted: [Ask], eased: Chain) {
+  require is_promising(chain, today, goal, wanted)
+  require eased.households.size == chain.households.size
+  require eased.exchange == chain.exchange and eased.weeks == chain.weeks
+  require every who, household in chain.households {
+    asks.has_given(wanted, who, household, eased.households[who])
+  }
+
+  claim is_met(eased, today, goal)
+
+  prove every plan: Plan {
+    if is_way_out(chain, today, goal, plan) and asks.are_needs_of(chain, plan, wanted) {
+      rules.works(eased, today, plan)
+    }
+  } by {
+    prove every who in 0..chain.households.size { is_content(eased, plan, who) } by {
+      giving_is_enough(chain, plan, wanted, eased, who)
+    }
+
+    prove every sale in 0..plan.size { rules.sale_works(eased, today, plan, sale) } by {
+      prove is_content(eased, plan, sale) and is_content(eased, plan, sale + 1)
+      prove asks.has_given(wanted, sale + 1, chain.households[sale + 1], eased.households[sale + 1])
+    }
+  }
+}
+
+spec fn is_content(chain: Chain, plan: [Day], who: Int) -> Bool {
+  household = chain.households.get(who) else return false
+  (sells, buys) = (plan.get(who - 1), plan.get(who))
+  first = (sells else buys) else return false
+  last = buys else first
+  rules.suits(chain, household, first)
+    and rules.is_available(household, last)
+    and last - first <= household.max_nights
+    and (buys is none or rules.is_offer_valid(household, last))
+    and (sells is none or household.pinned is none or household.pinned == sells)
+}
+
+proof fn giving_is_enough(chain: Chain, plan: [Day], wanted: [Ask], eased: Chain, who: Size) {
+  require plan.size >= 1 and who <= plan.size
+  require eased.households.size == chain.households.size and chain.households.size == plan.size + 1
+  require eased.exchange == chain.exchange
+  require every day in plan { chain.exchange <= day <= chain.last_day() }
+  require asks.are_needs_of(chain, plan, wanted)
+  require asks.has_given(wanted, who, chain.households[who], eased.households[who])
+  claim is_content(eased, plan, who)
+
+  (first, last) = (plan[max(who - 1, 0)], plan[min(who, plan.size - 1)])
+  prove is_asked_if_needed(chain, plan, wanted, Ask { who, change: :move_on(first) })
+  prove is_asked_if_needed(chain, plan, wanted, Ask { who, change: :move_on(last) })
+  prove is_asked_if_needed(chain, plan, wanted, Ask {
+    who,
+    change: :cut_notice_to(first - chain.exchange),
+  })
+
+  prove is_asked_if_needed(chain, plan, wanted, Ask {
+    who,
+    change: :rent_for(max(last - first, 0)),
+  })
+
+  prove is_asked_if_needed(chain, plan, wanted, Ask { who, change: :extend_offer_to(last) })
+  prove is_asked_if_needed(chain, plan, wanted, Ask { who, change: :move_pin_to(first) })
+}
+
+spec fn is_asked_if_needed(chain: Chain, plan: [Day], wanted: [Ask], ask: Ask) -> Bool {
+  wanted.has(ask) == asks.is_needed(chain, plan, ask)
+}
+
+proof fn promising_asks_are_needed(chain: Chain, today: Day, goal: Goal, wanted: [Ask]) {
+  require is_promising(chain, today, goal, wanted) and not is_met(chain, today, goal)
+  claim wanted.size > 0
+
+  if wanted.is_empty() { granting_meets_goal(chain, today, goal, wanted, chain) }
 }
