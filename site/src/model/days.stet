@@ -27,12 +27,20 @@ pub fn working_days(first: Day, last: Day) -> List<Day> {
     if is_working_day(day) { result.has(day) }
   }
 
+  claim are_in_order(result)
+
   var found = List<Day>()
   for day in first..last + 1 {
     if is_working_day(day) { found.push(day) }
   }
 
   found
+}
+
+pub spec fn are_in_order(listed: [Day]) -> Bool {
+  every later in 0..listed.size {
+    every earlier in 0..later { listed[earlier] < listed[later] }
+  }
 }
 
 // This is only asked about weekdays. A holiday that falls at a weekend moves to the next free one.

@@ -32,6 +32,9 @@ pub fn best_plan(chain: Chain, today: Day) -> Plan? {
     }
   }
 
+  // Ties go to the fewest nights, and then to the soonest finish.
+  claim rules.is_best(chain, today, result)
+
   if chain.sale_count() == 0 { return none }
   calendar = chain.calendar()
   prove every plan: Plan {

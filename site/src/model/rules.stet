@@ -62,6 +62,33 @@ pub spec fn bridgers(plan: [Day], sales: Int) -> Int {
   bridgers(plan, sales - 1) + if plan[sales - 2] == plan[sales - 1] { 0 } else { 1 }
 }
 
+// Of two plans, the better has fewer households moving twice, then fewer nights from its first sale
+// to its last, and then finishes sooner.
+pub spec fn is_as_good(plan: [Day], other: [Day]) -> Bool {
+  require plan.size >= 1 and other.size >= 1
+
+  (moves, other_moves) = (bridgers(plan, plan.size), bridgers(other, other.size))
+  (nights, other_nights) = (plan[plan.size - 1] - plan[0], other[other.size - 1] - other[0])
+  if moves != other_moves { return moves < other_moves }
+  if nights != other_nights { return nights < other_nights }
+  is_as_soon(plan, other)
+}
+
+// This goes by the last sale on which the two plans differ.
+pub spec fn is_as_soon(plan: [Day], other: [Day]) -> Bool {
+  day = plan.last() else return true
+  other_day = other.last() else return true
+  if day != other_day { return day < other_day }
+  is_as_soon(plan[..plan.size - 1], other[..other.size - 1])
+}
+
+// It's the best plan that works, or none if no plan does.
+pub spec fn is_best(chain: Chain, today: Day, found: List<Day>?) -> Bool {
+  (if found is some(plan) { works(chain, today, plan) } else { true }) and every other: List<Day> {
+    if works(chain, today, other) { found is some(plan) and is_as_good(plan, other) }
+  }
+}
+
 pub spec fn is_one_day(plan: [Day]) -> Bool {
   every sale in 0..plan.size { plan[sale] == plan[0] }
 }

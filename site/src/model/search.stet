@@ -1,6 +1,7 @@
 // Finds the cheapest way to give each sale a day. What a day costs depends only on the day of the
 // sale before, so of all the routes that end on the same day, only the cheapest has to be kept.
-import ./days { Day }
+import ./days { Day, are_in_order }
+import ./rules { is_as_soon }
 
 pub type Cost = Int where 0 <= it <= 1_000_000_000_000
 
@@ -18,15 +19,18 @@ pub spec fn total(plan: [Day], choices: [Day], cost: Pricing) -> Int? {
   (try total(earlier, choices, cost)) + (try cost(earlier.size, earlier.last(), day))
 }
 
-// Among plans that cost the same, it prefers those that end early in `choices`.
+// Among plans that cost the same, it gives the one that finishes soonest.
 pub fn cheapest(sales: Size, choices: [Day], cost: Pricing) -> List<Day>? {
+  proved require are_in_order(choices)
   claim if result is some(plan) {
     plan.size == sales and total(plan, choices, cost) is not none
   }
 
   claim every other: List<Day> {
     if other.size == sales and total(other, choices, cost) is some(rival) {
-      result is some(plan) and total(plan, choices, cost) is some(own) and own <= rival
+      result is some(plan)
+        and total(plan, choices, cost) is some(own)
+        and (own < rival or (own == rival and is_as_soon(plan, other)))
     }
   }
 
@@ -35,7 +39,8 @@ pub fn cheapest(sales: Size, choices: [Day], cost: Pricing) -> List<Day>? {
 
 // The cheapest route to each day that the last of these sales can reach.
 fn best_routes(sales: Size, choices: [Day], cost: Pricing) -> List<Route> {
-  claim are_priced(result, sales, choices, cost)
+  proved require are_in_order(choices)
+  claim are_priced(result, sales, choices, cost) and end_in_order(result)
   claim every other: List<Day> {
     if other.size == sales { is_matched(other, result, choices, cost) }
   }
@@ -48,8 +53,9 @@ fn best_routes(sales: Size, choices: [Day], cost: Pricing) -> List<Route> {
 
 // Takes the routes on by one sale.
 fn extend(routes: [Route], sale: Size, choices: [Day], cost: Pricing) -> List<Route> {
-  proved require are_priced(routes, sale, choices, cost)
-  claim are_priced(result, sale + 1, choices, cost)
+  proved require are_priced(routes, sale, choices, cost) and end_in_order(routes)
+  proved require are_in_order(choices)
+  claim are_priced(result, sale + 1, choices, cost) and end_in_order(result)
   claim every other: List<Day> {
     if other.size == sale + 1 and is_matched(other[..sale], routes, choices, cost) {
       is_matched(other, result, choices, cost)
@@ -59,13 +65,16 @@ fn extend(routes: [Route], sale: Size, choices: [Day], cost: Pricing) -> List<Ro
   var longer = List<Route>()
   for at, day in choices {
     // Each day so far has been reached as cheaply as any of the routes could reach it.
-    invariant every done in choices[..at] {
-      every route in routes {
-        if cost(sale, route.days.last(), done) is some(step) {
-          reaches(longer, done, route.cost + step)
-        }
+    invariant every other: List<Day> {
+      if other.size == sale + 1
+          and choices[..at].has(other[sale])
+          and is_matched(other[..sale], routes, choices, cost) {
+        is_matched(other, longer, choices, cost)
       }
     }
+
+    invariant are_priced(longer, sale + 1, choices, cost) and end_in_order(longer)
+    invariant every route in longer { route.days.last() is some(last) and choices[..at].has(last) }
 
     (from, least) = cheapest_step(routes, sale, day, cost) else continue
     longer.push(Route { days: routes[from].days + [day], cost: least })
@@ -82,9 +91,10 @@ fn cheapest_step(routes: [Route], sale: Size, day: Day, cost: Pricing) -> (Size,
       and least == routes[from].cost + step
   }
 
-  claim every route in routes {
+  claim every at, route in routes {
     if cost(sale, route.days.last(), day) is some(step) {
-      result is some((_, least)) and least <= route.cost + step
+      result is some((from, least))
+        and (least < route.cost + step or (least == route.cost + step and from <= at))
     }
   }
 
@@ -104,15 +114,24 @@ spec fn are_priced(routes: [Route], sales: Int, choices: [Day], cost: Pricing) -
   }
 }
 
-// If `other` is allowed, one of the routes ends on the same day and costs no more.
+// If `other` is allowed, one of the routes ends on the same day and is at least as good.
 spec fn is_matched(other: [Day], routes: [Route], choices: [Day], cost: Pricing) -> Bool {
   if total(other, choices, cost) is some(rival) {
-    reaches(routes, other.last(), rival)
+    any route in routes {
+      route.days.last() == other.last()
+        and (route.cost < rival or (route.cost == rival and is_as_soon(route.days, other)))
+    }
   } else {
     true
   }
 }
 
-spec fn reaches(routes: [Route], day: Day?, budget: Int) -> Bool {
-  any route in routes { route.days.last() == day and route.cost <= budget }
+spec fn end_in_order(routes: [Route]) -> Bool {
+  every later in 0..routes.size {
+    every earlier in 0..later {
+      routes[earlier].days.last() is some(first)
+        and routes[later].days.last() is some(second)
+        and first < second
+    }
+  }
 }
