@@ -2,13 +2,66 @@
 import ./chain { Chain, Weeks, max_weeks }
 import ./days { Day }
 import ./planner { Plan }
+import ./rules { bridgers, is_best, works }
+
+part proofs/horizon
 
 pub data LaterPlan { weeks: Weeks, plan: Plan }
 
 // A longer calendar that has a plan, with fewer moving days than the `current` one if there is one.
 pub fn look_further(chain: Chain, today: Day, current: Plan?) -> LaterPlan? {
+  spec is_current = is_best(chain, today, current)
+
+  // The weeks that it offers are more than now, and the planner will give that very plan for them.
+  claim if is_current and result is some(offer) {
+    offer.weeks > chain.weeks and is_best(Chain { ..chain, weeks: offer.weeks }, today, offer.plan)
+  }
+
+  claim if is_current
+      and result is some(offer)
+      and planner.best_plan(Chain { ..chain, weeks: offer.weeks }, today) returns given {
+    given == offer.plan
+  }
+
+  // It makes an offer just when waiting would help.
+  claim if is_current and result is some(offer) { improves(offer.plan, current) }
+  claim every other: Plan {
+    if is_current
+        and works(Chain { ..chain, weeks: 26 }, today, other)
+        and improves(other, current) {
+      result is not none
+    }
+  }
+
   if current is some(plan) and planner.day_count(plan) == 1 { return none }
   later = try planner.best_plan(Chain { ..chain, weeks: max_weeks }, today)
   if current is some(plan) and planner.day_count(plan) <= planner.day_count(later) { return none }
-  LaterPlan { weeks: (later[later.size - 1] - chain.exchange).ceil_div(7), plan: later }
+  weeks = (later[later.size - 1] - chain.exchange).ceil_div(7)
+  prove if is_current { weeks > chain.weeks } by {
+    longer_calendar_adds_later_plans(chain, today, chain.weeks)
+  }
+
+  prove if is_current { is_best(Chain { ..chain, weeks }, today, later) } by {
+    longer_calendar_adds_later_plans(chain, today, weeks)
+  }
+
+  prove every other: Plan {
+    if other.size == later.size
+        and rules.is_as_soon(other, later)
+        and rules.is_as_soon(later, other) {
+      other == later
+    }
+  } by {
+    equally_soon_are_equal(other, later)
+  }
+
+  LaterPlan { weeks, plan: later }
+}
+
+pub spec fn improves(plan: [Day], current: Plan?) -> Bool {
+  if current is some(other) {
+    bridgers(plan, plan.size) < bridgers(other, other.size)
+  } else {
+    true
+  }
 }

@@ -50,7 +50,21 @@ pub fn best_plan(chain: Chain, today: Day) -> Plan? {
   )
 }
 
-pub fn day_count(plan: [Day]) -> Size { Set.of(plan).size }
+pub fn day_count(plan: [Day]) -> Size {
+  // Each household that moves twice adds one moving day.
+  claim if plan.size >= 1 and (every sale in 1..plan.size { plan[sale - 1] <= plan[sale] }) {
+    result == bridgers(plan, plan.size) + 1 and (result == 1) == is_one_day(plan)
+  }
+
+  distinct = Set.of(plan)
+  prove if plan.size >= 1 and (every sale in 1..plan.size { plan[sale - 1] <= plan[sale] }) {
+    distinct.size == bridgers(plan, plan.size) + 1
+  } by {
+    each_bridger_adds_a_day(plan, distinct.keys(), plan.size)
+  }
+
+  distinct.size
+}
 
 // The nights that the household at this position spends between selling and buying.
 pub fn nights_between(plan: [Day], position: Size) -> Int {

@@ -34,3 +34,21 @@ proof fn pricing_is_fair(chain: Chain, today: Day, calendar: [Day], plan: [Day],
 
   if sales > 1 { pricing_is_fair(chain, today, calendar, plan, sales - 1) }
 }
+
+proof fn each_bridger_adds_a_day(plan: [Day], distinct: [Day], sales: Int) {
+  require 1 <= sales <= plan.size and every sale in 1..plan.size { plan[sale - 1] <= plan[sale] }
+  require distinct.all_distinct(day => day)
+    and every day: Day { distinct.has(day) == plan.has(day) }
+  claim distinct.count(day => day <= plan[sales - 1]) == bridgers(plan, sales) + 1
+
+  prove every later in 0..plan.size {
+    every earlier in 0..later { plan[earlier] <= plan[later] }
+  }
+
+  prove distinct.count(day => day == plan[sales - 1]) == 1
+
+  if sales > 1 {
+    each_bridger_adds_a_day(plan, distinct, sales - 1)
+    prove every day in distinct { day <= plan[sales - 2] or day >= plan[sales - 1] }
+  }
+}
