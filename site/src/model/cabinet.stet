@@ -18,6 +18,9 @@ pub fn Cabinet.find(self, id: Int) -> Matter {
 }
 
 pub fn Cabinet.put(edit self, matter: Matter) {
+  claim identical(@find(matter.id), matter)
+  claim every other in old @matters { other.id == matter.id or holds(@matters, other) }
+
   match @matters.find_where(it => it.id == matter.id) {
     some(position) => @matters[position] = matter
     none => @matters.push(matter)
@@ -26,6 +29,9 @@ pub fn Cabinet.put(edit self, matter: Matter) {
 
 // Returns the new matter's id.
 pub fn Cabinet.add(edit self, take chain: Chain) -> Int {
+  claim identical(@matters, old @matters + [Matter { id: result, chain: old chain }])
+  claim old @next_id <= result < @next_id
+
   @matters.push(Matter { id: @next_id, chain })
   @next_id += 1
   @next_id - 1
@@ -33,6 +39,13 @@ pub fn Cabinet.add(edit self, take chain: Chain) -> Int {
 
 // If this was the only matter, `blank` takes its place.
 pub fn Cabinet.remove(edit self, id: Int, take blank: Chain) {
+  claim every matter in @matters { matter.id != id }
+  claim every other in old @matters { other.id == id or holds(@matters, other) }
+
   if @matters.all(it => it.id == id) { _ = @add(blank) }
   @matters.retain(it => it.id != id)
+}
+
+pub spec fn holds(matters: [Matter], wanted: Matter) -> Bool {
+  any matter in matters { identical(matter, wanted) }
 }

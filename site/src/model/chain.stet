@@ -54,7 +54,27 @@ pub fn Chain.calendar(self) -> List<Day> { days.working_days(@exchange, @last_da
 
 pub fn Chain.has_pins(self) -> Bool { @households.any(household => household.pinned is not none) }
 
-pub fn Chain.pin(edit self, sale: Size, day: Day?) { @households[sale + 1].pin(day) }
+pub fn Chain.pin(edit self, sale: Size, day: Day?) {
+  require sale < @sale_count()
+
+  // A pin changes nobody's limits, and no other sale's date.
+  claim identical(self, Chain { ..old self, households: @households })
+  claim @households.size == (old @households).size
+  claim every who, before in old @households {
+    is_repinned(before, @households[who], if who == sale + 1 { day } else { before.pinned })
+  }
+
+  @households[sale + 1].pin(day)
+}
+
+// Only the pin differs, and a refusal to move it lasts for as long as it does.
+pub spec fn is_repinned(before: Household, after: Household, day: Day?) -> Bool {
+  identical(after, Household { ..before, pinned: day, refused: after.refused })
+    and every topic: Topic {
+      after.refused.has(topic)
+        == (before.refused.has(topic) and (topic != :pin or before.pinned == day))
+    }
+}
 
 fn Household.pin(edit self, day: Day?) {
   // A refusal to move one date says nothing about the next.
@@ -65,6 +85,15 @@ fn Household.pin(edit self, day: Day?) {
 // Keeps the households at these positions, in this order. A date is agreed between a buyer and a
 // seller, so its pin only stays if they're still dealing with each other.
 pub fn Chain.rearrange(edit self, positions: [Size]) {
+  require every position in positions { position < @households.size }
+  claim identical(self, Chain { ..old self, households: @households })
+  claim @households.size == positions.size
+  claim every place, position in positions {
+    before = (old @households)[position]
+    has_same_buyer = place > 0 and positions[place - 1] == position - 1
+    is_repinned(before, @households[place], if has_same_buyer { before.pinned } else { none })
+  }
+
   @households = positions.map(position => @households[position])
   for place, edit household in @households {
     if place == 0 or positions[place - 1] + 1 != positions[place] { household.pin(none) }

@@ -26,6 +26,13 @@ data Lead { asks: List<Ask>, spared: List<(Size, Topic)> }
 
 // What's still to be gained, given the plan that a chain has now.
 pub fn goal_for(chain: Chain, found: Plan?) -> Goal? {
+  claim every today: Day {
+    if chain.households.size >= 2 and rules.is_best(chain, today, found) {
+      (result == :any_plan) == (not is_met(chain, today, :any_plan))
+        and (result is none) == is_met(chain, today, :one_day)
+    }
+  }
+
   if chain.sale_count() == 0 { return none }
   plan = found else return :any_plan
   if planner.day_count(plan) == 1 { none } else { :one_day }
