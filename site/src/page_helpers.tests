@@ -12,6 +12,10 @@ pub fn open_with(chain: Chain, zone: Str = "UTC") -> BrowserTab {
   tab
 }
 
+pub fn saved_chain(tab: BrowserTab) -> Chain? {
+  (try json.try_decode<Cabinet>(try tab.stored(:local, "chains"))).matters[0].chain
+}
+
 pub fn headline(tab: BrowserTab) -> Text { tab.texts(css("h1")).join("") }
 
 pub fn dates(tab: BrowserTab) -> List<Text> { tab.texts(css(".street .tag")) }

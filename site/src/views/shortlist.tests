@@ -1,6 +1,7 @@
-import test_tabs { css }
+import test_tabs { css, wait }
+import ../model/chain { Chain }
 import ../model/helpers { away_on, easy_chain, march, stuck_chain }
-import ../page_helpers { dates, headline, open_with, pins }
+import ../page_helpers { dates, headline, open_with, pins, saved_chain }
 
 with test_tabs
 
@@ -78,4 +79,66 @@ test "she's told when waiting would save asking anyone" {
   tab.click("Look 5 weeks ahead")
   expect headline(tab) == "Everyone moves on Tuesday 30 March 2027"
   expect tab.count(css(".later, .option")) == 0
+}
+
+test "she's told when waiting would bring a split chain down to one day" {
+  var chain = easy_chain()
+  chain.households[0].availability = away_on([15])
+  chain.households[1].max_nights = 3
+  chain.households[3].notice_days = 14
+  tab = open_with(chain)
+  expect dates(tab) == ["Fri 12 Mar", "Mon 15 Mar", "Mon 15 Mar"]
+  expect tab.texts(css(".later p + p")) == ["Everyone moves on Tuesday 16 March 2027."]
+  tab.click("Look 3 weeks ahead")
+  expect headline(tab) == "Everyone moves on Tuesday 16 March 2027"
+  expect saved_chain(tab) == Chain { ..chain, weeks: 3 }
+}
+
+// Cat's sale is pinned to today, when Bob is away and Cat hasn't had her notice.
+fn pinned_too_soon() -> Chain {
+  var chain = easy_chain()
+  chain.pin(1, march(1))
+  chain.households[1].availability = away_on([1, 4])
+  chain.households[2].notice_days = 2
+  chain.households[2].mortgage_expiry = march(10)
+  chain
+}
+
+test "agreeing to an option saves each of its asks, and nothing else" {
+  var chain = pinned_too_soon()
+  tab = open_with(chain)
+  expect tab.texts(css(".option:first-of-type .request span"))
+    == ["Be free to move on Mon 1 Mar", "Do without any notice"]
+  tab.click("Agreed: option 1")
+  chain.households[1].availability = away_on([4])
+  chain.households[2].notice_days = 0
+  expect saved_chain(tab) == chain
+}
+
+test "a no is saved for one household and one subject, and so is asking again" {
+  var chain = pinned_too_soon()
+  tab = open_with(chain)
+  tab.click("Said no: Cat, option 1")
+  expect tab.texts(css(".request span")) == ["Move the sale of 2 Cedar Way to Wed 3 Mar"]
+  tab.click("Said no: Bob and Cat, option 1")
+  expect tab.texts(css(".refusals span"))
+    == ["Cat won’t shorten notice", "Bob and Cat won’t move the agreed date"]
+  expect tab.count(css(".option")) == 0
+  tab.click("Ask again: Cat won’t shorten notice")
+  chain.households[2].refused = [:pin]
+  expect saved_chain(tab) == chain
+}
+
+test "a page that's left open overnight stops offering to move a sale that has completed" {
+  var chain = easy_chain()
+  chain.pin(0, march(1))
+  chain.households[2].notice_days = 2
+  chain.households[2].refused = [:notice]
+  tab = open_with(chain, zone: "Pacific/Kiritimati")  // It's 11 at night there.
+  expect tab.texts(css(".request span"))
+    == ["Rent for 2 nights between homes", "Move the sale of 1 Birch Row to Wed 3 Mar"]
+  wait(61m)
+  expect tab.texts(css(".request span")) == ["Rent for 2 nights between homes"]
+  tab.click("Agreed: option 1")
+  expect dates(tab) == ["Mon 1 Mar", "Wed 3 Mar", "Wed 3 Mar"]
 }
