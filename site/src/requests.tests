@@ -1,0 +1,42 @@
+import ./model/chain { Household, max_weeks }
+import ./model/concessions { Goal, shortlist }
+import ./model/days
+import ./model/horizon
+import ./model/planner
+
+// The proofs say nothing about a call that panics, so these tests look for one.
+
+test "any chain that a file can hold is planned, and its requests name who gives way" (
+  chain: Chain,
+  elapsed: u8,
+) {
+  set_time_limit(2m)
+  today = chain.exchange - 1 + elapsed
+  plan = planner.best_plan(chain, today)
+  _ = horizon.look_further(chain, today, plan)
+  goal = concessions.goal_for(chain, plan) else return
+  for suggestion in shortlist(chain, today, goal) {
+    text = message(chain, suggestion)
+    expect suggestion.asks.all(ask => text.contains("{chain.households[ask.who].name}: "))
+  }
+}
+
+test "the furthest dates that a file can hold still lead to a request" {
+  chain = Chain {
+    name: "Extreme",
+    exchange: days.of(2099, 12, 31),
+    weeks: max_weeks,
+    households: [
+      Household { name: "Ann", notice_days: 365, mortgage_expiry: days.of(0, 1, 1) },
+      Household { name: "Bob", notice_days: 365, pinned: days.of(9999, 12, 31) },
+    ],
+  }
+
+  found = shortlist(chain, days.of(2027, 3, 1), :any_plan)
+  expect found[0].asks.map(ask => "{who(chain, ask)}: {what(chain, ask)}") == [
+    "Ann: Shorten notice to 182 days",
+    "Ann: Get the mortgage offer extended to Thu 1 Jul",
+    "Bob: Shorten notice to 182 days",
+    "Ann and Bob: Move the sale of Home of Bob to Thu 1 Jul",
+  ]
+}
