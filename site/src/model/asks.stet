@@ -118,6 +118,7 @@ pub fn granted(take chain: Chain, asks: [Ask]) -> Chain {
   chain
 }
 
+// One sale's share of `is_needed`.
 pub spec fn is_needed_for_sale(
   chain: Chain,
   sale: Int,

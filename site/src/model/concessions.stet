@@ -57,7 +57,6 @@ pub fn shortlist(chain: Chain, today: Day, goal: Goal) -> List<Suggestion> {
   }
 
   spec had_no_lead = leads.is_empty()
-  prove had_no_lead or not is_met(chain, today, goal)
   while leads.min_by(lead => lead.asks.sum(ask => burden(chain, ask))) is some(best) {
     invariant every lead in leads { is_promising(chain, today, goal, lead.asks) }
     invariant (found.is_empty() and leads.is_empty()) == had_no_lead
@@ -181,7 +180,6 @@ fn confirm(chain: Chain, today: Day, goal: Goal, wanted: List<Ask>) -> Suggestio
   proved require is_promising(chain, today, goal, wanted) and not is_met(chain, today, goal)
   claim result is some(suggestion) and is_sound(chain, today, goal, suggestion)
 
-  prove wanted.size > 0 by { promising_asks_are_needed(chain, today, goal, wanted) }
   if wanted.is_empty() or wanted.any(ask => ask.is_refused(chain)) { return none }
   eased = asks.granted(chain, wanted)
   proof granting_meets_goal(chain, today, goal, wanted, eased)

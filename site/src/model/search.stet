@@ -73,7 +73,6 @@ fn extend(routes: [Route], sale: Size, choices: [Day], cost: Pricing) -> List<Ro
       }
     }
 
-    invariant are_priced(longer, sale + 1, choices, cost) and end_in_order(longer)
     invariant every route in longer { route.days.last() is some(last) and choices[..at].has(last) }
 
     (from, least) = cheapest_step(routes, sale, day, cost) else continue

@@ -98,8 +98,6 @@ proof fn pricing_is_fair(
 
   steps_add_up(chain, today, goal, spared, calendar, plan, plan.size)
   needs_go_by_sale(chain, plan)
-  prove is_open_up_to(chain, today, goal, plan, plan.size) == is_way_out(chain, today, goal, plan)
-  prove is_free_up_to(chain, plan, plan.size) == needs_nothing(chain, plan)
 }
 
 proof fn steps_add_up(
@@ -145,6 +143,7 @@ proof fn working_plan_needs_nothing(chain: Chain, today: Day, goal: Goal, plan: 
   claim needs_nothing(chain, plan) and is_way_out(chain, today, goal, plan)
 }
 
+// Once everyone has given what a way out needs, that way out works.
 proof fn granting_meets_goal(chain: Chain, today: Day, goal: Goal, wanted: [Ask], eased: Chain) {
   require is_promising(chain, today, goal, wanted)
   require eased.households.size == chain.households.size
@@ -163,14 +162,10 @@ proof fn granting_meets_goal(chain: Chain, today: Day, goal: Goal, wanted: [Ask]
     prove every who in 0..chain.households.size { is_content(eased, plan, who) } by {
       giving_is_enough(chain, plan, wanted, eased, who)
     }
-
-    prove every sale in 0..plan.size { rules.sale_works(eased, today, plan, sale) } by {
-      prove is_content(eased, plan, sale) and is_content(eased, plan, sale + 1)
-      prove asks.has_given(wanted, sale + 1, chain.households[sale + 1], eased.households[sale + 1])
-    }
   }
 }
 
+// The plan is within all of this household's limits.
 spec fn is_content(chain: Chain, plan: [Day], who: Int) -> Bool {
   household = chain.households.get(who) else return false
   (sells, buys) = (plan.get(who - 1), plan.get(who))
@@ -192,9 +187,8 @@ proof fn giving_is_enough(chain: Chain, plan: [Day], wanted: [Ask], eased: Chain
   require asks.has_given(wanted, who, chain.households[who], eased.households[who])
   claim is_content(eased, plan, who)
 
+  // The prover only tries the asks that something mentions.
   (first, last) = (plan[max(who - 1, 0)], plan[min(who, plan.size - 1)])
-  prove is_asked_if_needed(chain, plan, wanted, Ask { who, change: :move_on(first) })
-  prove is_asked_if_needed(chain, plan, wanted, Ask { who, change: :move_on(last) })
   prove is_asked_if_needed(chain, plan, wanted, Ask {
     who,
     change: :cut_notice_to(first - chain.exchange),
@@ -211,11 +205,4 @@ proof fn giving_is_enough(chain: Chain, plan: [Day], wanted: [Ask], eased: Chain
 
 spec fn is_asked_if_needed(chain: Chain, plan: [Day], wanted: [Ask], ask: Ask) -> Bool {
   wanted.has(ask) == asks.is_needed(chain, plan, ask)
-}
-
-proof fn promising_asks_are_needed(chain: Chain, today: Day, goal: Goal, wanted: [Ask]) {
-  require is_promising(chain, today, goal, wanted) and not is_met(chain, today, goal)
-  claim wanted.size > 0
-
-  if wanted.is_empty() { granting_meets_goal(chain, today, goal, wanted, chain) }
 }

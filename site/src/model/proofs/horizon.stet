@@ -5,10 +5,6 @@ proof fn longer_calendar_adds_later_plans(chain: Chain, today: Day, weeks: Weeks
     works(Chain { ..chain, weeks }, today, plan)
       == (works(Chain { ..chain, weeks: max_weeks }, today, plan)
         and plan[plan.size - 1] <= chain.exchange + 7 * weeks)
-  } by {
-    if works(Chain { ..chain, weeks: max_weeks }, today, plan) {
-      rules.nobody_is_harmed(Chain { ..chain, weeks: max_weeks }, today, plan, plan.size - 1)
-    }
   }
 }
 
