@@ -1,6 +1,7 @@
 // Works out who could give way, when there's no plan or the plan takes more than one day.
 import ./asks { Ask }
 import ./chain { Chain, Topic }
+import ./concession_rules { is_met, is_sound, is_way_out, may_be_asked }
 import ./days { Day }
 import ./planner { Plan }
 import ./rules
@@ -13,7 +14,7 @@ pub const shortlist_size = 3
 // Each suggestion leads to a new search for each of its asks, up to this many.
 const max_branches = 3
 
-// This outweighs any difference in how hard asks are, so fewer asks always beat more.
+// Each ask costs at least this, so that fewer asks beat more.
 const cost_of_asking = 1_000_000
 
 pub type Goal = any_plan | one_day
@@ -71,107 +72,6 @@ pub fn shortlist(chain: Chain, today: Day, goal: Goal) -> List<Suggestion> {
   }
 
   found
-}
-
-// A suggestion names at least one household, asks only for what may be asked, and leads to a plan
-// that keeps every rule.
-pub spec fn is_sound(chain: Chain, today: Day, goal: Goal, suggestion: Suggestion) -> Bool {
-  suggestion.asks.size > 0
-    and (every ask in suggestion.asks { may_be_asked(chain, today, goal, ask) })
-    and rules.works(asks.granted(chain, suggestion.asks), today, suggestion.plan)
-    and (goal is :any_plan or rules.is_one_day(suggestion.plan))
-}
-
-// An ask loosens a limit that the household really has, and hasn't refused to loosen.
-pub spec fn may_be_asked(chain: Chain, today: Day, goal: Goal, ask: Ask) -> Bool {
-  household = chain.households.get(ask.who) else return false
-  not asks.has_said_no(household, ask.change) and match ask.change {
-    :move_on(day) => not rules.is_available(household, day)
-    :cut_notice_to(count) => count < household.notice_days
-    :rent_for(nights) => nights > household.max_nights
-    :extend_offer_to(day) => household.mortgage_expiry is some(expiry) and day > expiry
-    // The rules let a pin be in the past, so it's only this that stops one moving to or from there.
-    :move_pin_to(day) => goal is :any_plan
-      and household.pinned is some(pinned)
-      and pinned != day
-      and pinned >= today
-      and day >= today
-  }
-}
-
-pub spec fn is_met(chain: Chain, today: Day, goal: Goal) -> Bool {
-  any plan: Plan {
-    rules.works(chain, today, plan) and (goal is :any_plan or rules.is_one_day(plan))
-  }
-}
-
-// A plan that meets the goal, and only goes past limits that households may be asked to loosen.
-pub spec fn is_way_out(chain: Chain, today: Day, goal: Goal, plan: [Day]) -> Bool {
-  plan.size >= 1
-    and plan.size == chain.households.size - 1
-    and (goal is :any_plan or rules.is_one_day(plan))
-    and (every sale, day in plan {
-      rules.is_in_calendar(chain, day)
-        and (sale == 0 or plan[sale - 1] <= day)
-        and (day >= today or chain.households[sale + 1].pinned == day)
-    })
-    and every ask: Ask {
-      if asks.is_needed(chain, plan, ask) { may_be_asked(chain, today, goal, ask) }
-    }
-}
-
-// The harm that a suggestion mustn't do, from the side of one household as it is today.
-pub proof fn nobody_gives_more_than_asked(
-  chain: Chain,
-  today: Day,
-  goal: Goal,
-  suggestion: Suggestion,
-  who: Size,
-) {
-  require is_sound(chain, today, goal, suggestion) and who < chain.households.size
-  require asks.granted(chain, suggestion.asks) returns _  // It did in `confirm`.
-
-  spec household = chain.households[who]
-  spec sells = suggestion.plan.get(who - 1)
-  spec buys = suggestion.plan.get(who)
-
-  // A sale that has completed stays where it is, and no other is put in the past.
-  claim if who > 0 {
-    if household.pinned is some(pinned) and pinned < today {
-      sells == pinned
-    } else {
-      sells is some(sold) and sold >= today
-    }
-  }
-
-  // Wherever the plan goes past one of their limits, they're named, and asked to go that far.
-  claim if sells is some(sold) and household.pinned is some(pinned) and sold != pinned {
-    suggestion.asks.has(Ask { who, change: :move_pin_to(sold) })
-  }
-
-  claim if buys is some(bought) and household.mortgage_expiry is some(expiry) and bought > expiry {
-    any ask in suggestion.asks {
-      ask.who == who and ask.change is :extend_offer_to(day) and bought <= day
-    }
-  }
-
-  claim if sells is some(sold) and buys is some(bought) and bought - sold > household.max_nights {
-    any ask in suggestion.asks {
-      ask.who == who and ask.change is :rent_for(nights) and bought - sold <= nights
-    }
-  }
-
-  claim if (sells else buys) is some(first) and first - chain.exchange < household.notice_days {
-    any ask in suggestion.asks {
-      ask.who == who and ask.change is :cut_notice_to(count) and first - chain.exchange >= count
-    }
-  }
-
-  claim every day: Day {
-    if (sells == day or buys == day) and not rules.is_available(household, day) {
-      suggestion.asks.has(Ask { who, change: :move_on(day) })
-    }
-  }
 }
 
 // A suggestion's plan comes from the planner, once its asks are granted. What the search proposes
