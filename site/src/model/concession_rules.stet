@@ -8,11 +8,12 @@ import ./planner { Plan }
 import ./rules
 
 // A suggestion names at least one household, asks only for what may be asked, and leads to a plan
-// that keeps every rule.
+// that keeps every rule. That's the very plan that the planner gives once it's granted.
 pub spec fn is_sound(chain: Chain, today: Day, goal: Goal, suggestion: Suggestion) -> Bool {
   suggestion.asks.size > 0
     and (every ask in suggestion.asks { may_be_asked(chain, today, goal, ask) })
     and rules.works(asks.granted(chain, suggestion.asks), today, suggestion.plan)
+    and rules.is_best(asks.granted(chain, suggestion.asks), today, suggestion.plan)
     and (goal is :any_plan or rules.is_one_day(suggestion.plan))
 }
 

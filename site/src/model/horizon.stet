@@ -45,14 +45,8 @@ pub fn look_further(chain: Chain, today: Day, current: Plan?) -> LaterPlan? {
     longer_calendar_adds_later_plans(chain, today, weeks)
   }
 
-  prove every other: Plan {
-    if other.size == later.size
-        and rules.is_as_soon(other, later)
-        and rules.is_as_soon(later, other) {
-      other == later
-    }
-  } by {
-    equally_soon_are_equal(other, later)
+  proof if is_current {
+    rules.only_one_is_best(Chain { ..chain, weeks }, today, later)
   }
 
   LaterPlan { weeks, plan: later }

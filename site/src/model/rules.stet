@@ -89,6 +89,26 @@ pub spec fn is_best(chain: Chain, today: Day, found: List<Day>?) -> Bool {
   }
 }
 
+// So a plan that's promised as the best is the one that the planner will give.
+pub proof fn only_one_is_best(chain: Chain, today: Day, plan: List<Day>) {
+  require is_best(chain, today, plan)
+  claim not is_best(chain, today, none)
+  claim every other: List<Day> {
+    if is_best(chain, today, other) { other == plan }
+  } by {
+    equally_soon_are_equal(other, plan)
+  }
+}
+
+proof fn equally_soon_are_equal(plan: [Day], other: [Day]) {
+  require plan.size == other.size and is_as_soon(plan, other) and is_as_soon(other, plan)
+  claim plan == other
+
+  if plan.size > 0 {
+    equally_soon_are_equal(plan[..plan.size - 1], other[..other.size - 1])
+  }
+}
+
 pub spec fn is_one_day(plan: [Day]) -> Bool {
   every sale in 0..plan.size { plan[sale] == plan[0] }
 }

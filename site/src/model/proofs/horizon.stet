@@ -7,14 +7,3 @@ proof fn longer_calendar_adds_later_plans(chain: Chain, today: Day, weeks: Weeks
         and plan[plan.size - 1] <= chain.exchange + 7 * weeks)
   }
 }
-
-proof fn equally_soon_are_equal(plan: [Day], other: [Day]) {
-  require plan.size == other.size
-    and rules.is_as_soon(plan, other)
-    and rules.is_as_soon(other, plan)
-  claim plan == other
-
-  if plan.size > 0 {
-    equally_soon_are_equal(plan[..plan.size - 1], other[..other.size - 1])
-  }
-}
