@@ -22,7 +22,7 @@ Changes to a chain can be undone. A chain can be printed, copied, or downloaded 
 - **When does notice start?** At exchange of contracts, which is one date for the whole chain. It's counted in calendar days.
 - **Can an offer be used on the day that it expires?** Yes.
 - **Which days count?** Working days in England and Wales. The regular bank holidays are worked out, but one-off or moved ones aren't known.
-- **Does a pin override anyone's limits?** No. A pin that doesn't suit someone leads to a concession. A pin whose date has passed is taken to be a completed sale, and nobody is asked to move it.
+- **Does a pin override anyone's limits?** No. A pin that doesn't suit someone leads to a concession. A pin whose date has passed is taken to be a completed sale, and nobody is asked to move it. If it conflicts with what's entered for a household, that still shows as a concession, such as being free on that past day.
 - **How much does "Said no" cover?** That household and that subject, such as its dates or its notice, until you choose "Ask again".
 - **What about the ends of the chain?** The first household only buys and the last only sells. The page warns if the first has a home to sell or the last has a mortgage offer. Chains that branch, and bridging loans, aren't covered.
 
@@ -30,24 +30,46 @@ A chain has up to 15 households, and its calendar up to 26 weeks. A payment show
 
 ## The rules that it keeps
 
-[rules.stet](site/src/model/rules.stet) says what it means for a plan to work.
+[rules.stet](site/src/model/rules.stet) says what it means for a plan to work, and [concession_rules.stet](site/src/model/concession_rules.stet) what may be asked of a household. They read a household's listed days and refusals for themselves, and not through the code that they judge.
 
-**Proved,** for any answer that the planner gives:
+**Proved of the plan:**
 
 - No purchase comes before the sale that pays for it, or after its buyer's mortgage offer expires.
 - Nobody is between homes for more nights than they've agreed to.
-- Each sale is on a working day in the calendar, when both sides are free and have had their notice. Which days are working days, and how a household's listed days are read, is only tested.
+- Each sale is on a working day in the calendar, when both sides are free and have had their notice.
 - Pinned dates are kept, and no other date is in the past.
-- If any plan works within the calendar, one is found, and no other has fewer households moving twice. So the chain is only split if no single day there works.
+- If any plan works within the calendar, one is found, and no other has fewer households moving twice. So the chain is only split if no single day there works. Ties go to the fewest nights, and then to the soonest finish.
 - In the order of payments, anyone who is selling is paid before they pay.
+- Looking further ahead is offered just when 26 weeks would give a stuck chain a plan, or a split one fewer moving days. The weeks that it offers give the very plan that it promises.
 
-**Checked on every call,** by a check that's proved: each concession names at least one household, asks for nothing that's been refused, and comes with a plan that keeps the rules above once it's granted. If the search ever proposed one that didn't, the page would report an error and not show it. It's also proved that granting a concession changes no household but those that it names.
+**Proved of the concessions:**
+
+- Each names at least one household, only loosens limits that they really have, and asks for nothing that's been refused.
+- Each comes with the very plan that the planner gives once it's granted, which keeps the rules above. For a split chain, that plan has one day and moves no pin.
+- If that plan goes past a household's limit, the concession asks that household to go at least that far.
+- A completed sale stays where it is, and no other is moved into the past.
+- Granting one gives just what was asked for. Everyone's other limits, pins and refusals stay as they were, whether they're named or not.
+- A stuck or split chain gets at least one whenever there's a way out in the calendar that keeps to all of this, even if a stuck chain's only way out is to move a pin. A chain that already fits one day gets none.
+
+**Proved of changes to a chain:**
+
+- Pinning a sale changes nobody's limits, and no other sale's pin. Reordering keeps a pin just when its sale keeps its buyer.
+- Marking, listing or unlisting a household's days changes no other day.
+- Saving or deleting a chain leaves alone those with other ids.
+
+**Where the proofs stop:**
+
+- They're about the functions in site/src/model. That the page passes them the right chain and day, and shows what they return, is only tested.
+- A weekend is proved never to be a working day. Which weekdays are working days is only tested, and the rules take that from the same code as the planner.
+- They cover the calls that return. The planner, the shortlist and `granted` aren't proved never to panic, so tests look for that, with generated chains and extreme dates. Each concession is also checked on every call, and that check is proved to pass.
+- A pin's concession is recorded against its seller. That the page names the buyer too is only tested.
 
 **Only tested:**
 
-- Against a slow model that tries every plan for small chains: ties go to the fewest nights and then the soonest finish; a concession is found whenever one that leaves the pins alone exists; none of a concession's asks can be left out; and the rings are on the right days.
-- By examples: the order of the concessions. Moving a pin comes last, fewer asks come before more, and the rest is a judgment, in `burden` in [concessions.stet](site/src/model/concessions.stet).
-- Everything that the page shows and does, including the wording of each concession and that "Agreed" does what it says, the offer to look further ahead, the forms, saving, undo and two tabs at once. The print styles have only been looked at on a screen, and a calendar of more than about six weeks will be cramped on paper.
+- Against a slow calendar: every working day from 2000 to 2100. Six of those years are also checked against the published bank holidays.
+- Against a slow model that tries every plan: none of a concession's asks can be left out; those that move the fewest pins come first, and then those with the fewest asks; none repeats an earlier one; and the rings are on the right days. Its chains have up to five households and two weeks, some over Easter, Christmas or a leap day, and today is anywhere from before exchange to after the calendar's end.
+- By examples: the rest of the concessions' order, which is a judgment, in `burden` in [concessions.stet](site/src/model/concessions.stet), and that a second and a third are found.
+- Everything that the page shows and does, including the wording of each concession, what "Agreed" and "Said no" save, the forms, adding and removing households, storage, undo and two tabs at once. The print styles have only been looked at on a screen, and a calendar of more than about six weeks will be cramped on paper.
 
 ## The code
 
