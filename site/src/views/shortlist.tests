@@ -142,3 +142,18 @@ test "a page that's left open overnight stops offering to move a sale that has c
   tab.click("Agreed: option 1")
   expect dates(tab) == ["Mon 1 Mar", "Wed 3 Mar", "Wed 3 Mar"]
 }
+
+// Ann's purchase was pinned to last Friday, two days after her mortgage offer ran out.
+fn pinned_too_late() -> Chain {
+  var chain = Chain { ..easy_chain(), exchange: march(1) - 7 }
+  chain.households[0].mortgage_expiry = march(1) - 5
+  chain.pin(0, march(1) - 3)
+  chain
+}
+
+test "nobody is asked to extend an offer to a day that has passed" {
+  tab = open_with(pinned_too_late())
+  expect tab.texts(css(".request span")) == []
+  tab.click("Pin Fri 26 Feb for 1 Birch Row")
+  expect tab.texts(css(".request span")) == ["Get the mortgage offer extended to Mon 1 Mar"]
+}
