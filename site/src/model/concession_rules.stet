@@ -79,6 +79,14 @@ pub proof fn nobody_gives_more_than_asked(
     }
   }
 
+  // The plan never depends on their giving way over something that should already have happened.
+  claim if sells is some(sold) and sold < today { rules.suits(chain, household, sold) }
+  claim if buys is some(bought) and bought < today {
+    rules.suits(chain, household, bought)
+      and rules.is_offer_valid(household, bought)
+      and bought - (sells else bought) <= household.max_nights
+  }
+
   // Wherever the plan goes past one of their limits, they're named, and asked to go that far.
   claim if sells is some(sold) and household.pinned is some(pinned) and sold != pinned {
     suggestion.asks.has(Ask { who, change: :move_pin_to(sold) })
