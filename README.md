@@ -22,7 +22,7 @@ Changes to a chain can be undone. A chain can be printed, copied, or downloaded 
 - **When does notice start?** At exchange of contracts, which is one date for the whole chain. It's counted in calendar days.
 - **Can an offer be used on the day that it expires?** Yes.
 - **Which days count?** Working days in England and Wales. The regular bank holidays are worked out, but one-off or moved ones aren't known.
-- **Does a pin override anyone's limits?** No. A pin that doesn't suit someone leads to a concession. A pin whose date has passed is taken to be a completed sale, and nobody is asked to move it. If it conflicts with what's entered for a household, that still shows as a concession, such as being free on that past day.
+- **Does a pin override anyone's limits?** No. A pin that doesn't suit someone leads to a concession. A pin whose date has passed is taken to be a completed sale, and nobody is asked to move it or to give way over it. If it conflicts with what's entered for a household, there's no plan until you unpin it or correct their details.
 - **How much does "Said no" cover?** That household and that subject, such as its dates or its notice, until you choose "Ask again".
 - **What about the ends of the chain?** The first household only buys and the last only sells. The page warns if the first has a home to sell or the last has a mortgage offer. Chains that branch, and bridging loans, aren't covered.
 
@@ -47,7 +47,7 @@ A chain has up to 15 households, and its calendar up to 26 weeks. A payment show
 - Each names at least one household, only loosens limits that they really have, and asks for nothing that's been refused.
 - Each comes with the very plan that the planner gives once it's granted, which keeps the rules above. For a split chain, that plan has one day and moves no pin.
 - If that plan goes past a household's limit, the concession asks that household to go at least that far.
-- A completed sale stays where it is, and no other is moved into the past.
+- A completed sale stays where it is, and no other is moved into the past. Nobody is asked to give way over a day that has passed.
 - Granting one gives just what was asked for. Everyone's other limits, pins and refusals stay as they were, whether they're named or not.
 - A stuck or split chain gets at least one whenever there's a way out in the calendar that keeps to all of this, even if a stuck chain's only way out is to move a pin. A chain that already fits one day gets none.
 

@@ -17,14 +17,17 @@ pub spec fn is_sound(chain: Chain, today: Day, goal: Goal, suggestion: Suggestio
     and (goal is :any_plan or rules.is_one_day(suggestion.plan))
 }
 
-// An ask loosens a limit that the household really has, and hasn't refused to loosen.
+// An ask loosens a limit that the household really has, and hasn't refused to loosen. It's about a
+// move that's still to come.
 pub spec fn may_be_asked(chain: Chain, today: Day, goal: Goal, ask: Ask) -> Bool {
   household = chain.households.get(ask.who) else return false
+  has_bought = chain.households.get(ask.who + 1)?.pinned is some(bought) and bought < today
   not asks.has_said_no(household, ask.change) and match ask.change {
-    :move_on(day) => not rules.is_available(household, day)
-    :cut_notice_to(count) => count < household.notice_days
-    :rent_for(nights) => nights > household.max_nights
-    :extend_offer_to(day) => household.mortgage_expiry is some(expiry) and day > expiry
+    :move_on(day) => not rules.is_available(household, day) and day >= today
+    :cut_notice_to(count) => count < household.notice_days and chain.exchange + count >= today
+    :rent_for(nights) => nights > household.max_nights and not has_bought
+    :extend_offer_to(day) =>
+      household.mortgage_expiry is some(expiry) and day > expiry and day >= today and not has_bought
     // The rules let a pin be in the past, so it's only this that stops one moving to or from there.
     :move_pin_to(day) => goal is :any_plan
       and household.pinned is some(pinned)

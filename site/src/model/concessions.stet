@@ -177,6 +177,7 @@ fn cost(
   // Where the asks are equally hard, those that leave fewer households between homes win.
   var total: Cost = if (previous else day) == day { 0 } else { 1 }
   for ask in asks.for_sale(chain, sale, previous, day) {
+    if day < today { return none }  // It's too late for anyone to give way.
     if ask.is_refused(chain) or spared.has((ask.who, ask.topic())) { return none }
     total += burden(chain, ask)
   }

@@ -36,8 +36,9 @@ test "an agreed date is moved only as a last resort, and never once it has passe
   move_it: List<Ask> = [Ask { who: 1, change: :move_pin_to(march(4)) }]
   expect shortlist(chain, march(1), :any_plan).map(it => it.asks) == [keep_it, bridge, move_it]
 
-  later = shortlist(chain, march(4), :any_plan).flat_map(it => it.asks)
-  expect later.map(ask => ask.change) == [:move_on(march(3)), :rent_for(1)]
+  expect shortlist(chain, march(4), :any_plan).is_empty()
+  expect shortlist(asks.granted(chain, [keep_it[0]]), march(4), :any_plan)
+    == [one(1, :rent_for(1), [3, 4, 4])]
 }
 
 test "nothing is asked of a chain that already works" {
@@ -70,6 +71,11 @@ test "suggestions work, ask nothing needless, and are found whenever there are a
       for ask in suggestion.asks {
         expect not is_enough(chain, today, goal, suggestion.asks.filter(other => other != ask))
       }
+    }
+
+    if conceivable_plans(chain, today).is_empty() {
+      expect found.is_empty()
+      continue
     }
 
     possible = possible_asks(chain)

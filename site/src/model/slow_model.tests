@@ -61,7 +61,8 @@ pub fn working_plans(chain: Chain, today: Day) -> List<List<Day>> {
 }
 
 // The plans that would work if everyone gave way on everything. Money still moves in order, a
-// completed sale stays where it is, and nothing else happens in the past.
+// completed sale stays where it is, and nothing else happens in the past. Nor can anyone give way
+// over what's past.
 pub fn conceivable_plans(chain: Chain, today: Day) -> List<List<Day>> {
   open = open_days(chain)
   var plans: List<List<Day>> = [[]]
@@ -73,7 +74,7 @@ pub fn conceivable_plans(chain: Chain, today: Day) -> List<List<Day>> {
     )
   }
 
-  plans
+  plans.filter(plan => objections(chain, plan.filter(day => day < today)).is_empty())
 }
 
 // Who would object to this plan, and about what. A household objects to each day that it's away.
