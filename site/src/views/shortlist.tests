@@ -157,3 +157,15 @@ test "nobody is asked to extend an offer to a day that has passed" {
   tab.click("Pin Fri 26 Feb for 1 Birch Row")
   expect tab.texts(css(".request span")) == ["Get the mortgage offer extended to Mon 1 Mar"]
 }
+
+test "she's told when a pin is taken for a completed sale, and what to check if that's stuck" {
+  var chain = pinned_too_late()
+  chain.pin(1, march(1))
+  tab = open_with(chain)
+  expect tab.texts(css(".passed-pins")) == [
+    "The pinned date has passed for 1 Birch Row, so the page counts that money as paid. Unpin any sale that didn’t complete.",
+  ]
+  expect tab.has_text(css(".shortlist"), "Check that each completed sale")
+  tab.click("Pin Fri 26 Feb for 1 Birch Row")
+  expect tab.count(css(".passed-pins")) == 0
+}
