@@ -22,7 +22,7 @@ Changes to a chain can be undone. A chain can be printed, copied, or downloaded 
 - **When does notice start?** At exchange of contracts, which is one date for the whole chain. It's counted in calendar days.
 - **Can an offer be used on the day that it expires?** Yes.
 - **Which days count?** Working days in England and Wales. The regular bank holidays are worked out, but one-off or moved ones aren't known.
-- **Does a pin override anyone's limits?** No. A pin that doesn't suit someone leads to a concession. A pin whose date has passed is taken to be a completed sale, and nobody is asked to move it or to give way over it. If it conflicts with what's entered for a household, there's no plan until you unpin it or correct their details.
+- **Does a pin override anyone's limits?** No. A pin that doesn't suit someone leads to a concession. A pin whose date has passed is taken to be a completed sale, and the page warns you of that. Nobody is asked to move it or to give way over it. If it conflicts with what's entered for a household, there's no plan until you unpin it or correct their details.
 - **How much does "Said no" cover?** That household and that subject, such as its dates or its notice, until you choose "Ask again".
 - **What about the ends of the chain?** The first household only buys and the last only sells. The page warns if the first has a home to sell or the last has a mortgage offer. Chains that branch, and bridging loans, aren't covered.
 
@@ -37,7 +37,7 @@ A chain has up to 15 households, and its calendar up to 26 weeks. A payment show
 - No purchase comes before the sale that pays for it, or after its buyer's mortgage offer expires.
 - Nobody is between homes for more nights than they've agreed to.
 - Each sale is on a working day in the calendar, when both sides are free and have had their notice.
-- Pinned dates are kept, and no other date is in the past.
+- Pinned dates are kept, and no other date is in the past. The sales that you're warned are counted as paid are just those in the past.
 - If any plan works within the calendar, one is found, and no other has fewer households moving twice. So the chain is only split if no single day there works. Ties go to the fewest nights, and then to the soonest finish.
 - In the order of payments, anyone who is selling is paid before they pay.
 - Looking further ahead is offered just when 26 weeks would give a stuck chain a plan, or a split one fewer moving days. The weeks that it offers give the very plan that it promises.

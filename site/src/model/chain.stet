@@ -54,6 +54,12 @@ pub fn Chain.calendar(self) -> List<Day> { days.working_days(@exchange, @last_da
 
 pub fn Chain.has_pins(self) -> Bool { @households.any(household => household.pinned is not none) }
 
+// The sales that are taken to have completed, since their pinned dates have passed.
+pub fn Chain.completed_sales(self, today: Day) -> List<Size> {
+  sales: List<Size> = List.filled_by(@sale_count(), sale => sale)
+  sales.filter(sale => @seller(sale).pinned is some(day) and day < today)
+}
+
 pub fn Chain.pin(edit self, sale: Size, day: Day?) {
   require sale < @sale_count()
 

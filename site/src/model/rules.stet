@@ -134,3 +134,9 @@ pub proof fn nobody_is_harmed(chain: Chain, today: Day, plan: [Day], buyer: Size
 
   if buyer > 0 { nobody_is_harmed(chain, today, plan, buyer - 1) }
 }
+
+// She's warned of just those sales whose money a plan counts as already paid.
+pub proof fn no_past_sale_is_hidden(chain: Chain, today: Day, plan: [Day]) {
+  require works(chain, today, plan)
+  claim every sale, day in plan { chain.completed_sales(today).has(sale) == (day < today) }
+}
