@@ -84,3 +84,13 @@ test "a form doesn't save over another tab's change" {
   expect first.has_text(css("dialog .alert"), "changed in another tab")
   expect names(second) == ["Bob", "Cat", "Dev"]
 }
+
+test "adding days doesn't erase a mortgage expiry that's half typed" {
+  tab = open_with(stuck_chain())
+  tab.click("Edit Ann")
+  tab.press_in(css("#expiry"), "backspace")
+  tab.type("From", "2027-03-11")
+  tab.click("Add these days")
+  tab.click("Save")
+  expect headline(tab) == "No plan works yet"
+}
