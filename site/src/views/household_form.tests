@@ -1,6 +1,6 @@
 import test_tabs { css, open_tab }
-import ../model/helpers { easy_chain, stuck_chain }
-import ../page_helpers { headline, names, open_with }
+import ../model/helpers { away_on, easy_chain, stuck_chain }
+import ../page_helpers { headline, names, open_with, saved_chain }
 
 with test_tabs
 
@@ -93,4 +93,33 @@ test "adding days doesn't erase a mortgage expiry that's half typed" {
   tab.click("Add these days")
   tab.click("Save")
   expect headline(tab) == "No plan works yet"
+}
+
+test "an entry that can't be read is never taken as blank, whatever else is pressed" {
+  set_time_limit(2m)
+  var chain = stuck_chain()
+  chain.households[0].availability = away_on([2])
+  tab = open_with(chain)
+  tab.click("Edit Ann")
+  tab.type("From", "2027-03-10")
+  tab.type("To (optional)", "2027-03-12")
+  (field, key) = each(
+    (css("#notice"), "x"),
+    (css("#nights"), "x"),
+    (css("#expiry"), "backspace"),
+    (css(".range label:nth-of-type(1) input"), "backspace"),
+    (css(".range label:nth-of-type(2) input"), "backspace"),
+  )
+
+  tab.press_in(field, key)
+  for control in [".range button", ".spans button:first-of-type", "dialog .primary"] {
+    tab.click(css(control))
+    expect tab.count(css("dialog input:invalid")) == 1
+  }
+
+  tab.click("When they can move")
+  tab.type("When they can move", "Only on the days listed below")
+  tab.click("Save")
+  expect tab.count(css("dialog input:invalid")) == 1 and saved_chain(tab) == chain
+  expect not tab.is_visible("Remove Wed 10 Mar")
 }
