@@ -1,4 +1,5 @@
 // The dialog in which a household is added or changed.
+import browser
 import icons { Icon }
 import widgets/dialog
 import widgets/toasts
@@ -112,6 +113,13 @@ view Terms(edit typed: Entry) {
   </div>
 }
 
+// A click that changes the page blanks any field that can't be read, and a blank here means that
+// there's no limit. So this points her to such a field, and then the click has to do nothing else.
+fn are_fields_readable() -> Bool {
+  found = document.query_selector(".form-dialog form")?.as<HTMLFormElement>()
+  (found else panic("the form isn't open")).report_validity()
+}
+
 view AvailableDays(edit typed: Entry, edit problem: Text?) {
   fn add_dates() {
     @problem = none
@@ -131,7 +139,7 @@ view AvailableDays(edit typed: Entry, edit problem: Text?) {
         type="button"
         class="small"
         aria-label="Remove {describe(span)}"
-        on.click={@typed.availability.unlist(span)}
+        on.click={if are_fields_readable() { @typed.availability.unlist(span) }}
       >
         {describe(span)}<Icon name={icons.x}/>
       </button>
@@ -141,7 +149,9 @@ view AvailableDays(edit typed: Entry, edit problem: Text?) {
   <div class="fields range">
     <label>"From" <input type="date" value={edit @typed.from}/></label>
     <label>"To (optional)" <input type="date" value={edit @typed.to}/></label>
-    <button type="button" on.click={add_dates()}><Icon name={icons.plus}/>"Add these days"</button>
+    <button type="button" on.click={if are_fields_readable() { add_dates() }}>
+      <Icon name={icons.plus}/>"Add these days"
+    </button>
   </div>
 }
 

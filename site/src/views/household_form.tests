@@ -114,7 +114,7 @@ test "an entry that can't be read is never taken as blank, whatever else is pres
   tab.press_in(field, key)
   for control in [".range button", ".spans button:first-of-type", "dialog .primary"] {
     tab.click(css(control))
-    expect tab.count(css("dialog input:invalid")) == 1
+    expect tab.count(css("dialog input:invalid")) == 1 and tab.is_focused(field)
   }
 
   tab.click("When they can move")
