@@ -21,6 +21,14 @@ test "a proposed date is pinned by one click, outlasts a reload, and is unpinned
   expect pins(tab).is_empty()
 }
 
+test "a double click on an agreed date doesn't pin one that nobody has agreed" {
+  var chain = easy_chain()
+  chain.pin(0, march(5))
+  tab = open_with(chain)
+  tab.double_click("Pin Fri 5 Mar for 1 Birch Row")
+  expect pins(tab) == []
+}
+
 test "pinning or clearing every date is one step to undo" {
   tab = open_tab("/")
   expect tab.is_disabled("Undo")
