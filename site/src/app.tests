@@ -1,7 +1,7 @@
 import test_tabs { css, open_tab, wait }
 import ./model/chain { Chain, Household, max_households, max_weeks }
 import ./model/helpers { easy_chain, march, stuck_chain }
-import ./page_helpers { dates, headline, open_with, pins }
+import ./page_helpers { dates, headline, open_with, pins, saved_chain }
 
 with test_tabs
 
@@ -27,6 +27,30 @@ test "a double click on an agreed date doesn't pin one that nobody has agreed" {
   tab = open_with(chain)
   tab.double_click("Pin Fri 5 Mar for 1 Birch Row")
   expect pins(tab) == []
+}
+
+test "a double click on any kind of button makes one change at most" {
+  set_time_limit(2m)
+  var chain = stuck_chain()
+  chain.households[2].max_nights = 7
+  chain.households[1].refused = [:dates, :renting]
+  chain.pin(0, march(4))
+  tab = open_with(chain)
+  for selector in [
+    ".verdict header button:nth-of-type(1)",
+    ".verdict header button:nth-of-type(2)",
+    ".street li:nth-of-type(2) .tag",
+    ".street li:nth-of-type(3) .tag",
+    "#cell-0-0",
+    "#cell-1-0",
+    ".option:first-of-type .request button",
+    ".option:first-of-type .primary",
+    ".refusals li:first-of-type button",
+  ] {
+    tab.double_click(css(selector))
+    tab.click("Undo")
+    expect saved_chain(tab) == chain and tab.is_disabled("Undo")
+  }
 }
 
 test "pinning or clearing every date is one step to undo" {
