@@ -4,6 +4,7 @@ import ../desk
 import ../model/chain { Household }
 import ../model/planner
 import ../wording
+import ./clicks { is_first_click }
 import ./forms
 import ./house { House }
 
@@ -52,7 +53,7 @@ view SaleTag(sale: Size, seller: Household) {
         aria-label="Pin {wording.short_date(day)} for {wording.home(seller)}"
         aria-pressed={seller.pinned is not none}
         data-tip={if seller.pinned is none { "Pin this date once it’s agreed" } else { "Unpin" }}
-        on.click={desk.toggle_pin(sale, day)}
+        on.click={if is_first_click(event) { desk.toggle_pin(sale, day) }}
       >
         <Icon name={icons.pin}/>{wording.short_date(day)}
       </button>
