@@ -1,4 +1,6 @@
+import json
 import test_tabs { css, open_tab, wait }
+import ./model/cabinet { Cabinet }
 import ./model/chain { Chain, Household, max_households, max_weeks }
 import ./model/helpers { easy_chain, march, stuck_chain }
 import ./page_helpers { dates, headline, open_with, pins, saved_chain }
@@ -74,6 +76,13 @@ test "undo can't erase what another tab has done" {
   second.click("Pin Wed 14 Apr for 8 Orchard Rise")
   expect pins(first) == ["Fri 9 Apr", "Wed 14 Apr"]
   expect first.is_disabled("Undo")
+}
+
+test "a tab that has missed another's change doesn't save over it" {
+  tab = open_with(easy_chain())
+  tab.store(:local, "chains", json.encode(Cabinet(stuck_chain())), is_heard: false)
+  tab.click("Pin all dates")
+  expect saved_chain(tab) == stuck_chain()
 }
 
 test "a page that's left open overnight stops proposing yesterday" {
