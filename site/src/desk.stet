@@ -67,8 +67,8 @@ pub fn delete(id: Int) {
 
 fn save(take changed: Chain) {
   @previewed = none
-  saved = Matter { id: @matter.id, chain: changed }
-  @store.change(it => it.put(saved))
+  seen = copy @matter
+  @store.change(it => it.put(seen, changed))
 }
 
 // Every change to the open chain goes through here, and is one step to undo.

@@ -17,10 +17,13 @@ pub fn Cabinet.find(self, id: Int) -> Matter {
   @matters[@matters.find_where(it => it.id == id) else 0]
 }
 
-pub fn Cabinet.put(edit self, matter: Matter) {
-  claim identical(@find(matter.id), matter)
-  claim every other in old @matters { other.id == matter.id or holds(@matters, other) }
+pub fn Cabinet.put(edit self, seen: Matter, changed: Chain) {
+  claim identical(@find(seen.id), Matter { id: seen.id, chain: changed })
 
+  // Nothing is lost but the very version that she was looking at.
+  claim every other in old @matters { other == seen or holds(@matters, other) }
+
+  matter = Matter { id: seen.id, chain: changed }
   match @matters.find_where(it => it.id == matter.id) {
     some(position) => @matters[position] = matter
     none => @matters.push(matter)
