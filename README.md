@@ -55,7 +55,7 @@ A chain has up to 15 households, and its calendar up to 26 weeks. A payment show
 
 - Pinning a sale changes nobody's limits, and no other sale's pin. Reordering keeps a pin just when its sale keeps its buyer.
 - Marking, listing or unlisting a household's days changes no other day.
-- Saving or deleting a chain leaves alone those with other ids.
+- Saving or deleting a chain leaves alone those with other ids. A save goes through just when the saved chain is still the one that you were looking at, and otherwise changes nothing.
 
 **Where the proofs stop:**
 

@@ -80,9 +80,14 @@ test "undo can't erase what another tab has done" {
 
 test "a tab that has missed another's change doesn't save over it" {
   tab = open_with(easy_chain())
+  tab.click("Bob, Tue 2 Mar: Free")
   tab.store(:local, "chains", json.encode(Cabinet(stuck_chain())), is_heard: false)
-  tab.click("Pin all dates")
+  tab.click(each("Pin all dates", "Undo"))
   expect saved_chain(tab) == stuck_chain()
+  expect tab.has_text(css("body"), "That wasn’t saved")
+  expect headline(tab) == "No plan works yet" and tab.is_disabled("Undo")
+  tab.click("Agreed: option 2")
+  expect headline(tab) == "Everyone moves on Friday 5 March 2027"
 }
 
 test "a page that's left open overnight stops proposing yesterday" {
@@ -99,6 +104,18 @@ test "saved chains that can't be read aren't passed off as a first visit, or era
   expect tab.has_text(css(".alert"), "couldn’t be read")
   tab.click("Pin all dates")
   expect tab.stored(:local, "chains.unread") == "damaged"
+}
+
+test "changes that the browser had no room for are saved with the next one" {
+  tab = open_with(easy_chain())
+  tab.set_storage_full(true)
+  tab.click("Pin all dates")
+  tab.click("Bob, Tue 2 Mar: Free")
+  expect tab.has_text(css("body"), "couldn't be saved") and saved_chain(tab) == easy_chain()
+  tab.set_storage_full(false)
+  tab.click("Bob, Wed 3 Mar: Free")
+  tab.reload()
+  expect pins(tab).size == 3 and tab.count(css(".cell.is-away")) == 2
 }
 
 test "the longest chain on the longest calendar can be put right" {

@@ -2,6 +2,7 @@
 import locale
 import storage
 import extra/undo
+import widgets/toasts
 import ./model/cabinet { Cabinet, Matter }
 import ./model/asks { Ask }
 import ./model/chain { Chain, Topic }
@@ -65,10 +66,16 @@ pub fn delete(id: Int) {
   open(@matter.id)
 }
 
+// A tab that has been asleep may have missed another's change, and then it saves nothing.
 fn save(take changed: Chain) {
   @previewed = none
   seen = copy @matter
-  @store.change(it => it.put(seen, changed))
+  if @store.change(it => it.put(seen, changed)) { return }
+  @history.clear()
+  toasts.show(
+    "That wasn’t saved, because this chain has been changed in another tab.",
+    kind: :error,
+  )
 }
 
 // Every change to the open chain goes through here, and is one step to undo.
@@ -80,11 +87,10 @@ pub fn change(make_change: fn(edit Chain)) {
 
 // Saves what a form has made of the chain that it saw when it opened.
 pub fn replace_chain(seen: Chain, changed: Chain) {
-  if seen != @chain {
+  if seen == @chain { change(it => it = changed) }
+  if changed != @chain {
     fail Mistake { message: "This chain has been changed in another tab. Cancel, and try again." }
   }
-
-  change(it => it = changed)
 }
 
 pub fn undo_change() {

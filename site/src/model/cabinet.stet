@@ -17,17 +17,22 @@ pub fn Cabinet.find(self, id: Int) -> Matter {
   @matters[@matters.find_where(it => it.id == id) else 0]
 }
 
-pub fn Cabinet.put(edit self, seen: Matter, changed: Chain) {
-  claim identical(@find(seen.id), Matter { id: seen.id, chain: changed })
+// Returns false if another tab has changed or deleted the matter since it was seen.
+pub fn Cabinet.put(edit self, seen: Matter, changed: Chain) -> Bool {
+  claim result == ((old self).find(seen.id) == seen)
+  claim if result {
+    identical(@find(seen.id), Matter { id: seen.id, chain: changed })
+  }
+
+  claim result or identical(self, old self)
 
   // Nothing is lost but the very version that she was looking at.
   claim every other in old @matters { other == seen or holds(@matters, other) }
 
-  matter = Matter { id: seen.id, chain: changed }
-  match @matters.find_where(it => it.id == matter.id) {
-    some(position) => @matters[position] = matter
-    none => @matters.push(matter)
-  }
+  position = @matters.find_where(it => it.id == seen.id) else return false
+  if @matters[position] != seen { return false }
+  @matters[position].chain = changed
+  true
 }
 
 // Returns the new matter's id.

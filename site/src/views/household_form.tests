@@ -1,4 +1,6 @@
+import json
 import test_tabs { css, open_tab }
+import ../model/cabinet { Cabinet }
 import ../model/helpers { away_on, easy_chain, stuck_chain }
 import ../page_helpers { headline, names, open_with, saved_chain }
 
@@ -83,6 +85,16 @@ test "a form doesn't save over another tab's change" {
   first.click("Save")
   expect first.has_text(css("dialog .alert"), "changed in another tab")
   expect names(second) == ["Bob", "Cat", "Dev"]
+}
+
+test "a form stays open if its save meets a change that this tab had missed" {
+  tab = open_with(easy_chain())
+  tab.click("Edit Cat")
+  tab.type(css("#notice"), "3")
+  tab.store(:local, "chains", json.encode(Cabinet(stuck_chain())), is_heard: false)
+  tab.click("Save")
+  expect tab.has_text(css("dialog .alert"), "changed in another tab")
+  expect saved_chain(tab) == stuck_chain() and tab.value(css("#notice")) == "3"
 }
 
 test "adding days doesn't erase a mortgage expiry that's half typed" {
