@@ -39,6 +39,16 @@ test "two tabs can work on different chains at once" {
   expect pins(second) == ["Mon 1 Mar", "Mon 1 Mar", "Mon 1 Mar"]
 }
 
+test "a removed household can be brought back after another tab starts a chain" {
+  (first, second) = (open_with(easy_chain()), open_tab("/"))
+  first.click("Edit Dev")
+  first.click("Remove")
+  choose(second, "Start a new chain")
+  expect first.is_enabled("Undo")
+  first.click("Undo")
+  expect names(first) == ["Ann", "Bob", "Cat", "Dev"]
+}
+
 test "deleting asks first, and deleting the only chain leaves a blank one" {
   tab = open_with(easy_chain())
   choose(tab, "Delete this chain")
