@@ -78,6 +78,33 @@ test "undo can't erase what another tab has done" {
   expect first.is_disabled("Undo")
 }
 
+test "undo and redo outlast every outside change, except one to the open chain" {
+  set_time_limit(2m)
+  tab = open_with(easy_chain())
+  for label in ["Pin all dates", "Clear pins", "Undo"] { tab.click(label) }
+  var cabinet = Cabinet(saved_chain(tab) else panic("nothing was saved"))
+  other = cabinet.add(stuck_chain())
+  var versions: List<Cabinet> = [cabinet, Cabinet { ..cabinet, last_opened: other }]
+  expect cabinet.put(cabinet.find(other), easy_chain())
+  versions.push(cabinet)
+  cabinet.remove(other, easy_chain())
+  for version in versions + [cabinet] {
+    tab.store(:local, "chains", json.encode(version))
+    expect tab.is_enabled("Undo") and tab.is_enabled("Redo")
+  }
+
+  // The open chain is changed, or else deleted in favour of one that's just like it.
+  mine = cabinet.find(1)
+  if each(true, false) {
+    _ = cabinet.put(mine, stuck_chain())
+  } else {
+    cabinet.remove(1, mine.chain)
+  }
+
+  tab.store(:local, "chains", json.encode(cabinet))
+  expect tab.is_disabled("Undo") and tab.is_disabled("Redo")
+}
+
 test "a tab that has missed another's change doesn't save over it" {
   tab = open_with(easy_chain())
   tab.click("Bob, Tue 2 Mar: Free")
