@@ -17,17 +17,23 @@ pub var today = current_day()
 var first_visit = Cabinet(example.chain_for(current_day()))
 var history = undo.History<Chain>.new()
 
-// Undoing past another tab's change would erase it.
-live store = storage.slot("chains", @first_visit, on.outside_change: @history.clear())
+// What this tab last saved. If another tab changes that, undoing past it would erase their work.
+var last_saved: Matter? = none
+
+live store = storage.slot(
+  "chains",
+  @first_visit,
+  on.outside_change: if @last_saved != @matter { @history.clear() },
+)
 
 // Each tab can have a different chain open.
-var chosen_id = @store.value.last_opened
+var chosen_id: Int = @store.value.last_opened
 
 // The suggestion that the calendar is trying out, while the pointer or the focus is on it.
 var previewed: Size? = none
 
 pub live matters = @store.value.matters
-pub live matter = @store.value.find(@chosen_id)
+pub live matter: Matter = @store.value.find(@chosen_id)
 pub live chain = @matter.chain
 pub live plan = planner.best_plan(@chain, @today)
 pub live goal = concessions.goal_for(@chain, @plan)
@@ -70,7 +76,11 @@ pub fn delete(id: Int) {
 fn save(take changed: Chain) {
   @previewed = none
   seen = copy @matter
-  if @store.change(it => it.put(seen, changed)) { return }
+  if @store.change(it => it.put(seen, changed)) {
+    @last_saved = @matter
+    return
+  }
+
   @history.clear()
   toasts.show(
     "That wasn’t saved, because this chain has been changed in another tab.",
