@@ -135,3 +135,11 @@ test "an entry that can't be read is never taken as blank, whatever else is pres
   expect tab.count(css("dialog input:invalid")) == 1 and saved_chain(tab) == chain
   expect not tab.is_visible("Remove Wed 10 Mar")
 }
+
+test "the browser asks before a reload loses a household that's being typed" {
+  tab = open_with(easy_chain())
+  tab.click("Add household")
+  tab.type("Name", "Eve")
+  tab.reload()
+  expect tab.browser_messages() == ["Leave site?"]
+}
