@@ -2,7 +2,7 @@ import json
 import test_tabs { css, open_tab, wait }
 import ./model/cabinet { Cabinet }
 import ./model/chain { Chain, Household, max_households, max_weeks }
-import ./model/helpers { easy_chain, march, stuck_chain }
+import ./model/helpers { away_on, easy_chain, march, stuck_chain }
 import ./page_helpers { dates, headline, open_with, pins, saved_chain }
 
 with test_tabs
@@ -143,6 +143,35 @@ test "changes that the browser had no room for are saved with the next one" {
   tab.click("Bob, Wed 3 Mar: Free")
   tab.reload()
   expect pins(tab).size == 3 and tab.count(css(".cell.is-away")) == 2
+}
+
+type Work = household | listed_days | details | order | full_storage
+
+test "the browser asks before leaving just when some work isn't saved" {
+  set_time_limit(2m)
+  (work, is_changed) = (each(Work.all), each(true, false))
+  var chain = easy_chain()
+  chain.households[1].availability = away_on([2])
+  tab = open_with(chain)
+  if work is :household | :listed_days { tab.click("Edit Bob") }
+  if work is :details | :order { tab.click(css(".details")) }
+  match work {
+    :full_storage => {
+      tab.set_storage_full(is_changed)
+      tab.click("Pin all dates")
+    }
+    _ if not is_changed => {}
+    :household => tab.type(css("#notice"), "3")
+    :listed_days => tab.click("Remove Tue 2 Mar")
+    :details => tab.type(css("#weeks"), "3")
+    :order => {
+      tab.focus(css("dialog li:last-of-type button"))
+      for key in ["space", "up", "space"] { tab.press(key) }
+    }
+  }
+
+  tab.reload()
+  expect tab.browser_messages().has("Leave site?") == is_changed
 }
 
 test "the longest chain on the longest calendar can be put right" {
