@@ -1,5 +1,6 @@
 // The chain that's open, what follows from it, and how it's saved.
 import locale
+import router
 import storage
 import extra/undo
 import widgets/toasts
@@ -54,6 +55,12 @@ task follow_the_clock {
     await sleep(1m)
     if current_day() != @today { @today = current_day() }
   }
+}
+
+task guard_unsaved_changes {
+  run while @store.has_failed
+
+  await router.ask_before_leaving("Leave, and lose the changes that couldn’t be saved?")
 }
 
 pub fn open(id: Int) {

@@ -1,4 +1,5 @@
 // The dialog for a chain's name, its dates and the order of its households.
+import router
 import time { Date }
 import unicode
 import extra/sortable { Sortable }
@@ -28,6 +29,12 @@ pub view ChainForm(on.close) {
     changed.weeks = @weeks else fail Mistake { message: "Say how many weeks to look ahead." }
     changed.rearrange(@links.map(link => link.position))
     changed
+  }
+
+  task guard_typing {
+    run while (edited_chain() != @seen) catch _ { true }
+
+    await router.ask_before_leaving("Leave without saving these details?")
   }
 
   fn save() {

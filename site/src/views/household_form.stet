@@ -1,6 +1,7 @@
 // The dialog in which a household is added or changed.
 import browser
 import icons { Icon }
+import router
 import widgets/dialog
 import widgets/toasts
 import ../desk
@@ -18,6 +19,12 @@ pub view HouseholdForm(position: Size?, on.close) {
   var problem: Text? = none
 
   live title = if position is none { "Add a household" } else { "{@original.name}" }
+
+  task guard_typing {
+    run while @typed != Entry(@original)
+
+    await router.ask_before_leaving("Leave without saving this household?")
+  }
 
   fn save() {
     {
