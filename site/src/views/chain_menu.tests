@@ -1,3 +1,4 @@
+import json
 import test_tabs { BrowserTab, css, open_tab, role }
 import ../model/helpers { easy_chain, stuck_chain }
 import ../page_helpers { headline, names, open_with, pins }
@@ -69,4 +70,14 @@ test "a downloaded chain opens in another browser, and any other file is refused
   expect tab.is_visible("That isn’t a chain that was downloaded from this page.")
   tab.type("Chain file", "chain.json")
   expect names(tab) == ["Ann", "Bob", "Cat", "Dev"] and headline(tab) == "No plan works yet"
+}
+
+test "a file can't lead to a concession that names nobody" {
+  var chain = stuck_chain()
+  chain.households[2].name = ""
+  tab = open_with(easy_chain())
+  tab.add_file("chain.json", "application/json", json.encode(chain).bytes)
+  tab.type("Chain file", "chain.json")
+  expect tab.texts(css(".request p")) == []
+  expect tab.is_visible("That isn’t a chain that was downloaded from this page.")
 }
