@@ -1,8 +1,9 @@
-// A household as it's typed into its form, and the checks that turn that into a Household.
+// A household as it's typed into its form, and the checks on what's typed or opened from a file.
+import json
 import time { Date }
 import unicode
 import ./availability { Availability, Span }
-import ./chain { DayCount, Household, Pounds }
+import ./chain { Chain, DayCount, Household, Pounds }
 import ./days { LikelyDay }
 
 pub data Mistake { message: Text }
@@ -70,6 +71,8 @@ pub fn Entry.finish(take self, original: Household, others: [Household]) -> Hous
     availability: @availability,
   }
 }
+
+pub fn read_file(text: Str) -> Chain? { json.try_decode<Chain>(text) }
 
 pub fn read_day(date: Date) -> LikelyDay {
   LikelyDay.of(date.day_number()) else fail Mistake { message: "Check the year {date.year}." }

@@ -45,3 +45,20 @@ test "dates that make no sense are explained" {
   expect complaint(it => (it.from, it.to) = (Date.of(2027, 3, 2), Date.of(2072, 3, 3)))
     == "Add up to a year at a time."
 }
+
+const spellings: List<Text> = ["", " ", "Ann", "ANN ", "Zoë", "ZOË"]
+
+test "a file opens just if the page could have made its chain" {
+  var chain = Chain { ..easy_chain(), households: [] }
+  var is_accepted = true
+  for name in [each(spellings), each(spellings), each(spellings)] {
+    household = Household { name }
+    _ = Entry(household).finish(household, chain.households) catch _ { is_accepted = false }
+    chain.households.push(household)
+  }
+
+  // The first household sells nothing, so a pin there could never be cleared.
+  pinned = each(0..3)
+  chain.households[pinned].pinned = march(5)
+  expect read_file(json.encode(chain)) == if is_accepted and pinned > 0 { chain } else { none }
+}

@@ -7,6 +7,7 @@ import widgets/menus { MenuItem }
 import widgets/toasts
 import ../desk
 import ../model/chain { Chain }
+import ../model/entry
 import ./forms
 
 // A new key replaces the file field, so that the same file can be chosen again.
@@ -62,7 +63,7 @@ fn download() {
 action open_file(file: File) {
   queue if running
 
-  if await Files.read_text(file) is some(text) and json.try_decode<Chain>(text) is some(opened) {
+  if await Files.read_text(file) is some(text) and entry.read_file(text) is some(opened) {
     desk.add(opened)
   } else {
     toasts.show("That isn’t a chain that was downloaded from this page.", kind: :error)
