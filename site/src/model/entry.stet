@@ -72,7 +72,15 @@ pub fn Entry.finish(take self, original: Household, others: [Household]) -> Hous
   }
 }
 
-pub fn read_file(text: Str) -> Chain? { json.try_decode<Chain>(text) }
+// A file may have been edited by hand, so its names have to pass the form's checks.
+pub fn read_file(text: Str) -> Chain? {
+  opened = try json.try_decode<Chain>(text)
+  names = opened.households.map(it => unicode.name_key(it.name))
+  if opened.households.any(it => unicode.trim(it.name).is_empty()) { return none }
+  if Set.of(names).size < names.size { return none }
+  if opened.households.first()?.pinned is not none { return none }  // They have no sale to pin.
+  opened
+}
 
 pub fn read_day(date: Date) -> LikelyDay {
   LikelyDay.of(date.day_number()) else fail Mistake { message: "Check the year {date.year}." }
