@@ -15,13 +15,13 @@ It's written in Stet, whose pages are experimental, and has only been tried in C
 3. Pin dates as they're agreed, and the rest is planned around them. A ring in the calendar marks another day that would work.
 4. Point at a concession to see its plan in the calendar. Copy it into an email, and then record "Agreed" or "Said no".
 
-Changes to a chain can be undone. A chain can be printed, copied, or downloaded for a colleague to open.
+Changes to a chain can be undone until you reload or open another chain, or another tab changes that one. The browser asks before you leave the page with work unsaved. A chain can be printed, copied, or downloaded for a colleague to open.
 
 ## Questions that the brief leaves open
 
-- **When does notice start?** At exchange of contracts, which is one date for the whole chain. It's counted in calendar days.
+- **When does notice start?** At exchange of contracts, which is one date for the whole chain. It's counted in calendar days. An expected date that has passed is taken to be the actual one, so move it if exchange slips.
 - **Can an offer be used on the day that it expires?** Yes.
-- **Which days count?** Working days in England and Wales. The regular bank holidays are worked out, but one-off or moved ones aren't known.
+- **Which days count?** Working days in England and Wales. The regular bank holidays are worked out, but one-off or moved ones aren't known. If you mark one as unavailable, a concession may still ask for it. Today counts until midnight.
 - **Does a pin override anyone's limits?** No. A pin that doesn't suit someone leads to a concession. A pin whose date has passed is taken to be a completed sale, and the page warns you of that. Nobody is asked to move it or to give way over it. If it conflicts with what's entered for a household, there's no plan until you unpin it or correct their details.
 - **How much does "Said no" cover?** That household and that subject, such as its dates or its notice, until you choose "Ask again".
 - **What about the ends of the chain?** The first household only buys and the last only sells. The page warns if the first has a home to sell or the last has a mortgage offer. Chains that branch, and bridging loans, aren't covered.
@@ -47,7 +47,7 @@ A chain has up to 15 households, and its calendar up to 26 weeks. A payment show
 - Each names at least one household, only loosens limits that they really have, and asks for nothing that's been refused.
 - Each comes with the very plan that the planner gives once it's granted, which keeps the rules above. For a split chain, that plan has one day and moves no pin.
 - If that plan goes past a household's limit, the concession asks that household to go at least that far.
-- A completed sale stays where it is, and no other is moved into the past. Nobody is asked to give way over a day that has passed.
+- A completed sale stays where it is, and no other is moved into the past. No concession's plan depends on anyone giving way over a day that has passed.
 - Granting one gives just what was asked for. Everyone's other limits, pins and refusals stay as they were, whether they're named or not.
 - A stuck or split chain gets at least one whenever there's a way out in the calendar that keeps to all of this, even if a stuck chain's only way out is to move a pin. A chain that already fits one day gets none.
 
@@ -68,8 +68,8 @@ A chain has up to 15 households, and its calendar up to 26 weeks. A payment show
 
 - Against a slow calendar: every working day from 2000 to 2100. Six of those years are also checked against the published bank holidays.
 - Against a slow model that tries every plan: none of a concession's asks can be left out; those that move the fewest pins come first, and then those with the fewest asks; none repeats an earlier one; and the rings are on the right days. Its chains have up to five households and two weeks, some over Easter, Christmas or a leap day, and today is anywhere from before exchange to after the calendar's end.
-- By examples: the rest of the concessions' order, which is a judgment, in `burden` in [concessions.stet](site/src/model/concessions.stet), and that a second and a third are found.
-- Everything that the page shows and does, including the wording of each concession, what "Agreed" and "Said no" save, the forms, adding and removing households, storage, undo and two tabs at once. The print styles have only been looked at on a screen, and a calendar of more than about six weeks will be cramped on paper.
+- By examples: the rest of the concessions' order, which is a judgment, in `burden` in [concessions.stet](site/src/model/concessions.stet), and that a second and a third are found. The search for those two is limited, and can miss one.
+- Everything that the page shows and does, including the wording of each concession, what "Agreed" and "Said no" save, the forms, opening a file, adding and removing households, storage, undo and two tabs at once. The print styles have only been looked at on a screen, and a calendar of more than about six weeks will be cramped on paper. At 26 weeks its dates can't be read.
 
 ## The code
 
