@@ -102,7 +102,8 @@ pub fn change(make_change: fn(edit Chain)) {
   save(changed)
 }
 
-// Saves what a form has made of the chain that it saw when it opened.
+// Saves what a form has made of the chain that it saw when it opened. Another tab's change may only
+// come to light in the save, so this goes by what the chain is afterward.
 pub fn replace_chain(seen: Chain, changed: Chain) {
   if seen == @chain { change(it => it = changed) }
   if changed != @chain {
