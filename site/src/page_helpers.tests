@@ -23,3 +23,5 @@ pub fn dates(tab: BrowserTab) -> List<Text> { tab.texts(css(".street .tag")) }
 pub fn pins(tab: BrowserTab) -> List<Text> { tab.texts(css(".street [aria-pressed=true]")) }
 
 pub fn names(tab: BrowserTab) -> List<Text> { tab.texts(css(".street strong")) }
+
+pub fn payments(tab: BrowserTab) -> List<Text> { tab.texts(css(".payments tbody tr:has(td + td)")) }

@@ -5,6 +5,8 @@ import ./days { Day }
 // March 2027 begins on a Monday, and has Good Friday on the 26th and Easter Monday on the 29th.
 pub fn march(day: Int) -> Day { days.of(2027, 3, day) }
 
+pub fn february(day: Int) -> Day { days.of(2027, 2, day) }
+
 // Ann buys from Bob, who buys from Cat, who buys from Dev. The calendar is 1 to 15 March.
 pub fn easy_chain() -> Chain {
   Chain {
@@ -27,6 +29,31 @@ pub fn stuck_chain() -> Chain {
   chain.households[3].notice_days = 8
   chain.households[2].max_nights = 2
   chain
+}
+
+// Ann, who needs 14 days' notice, buys from Bob. Exchange was expected on 15 February.
+pub fn due_to_exchange() -> Chain {
+  Chain {
+    name: "Test chain",
+    exchange: february(15),
+    households: [
+      Household { name: "Ann", notice_days: 14 },
+      Household { name: "Bob", home: "1 Birch Row" },
+    ],
+  }
+}
+
+// Ann was to buy from Bob on Friday 26 February. He'll rent for 7 nights, and buys from Cat.
+pub fn due_to_complete() -> Chain {
+  Chain {
+    name: "Test chain",
+    exchange: february(15),
+    households: [
+      Household { name: "Ann" },
+      Household { name: "Bob", home: "1 Birch Row", pinned: february(26), max_nights: 7 },
+      Household { name: "Cat", home: "2 Cedar Way" },
+    ],
+  }
 }
 
 pub fn only_on(dates: [Int]) -> Availability {
