@@ -21,6 +21,8 @@ pub data Household {
   home: Text = "",
   price: Pounds? = none,
   pinned: Day? = none,
+  // The date on which she has confirmed that their sale completed. It counts for that pin alone.
+  confirmed_sale: Day? = none,
   availability: Availability = Availability {},
   // The calendar days that they need between exchange and completing.
   notice_days: DayCount = 0,
@@ -35,6 +37,8 @@ pub data Chain {
   name: Text,
   // The day that contracts are exchanged. Notice runs from it, and so does the calendar.
   exchange: LikelyDay,
+  // The date on which she has confirmed that they were exchanged. It counts for that date alone.
+  confirmed_exchange: Day? = none,
   weeks: Weeks = 6,
   households: List<Household> = [],
 } where households.size <= max_households

@@ -47,6 +47,7 @@ pub spec fn is_met(chain: Chain, today: Day, goal: Goal) -> Bool {
 pub spec fn is_way_out(chain: Chain, today: Day, goal: Goal, plan: [Day]) -> Bool {
   plan.size >= 1
     and plan.size == chain.households.size - 1
+    and rules.is_past_confirmed(chain, today)
     and (goal is :any_plan or rules.is_one_day(plan))
     and (every sale, day in plan {
       rules.is_in_calendar(chain, day)

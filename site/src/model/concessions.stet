@@ -45,6 +45,9 @@ pub fn shortlist(chain: Chain, today: Day, goal: Goal) -> List<Suggestion> {
   claim result.size <= 3
   claim every suggestion in result { is_sound(chain, today, goal, suggestion) }
 
+  // Nobody is asked for anything on the strength of a date that may have slipped.
+  claim if not rules.is_past_confirmed(chain, today) { result.is_empty() }
+
   // Nobody is asked for anything if the goal is met already. If it isn't, no way out is missed.
   claim if is_met(chain, today, goal) { result.is_empty() }
   claim every plan: Plan {

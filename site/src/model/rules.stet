@@ -6,7 +6,17 @@ import ./days { Day }
 pub spec fn works(chain: Chain, today: Day, plan: [Day]) -> Bool {
   plan.size >= 1
     and plan.size == chain.households.size - 1
+    and is_past_confirmed(chain, today)
     and every sale in 0..plan.size { sale_works(chain, today, plan, sale) }
+}
+
+// Exchanges and sales often slip, so a date before today only counts once she has confirmed it.
+pub spec fn is_past_confirmed(chain: Chain, today: Day) -> Bool {
+  (chain.exchange >= today or chain.confirmed_exchange == chain.exchange)
+    and every who in 1..chain.households.size {
+      seller = chain.households[who]
+      if seller.pinned is some(day) and day < today { seller.confirmed_sale == day }
+    }
 }
 
 pub spec fn sale_works(chain: Chain, today: Day, plan: [Day], sale: Int) -> Bool {
@@ -133,6 +143,16 @@ pub proof fn nobody_is_harmed(chain: Chain, today: Day, plan: [Day], buyer: Size
   }
 
   if buyer > 0 { nobody_is_harmed(chain, today, plan, buyer - 1) }
+}
+
+// A plan never spends money, or counts notice, from something that may not have happened.
+pub proof fn nothing_is_taken_as_done(chain: Chain, today: Day, plan: [Day]) {
+  require works(chain, today, plan)
+  claim every sale, day in plan {
+    day >= today or chain.households[sale + 1].confirmed_sale == day
+  }
+
+  claim chain.exchange >= today or chain.confirmed_exchange == chain.exchange
 }
 
 // She's warned of just those sales whose money a plan counts as already paid.
