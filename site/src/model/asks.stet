@@ -68,9 +68,11 @@ pub spec fn has_given(asks: [Ask], who: Size, before: Household, after: Househol
   }
 
   is_pin_right = if any ask in asks { ask.who == who and ask.change is :move_pin_to(_) } {
-    after.pinned is some(day) and asks.has(Ask { who, change: :move_pin_to(day) })
+    after.pinned is some(day)
+      and asks.has(Ask { who, change: :move_pin_to(day) })
+      and after.confirmed_sale is none
   } else {
-    after.pinned == before.pinned
+    after.pinned == before.pinned and after.confirmed_sale == before.confirmed_sale
   }
 
   are_days_right
@@ -90,6 +92,7 @@ pub fn granted(take chain: Chain, asks: [Ask]) -> Chain {
   claim result.households.size == (old chain).households.size
   claim result.exchange == (old chain).exchange and result.weeks == (old chain).weeks
   claim result.name == (old chain).name
+  claim result.confirmed_exchange == (old chain).confirmed_exchange
   claim every who, household in (old chain).households {
     asks.any(ask => ask.who == who) or identical(result.households[who], household)
   }
@@ -111,7 +114,7 @@ pub fn granted(take chain: Chain, asks: [Ask]) -> Chain {
       :cut_notice_to(count) => household.notice_days = count
       :rent_for(nights) => household.max_nights = nights
       :extend_offer_to(day) => household.mortgage_expiry = day
-      :move_pin_to(day) => household.pinned = day
+      :move_pin_to(day) => (household.pinned, household.confirmed_sale) = (day, none)
     }
   }
 

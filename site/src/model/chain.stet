@@ -64,6 +64,19 @@ pub fn Chain.completed_sales(self, today: Day) -> List<Size> {
   sales.filter(sale => @seller(sale).pinned is some(day) and day < today)
 }
 
+pub fn Chain.set_exchange(edit self, day: LikelyDay) {
+  // Its confirmation goes just if the date changes.
+  claim identical(self, Chain {
+    ..old self,
+    exchange: day,
+    confirmed_exchange: @confirmed_exchange,
+  })
+
+  claim @confirmed_exchange == if day == old @exchange { old @confirmed_exchange } else { none }
+
+  if day != @exchange { (@exchange, @confirmed_exchange) = (day, none) }
+}
+
 pub fn Chain.pin(edit self, sale: Size, day: Day?) {
   require sale < @sale_count()
 
@@ -77,9 +90,10 @@ pub fn Chain.pin(edit self, sale: Size, day: Day?) {
   @households[sale + 1].pin(day)
 }
 
-// Only the pin differs, and a refusal to move it lasts for as long as it does.
+// Only the pin differs. Its confirmation, and a refusal to move it, last for as long as it does.
 pub spec fn is_repinned(before: Household, after: Household, day: Day?) -> Bool {
-  identical(after, Household { ..before, pinned: day, refused: after.refused })
+  confirmed_sale = if before.pinned == day { before.confirmed_sale } else { none }
+  identical(after, Household { ..before, pinned: day, confirmed_sale, refused: after.refused })
     and every topic: Topic {
       after.refused.has(topic)
         == (before.refused.has(topic) and (topic != :pin or before.pinned == day))
@@ -87,8 +101,11 @@ pub spec fn is_repinned(before: Household, after: Household, day: Day?) -> Bool 
 }
 
 fn Household.pin(edit self, day: Day?) {
-  // A refusal to move one date says nothing about the next.
-  if @pinned != day { @refused.retain(topic => topic != :pin) }
+  if @pinned == day { return }
+
+  // What was confirmed or refused about one date says nothing about the next.
+  @confirmed_sale = none
+  @refused.retain(topic => topic != :pin)
   @pinned = day
 }
 

@@ -48,3 +48,19 @@ test "a refusal to move a date isn't put down to a new buyer" {
   chain.remove(1)
   expect chain.seller(0).refused.is_empty()
 }
+
+test "a confirmation doesn't come back when its date does" {
+  var chain = pinned_chain()
+  chain.confirmed_exchange = march(1)
+  chain.households[1].confirmed_sale = march(5)
+  before = copy chain
+  chain.set_exchange(march(1))
+  chain.pin(0, march(5))
+  expect chain == before
+
+  chain.set_exchange(march(2))
+  chain.pin(0, each(some(march(8)), none))
+  chain.set_exchange(march(1))
+  chain.pin(0, march(5))
+  expect chain == pinned_chain()
+}

@@ -1,4 +1,4 @@
-import ./helpers { easy_chain, march }
+import ./helpers { easy_chain, february, march }
 
 fn finished(change: fn(edit Entry)) -> Household {
   households = easy_chain().households
@@ -12,13 +12,14 @@ fn complaint(change: fn(edit Entry)) -> Text {
   ""
 }
 
-test "an untouched form gives back the same household, with its pin and its refusals" {
+test "an untouched form gives back the same household, with all that the form leaves out" {
   bob = Household {
     ..easy_chain().households[1],
     notice_days: 3,
     max_nights: 4,
     mortgage_expiry: march(9),
     pinned: march(8),
+    confirmed_sale: march(8),
     refused: [:notice],
   }
 
@@ -61,4 +62,18 @@ test "a file opens just if the page could have made its chain" {
   pinned = each(0..3)
   chain.households[pinned].pinned = march(5)
   expect read_file(json.encode(chain)) == if is_accepted and pinned > 0 { chain } else { none }
+}
+
+test "a file from before dates were confirmed opens with nothing confirmed" {
+  text =
+    `{"name":"Old","exchange":20864,"households":[{"name":"Ann"},{"name":"Bob","pinned":20875}]}`
+  expect read_file(text) == Chain {
+    name: "Old",
+    exchange: february(15),
+    confirmed_exchange: none,
+    households: [
+      Household { name: "Ann" },
+      Household { name: "Bob", pinned: february(26), confirmed_sale: none },
+    ],
+  }
 }

@@ -24,8 +24,8 @@ pub view ChainForm(on.close) {
     var changed = copy @seen
     changed.name = unicode.trim(@name)
     if changed.name.is_empty() { fail Mistake { message: "Give the chain a name." } }
-    changed.exchange =
-      entry.read_day(@exchange else fail Mistake { message: "Enter the exchange date." })
+    changed.set_exchange(entry.read_day(@exchange
+      else fail Mistake { message: "Enter the exchange date." }))
     changed.weeks = @weeks else fail Mistake { message: "Say how many weeks to look ahead." }
     changed.rearrange(@links.map(link => link.position))
     changed
