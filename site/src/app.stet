@@ -39,9 +39,6 @@ view Page() {
         </p>
       }
       <Verdict/>
-      if wording.passed_pins(desk.chain, desk.today) is some(warning) {
-        <p class="alert warning passed-pins">{warning}</p>
-      }
       for warning in wording.loose_ends(desk.chain) {
         <p class="alert warning loose-end">{warning}</p>
       }

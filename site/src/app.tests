@@ -121,6 +121,7 @@ test "a page that's left open overnight stops proposing yesterday" {
   tab = open_with(easy_chain(), zone: "Pacific/Kiritimati")  // It's 11 at night there.
   expect headline(tab) == "Everyone moves on Monday 1 March 2027"
   wait(61m)
+  tab.click("Exchanged")
   expect headline(tab) == "Everyone moves on Tuesday 2 March 2027"
 }
 

@@ -12,6 +12,7 @@ import ./model/days { Day }
 import ./model/entry { Mistake }
 import ./model/example
 import ./model/planner
+import ./model/questions { Question }
 
 pub var today = current_day()
 
@@ -36,6 +37,7 @@ var previewed: Size? = none
 pub live matters = @store.value.matters
 pub live matter: Matter = @store.value.find(@chosen_id)
 pub live chain = @matter.chain
+pub live open_questions = questions.open(@chain, @today)
 pub live plan = planner.best_plan(@chain, @today)
 pub live goal = concessions.goal_for(@chain, @plan)
 pub live suggestions = @goal.map(it => concessions.shortlist(@chain, @today, it)) else []
@@ -125,6 +127,10 @@ pub fn redo_change() {
 pub fn toggle_pin(sale: Size, day: Day) {
   change(it => it.pin(sale, if it.seller(sale).pinned == day { none } else { day }))
 }
+
+pub fn unpin(sale: Size) { change(it => it.pin(sale, none)) }
+
+pub fn confirm(question: Question) { change(it => questions.confirm(edit it, question)) }
 
 pub fn pin_plan() {
   proposed = copy @plan else return

@@ -1,17 +1,19 @@
 import ./model/chain { Household, max_weeks }
 import ./model/concessions { Goal, shortlist }
 import ./model/days
+import ./model/helpers { confirmed }
 import ./model/horizon
 import ./model/planner
 
 // The proofs say nothing about a call that panics, so these tests look for one.
 
 test "any chain that a file can hold is planned, and its requests name who gives way" (
-  chain: Chain,
+  opened: Chain,
   elapsed: u8,
 ) {
   set_time_limit(2m)
-  today = chain.exchange - 1 + elapsed
+  today = opened.exchange - 1 + elapsed
+  chain = each(opened, confirmed(opened, today))
   plan = planner.best_plan(chain, today)
   _ = horizon.look_further(chain, today, plan)
   goal = concessions.goal_for(chain, plan) else return

@@ -90,13 +90,6 @@ fn gaps(chain: Chain, plan: Plan) -> Text? {
   if parts.is_empty() { none } else { "{series(parts)}." }
 }
 
-// The page can't know whether a sale really went through on its day.
-pub fn passed_pins(chain: Chain, today: Day) -> Text? {
-  homes = chain.completed_sales(today).map(sale => home(chain.seller(sale)))
-  if homes.is_empty() { return none }
-  "The pinned date has passed for {series(homes)}, so the page counts that money as paid. Unpin any sale that didn’t complete."
-}
-
 // Signs that the real chain goes on past one of the ends of this one, where the plan can't see.
 pub fn loose_ends(chain: Chain) -> List<Text> {
   if chain.sale_count() == 0 { return [] }

@@ -58,10 +58,10 @@ pub fn Chain.calendar(self) -> List<Day> { days.working_days(@exchange, @last_da
 
 pub fn Chain.has_pins(self) -> Bool { @households.any(household => household.pinned is not none) }
 
-// The sales that are taken to have completed, since their pinned dates have passed.
-pub fn Chain.completed_sales(self, today: Day) -> List<Size> {
-  sales: List<Size> = List.filled_by(@sale_count(), sale => sale)
-  sales.filter(sale => @seller(sale).pinned is some(day) and day < today)
+// Its pinned date has passed, and she has confirmed that it completed on that day.
+pub fn Chain.is_completed(self, sale: Size, today: Day) -> Bool {
+  seller = @seller(sale)
+  seller.pinned is some(day) and day < today and seller.confirmed_sale == day
 }
 
 pub fn Chain.set_exchange(edit self, day: LikelyDay) {

@@ -4,6 +4,7 @@ import ./chain { Chain, Topic }
 import ./concession_rules { is_met, is_sound, is_way_out, may_be_asked }
 import ./days { Day }
 import ./planner { Plan }
+import ./questions
 import ./rules
 import ./search { Cost }
 
@@ -123,6 +124,7 @@ fn gentlest(chain: Chain, today: Day, goal: Goal, take spared: List<(Size, Topic
     result is some(lead) and lead.asks.is_empty()
   }
 
+  if not questions.open(chain, today).is_empty() { return none }
   calendar = chain.calendar()
   prove every plan: Plan {
     if plan.size == chain.sale_count() and plan.size > 0 {

@@ -1,4 +1,4 @@
-import ./helpers { away_on, easy_chain, march, stuck_chain }
+import ./helpers { away_on, confirmed, easy_chain, march, stuck_chain }
 import ./slow_model { conceivable_plans, objections, open_days, small_case, working_plans }
 
 fn one(who: Size, change: asks.Change, dates: [Int]) -> Suggestion {
@@ -36,6 +36,7 @@ test "an agreed date is moved only as a last resort, and never once it has passe
   move_it: List<Ask> = [Ask { who: 1, change: :move_pin_to(march(4)) }]
   expect shortlist(chain, march(1), :any_plan).map(it => it.asks) == [keep_it, bridge, move_it]
 
+  chain = confirmed(chain, march(4))
   expect shortlist(chain, march(4), :any_plan).is_empty()
   expect shortlist(asks.granted(chain, [keep_it[0]]), march(4), :any_plan)
     == [one(1, :rent_for(1), [3, 4, 4])]

@@ -56,6 +56,16 @@ pub fn due_to_complete() -> Chain {
   }
 }
 
+// The chain once she has said yes to every date before `today`.
+pub fn confirmed(take chain: Chain, today: Day) -> Chain {
+  if chain.exchange < today { chain.confirmed_exchange = chain.exchange }
+  for edit household in chain.households {
+    if household.pinned is some(day) and day < today { household.confirmed_sale = day }
+  }
+
+  chain
+}
+
 pub fn only_on(dates: [Int]) -> Availability {
   Availability { basis: :only_on, listed: Set.of(dates.map(march)) }
 }

@@ -2,6 +2,7 @@
 import ./chain { Chain }
 import ./days { Day }
 import ./planner { fits }
+import ./questions
 import ./rules
 
 pub table Obstacle | label: Str {
@@ -29,6 +30,11 @@ pub fn obstacles(chain: Chain, position: Size, day: Day) -> List<Obstacle> {
 
 // For each sale, the days from today on to which it could be pinned and still leave a plan.
 pub fn pinnable_days(chain: Chain, today: Day) -> List<List<Day>> {
+  claim if not rules.is_past_confirmed(chain, today) {
+    every days in result { days.is_empty() }
+  }
+
+  if not questions.open(chain, today).is_empty() { return List.filled(chain.sale_count(), []) }
   calendar = chain.calendar()
   var pinnable = List<List<Day>>()
   var reached: List<Day?> = [none]

@@ -1,6 +1,7 @@
 // Proposes a completion day for each sale.
 import ./chain { Chain, Household }
 import ./days { Day }
+import ./questions
 import ./rules { bridgers, is_one_day, works }
 import ./search { Cost }
 
@@ -35,7 +36,7 @@ pub fn best_plan(chain: Chain, today: Day) -> Plan? {
   // Ties go to the fewest nights, and then to the soonest finish.
   claim rules.is_best(chain, today, result)
 
-  if chain.sale_count() == 0 { return none }
+  if chain.sale_count() == 0 or not questions.open(chain, today).is_empty() { return none }
   calendar = chain.calendar()
   prove every plan: Plan {
     if plan.size == chain.sale_count() { is_priced_fairly(chain, today, calendar, plan, plan.size) }

@@ -1,8 +1,8 @@
-import ./helpers { away_on, easy_chain, march, only_on }
+import ./helpers { away_on, confirmed, easy_chain, march, only_on }
 import ./slow_model { small_case, working_plans }
 
 fn dates(chain: Chain, today: Int = 1) -> List<Int>? {
-  (try best_plan(chain, march(today))).map(day => Int(days.date(day).day))
+  (try best_plan(confirmed(chain, march(today)), march(today))).map(day => Int(days.date(day).day))
 }
 
 test "everyone moves on the first working day that suits them all" {

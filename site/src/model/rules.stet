@@ -155,8 +155,8 @@ pub proof fn nothing_is_taken_as_done(chain: Chain, today: Day, plan: [Day]) {
   claim chain.exchange >= today or chain.confirmed_exchange == chain.exchange
 }
 
-// She's warned of just those sales whose money a plan counts as already paid.
+// The completed sales are just those whose money a plan counts as already paid.
 pub proof fn no_past_sale_is_hidden(chain: Chain, today: Day, plan: [Day]) {
   require works(chain, today, plan)
-  claim every sale, day in plan { chain.completed_sales(today).has(sale) == (day < today) }
+  claim every sale, day in plan { chain.is_completed(sale, today) == (day < today) }
 }

@@ -4,6 +4,7 @@ import random
 import ./availability { Availability }
 import ./chain { Chain, Household, Topic }
 import ./days { Day }
+import ./helpers { confirmed }
 import ./slow_calendar { open_days_between }
 
 const exchanges: List<Day> = [
@@ -16,7 +17,8 @@ const exchanges: List<Day> = [
 ]
 
 // A chain of two to five households and a day to look at it on, which is anywhere from before
-// exchange to after the calendar has ended. Over half of these have no plan.
+// exchange to after the calendar has ended. Every date that has passed is confirmed. Over half of
+// these have no plan.
 pub fn small_case(seed: Int) -> (Chain, Day) {
   var rng = random.new(seed)
   exchange = exchanges[rng.below(exchanges.size)]
@@ -49,7 +51,33 @@ pub fn small_case(seed: Int) -> (Chain, Day) {
     chain.households[1].pinned = day
   }
 
+  (confirmed(chain, today), today)
+}
+
+// The same, but any confirmation may be missing, or be for the day before.
+pub fn doubtful_case(seed: Int) -> (Chain, Day) {
+  var (chain, today) = small_case(seed)
+  var rng = random.new(seed + 1)
+  chain.confirmed_exchange = spoiled(chain.confirmed_exchange, rng.below(6))
+  for edit household in chain.households {
+    household.confirmed_sale = spoiled(household.confirmed_sale, rng.below(4))
+  }
+
   (chain, today)
+}
+
+fn spoiled(day: Day?, draw: Int) -> Day? {
+  match draw {
+    0 => none
+    1 => (try day) - 1
+    else => day
+  }
+}
+
+pub fn is_in_doubt(chain: Chain, today: Day) -> Bool {
+  dates = chain.households[1..].map(it => (it.pinned, it.confirmed_sale))
+    + [(some(chain.exchange), chain.confirmed_exchange)]
+  dates.any(((date, answer)) => date is some(day) and day < today and answer != day)
 }
 
 pub fn open_days(chain: Chain) -> List<Day> {
@@ -62,8 +90,9 @@ pub fn working_plans(chain: Chain, today: Day) -> List<List<Day>> {
 
 // The plans that would work if everyone gave way on everything. Money still moves in order, a
 // completed sale stays where it is, and nothing else happens in the past. Nor can anyone give way
-// over what's past.
+// over what's past, or anything be planned while the past is in doubt.
 pub fn conceivable_plans(chain: Chain, today: Day) -> List<List<Day>> {
+  if is_in_doubt(chain, today) { return [] }
   open = open_days(chain)
   var plans: List<List<Day>> = [[]]
   for seller in chain.households[1..] {

@@ -64,7 +64,13 @@ pub view SaleRow(sale: Size, calendar: List<Day>, pinnable: List<Day>) {
     <div class="label" role="rowheader"><small>"↓ {wording.home(seller)}"</small></div>
     for column, day in calendar key day {
       is_planned = desk.shown_plan.get(sale) == day
-      state = sale_state(seller.pinned == day, is_planned, pinnable.has(day), day < desk.today)
+      state = sale_state(
+        seller.pinned == day,
+        is_planned,
+        pinnable.has(day),
+        day < desk.today,
+        not desk.open_questions.is_empty(),
+      )
       <Cell
         row={sale * 2 + 1}
         column={column}
@@ -85,12 +91,19 @@ pub view SaleRow(sale: Size, calendar: List<Day>, pinnable: List<Day>) {
   </div>
 }
 
-table sale_state(is_pinned: Bool, is_planned: Bool, is_pinnable: Bool, is_past: Bool) -> Str {
-  true | _    | _    | _    => "Pinned"
-  _    | true | _    | _    => "Proposed"
-  _    | _    | true | _    => "Would also work"
-  _    | _    | _    | true => "Past"
-  _    | _    | _    | _    => "Wouldn’t work"
+table sale_state(
+  is_pinned: Bool,
+  is_planned: Bool,
+  is_pinnable: Bool,
+  is_past: Bool,
+  is_asking: Bool,
+) -> Str {
+  true | _    | _    | _    | _    => "Pinned"
+  _    | true | _    | _    | _    => "Proposed"
+  _    | _    | true | _    | _    => "Would also work"
+  _    | _    | _    | true | _    => "Past"
+  _    | _    | _    | _    | true => "Not known yet"
+  _    | _    | _    | _    | _    => "Wouldn’t work"
 }
 
 view Cell(row: Int, column: Int, day: Day, children: view(), ...button) {

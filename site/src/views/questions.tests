@@ -1,8 +1,15 @@
-import test_tabs
-import ../model/helpers { due_to_complete, due_to_exchange }
-import ../page_helpers { headline, open_with, payments }
+import test_tabs { BrowserTab, css, wait }
+import ../model/helpers { away_on, due_to_complete, due_to_exchange, february, march }
+import ../page_helpers { dates, headline, open_with, payments, pins }
 
 with test_tabs
+
+fn asked(tab: BrowserTab) -> List<Text> { tab.texts(css(".questions p")) }
+
+fn save_exchange(tab: BrowserTab, date: Str) {
+  tab.type(css("#exchange"), date)
+  tab.click("Save")
+}
 
 test "no purchase is planned on the money from a sale that may not have completed" {
   tab = open_with(due_to_complete())
@@ -14,4 +21,99 @@ test "notice isn't counted from an exchange that may not have happened" {
   tab = open_with(due_to_exchange())
   expect headline(tab) == "Confirm what has happened"
   expect payments(tab) == []
+}
+
+test "an exchange that's confirmed gives the plan, and a reload doesn't ask again" {
+  tab = open_with(due_to_exchange())
+  expect asked(tab) == ["Were contracts exchanged on Monday 15 February 2027?"]
+  tab.click("Exchanged")
+  expect headline(tab) == "Everyone moves on Monday 1 March 2027"
+  tab.reload()
+  expect asked(tab) == [] and headline(tab) == "Everyone moves on Monday 1 March 2027"
+}
+
+test "an exchange that hasn't happened is asked about until it has a new date" {
+  tab = open_with(due_to_exchange())
+  tab.click("Not yet")
+  save_exchange(tab, "2027-02-15")
+  expect asked(tab).size == 1
+  tab.click("Not yet")
+  save_exchange(tab, "2027-03-03")
+  expect asked(tab) == [] and headline(tab) == "Everyone moves on Wednesday 17 March 2027"
+}
+
+test "a confirmed exchange is asked about again just if its date changes" {
+  tab = open_with(due_to_exchange())
+  tab.click("Exchanged")
+  tab.click(css(".details"))
+  tab.type(css("#weeks"), "5")
+  tab.click("Save")
+  expect asked(tab) == []
+  tab.click(css(".details"))
+  save_exchange(tab, "2027-02-22")
+  expect asked(tab) == ["Were contracts exchanged on Monday 22 February 2027?"]
+  if each(true, false) {
+    tab.click("Exchanged")
+    expect headline(tab) == "Everyone moves on Monday 8 March 2027"
+  } else {
+    tab.click("Not yet")
+    save_exchange(tab, "2027-02-15")
+    expect asked(tab) == ["Were contracts exchanged on Monday 15 February 2027?"]
+  }
+}
+
+test "a sale that completed is planned around, and one that didn't is unpinned" {
+  tab = open_with(due_to_complete())
+  tab.click("Exchanged")
+  tab.click("Completed: 1 Birch Row")
+  expect headline(tab) == "Two moving days: Friday 26 February and Monday 1 March"
+  expect tab.texts(css(".plot:has(.bridging)")) == ["Bob 1 Birch Row Renting for 3 nights"]
+  tab.click("Undo")
+  expect asked(tab) == ["Did the sale of 1 Birch Row complete on Friday 26 February 2027?"]
+  tab.click("Didn’t complete: 1 Birch Row")
+  expect headline(tab) == "Everyone moves on Monday 1 March 2027" and pins(tab) == []
+}
+
+test "today's dates are asked about tomorrow, and there's no plan until both are answered" {
+  var chain = due_to_exchange()
+  chain.households[0].notice_days = 0
+  chain.set_exchange(march(1))
+  chain.pin(0, march(1))
+  tab = open_with(chain, zone: "Pacific/Kiritimati")  // It's 11 at night there.
+  expect asked(tab) == [] and payments(tab) == ["1 Mon 1 Mar Ann Bob 1 Birch Row — Nothing"]
+  wait(61m)
+  expect asked(tab) == [
+    "Were contracts exchanged on Monday 1 March 2027?",
+    "Did the sale of 1 Birch Row complete on Monday 1 March 2027?",
+  ]
+  answers = ["Exchanged", "Completed: 1 Birch Row"]
+  first = each(0, 1)
+  tab.click(answers[first])
+  expect headline(tab) == "Confirm what has happened" and payments(tab) == []
+  tab.click(answers[1 - first])
+  expect headline(tab) == "Everyone moves on Monday 1 March 2027"
+}
+
+test "nothing is offered while a question is open, on screen or in print" {
+  var chain = due_to_complete()
+  chain.weeks = 3
+  chain.households[1].max_nights = 14
+  chain.pin(0, none)
+  chain.households[0].availability = away_on([8])
+  chain.households[2].notice_days = 21
+  tab = open_with(chain)
+  offers = [".payments tr", ".option", ".later", ".days .opening", ".moving", ".bridging"]
+  for is_printing in [true, false] {
+    tab.set_printing(is_printing)
+    expect tab.is_visible("Were contracts exchanged on Monday 15 February 2027?")
+    expect offers.filter(it => tab.count(css(it)) > 0) == []
+    expect dates(tab) == ["No date", "No date"]
+  }
+
+  // She can still edit the chain.
+  tab.click("Bob, Tue 2 Mar: Free")
+  expect tab.is_visible("Bob, Tue 2 Mar: Unavailable")
+  expect tab.is_visible("2 Cedar Way, Mon 8 Mar: Not known yet")
+  tab.click("Exchanged")
+  expect offers.filter(it => tab.count(css(it)) == 0) == []
 }

@@ -22,13 +22,18 @@ pub view Shortlist() {
 }
 
 fn introduction() -> Text {
+  if not desk.open_questions.is_empty() {
+    return "Nobody is asked until you’ve confirmed what has happened."
+  }
+
   match (desk.goal, desk.suggestions.is_empty()) {
     (none, _) => "Nobody has to. One day already suits the whole chain."
     (some(:one_day), false) =>
       "The plan works as it stands. Any one of these would bring it down to a single day."
     (some(:one_day), true) => "The plan works as it stands. A single day would mean removing a pin or going back to someone who has said no."
     (some(:any_plan), false) => "Any one of these would get the chain moving."
-    (some(:any_plan), true) if not desk.chain.completed_sales(desk.today).is_empty() => "There’s nothing left to ask for. Check that each completed sale fits the exchange date and what’s entered for both sides, and that the sales before it are pinned too. If so, try looking further ahead, or going back to someone who has said no."
+    (some(:any_plan), true)
+      if desk.chain.positions()[1..].any(it => desk.chain.is_completed(it - 1, desk.today)) => "There’s nothing left to ask for. Check that each completed sale fits the exchange date and what’s entered for both sides, and that the sales before it are pinned too. If so, try looking further ahead, or going back to someone who has said no."
     (some(:any_plan), true) => "There’s nothing left to ask for. Try looking further ahead, removing a pin, or going back to someone who has said no."
   }
 }

@@ -1,6 +1,6 @@
 import test_tabs { css, wait }
 import ../model/chain { Chain }
-import ../model/helpers { away_on, easy_chain, march, stuck_chain }
+import ../model/helpers { away_on, confirmed, easy_chain, march, stuck_chain }
 import ../page_helpers { dates, headline, open_with, pins, saved_chain }
 
 with test_tabs
@@ -138,17 +138,18 @@ test "a page that's left open overnight stops offering to move a sale that has c
   expect tab.texts(css(".request span"))
     == ["Rent for 2 nights between homes", "Move the sale of 1 Birch Row to Wed 3 Mar"]
   wait(61m)
+  for answer in ["Exchanged", "Completed: 1 Birch Row"] { tab.click(answer) }
   expect tab.texts(css(".request span")) == ["Rent for 2 nights between homes"]
   tab.click("Agreed: option 1")
   expect dates(tab) == ["Mon 1 Mar", "Wed 3 Mar", "Wed 3 Mar"]
 }
 
-// Ann's purchase was pinned to last Friday, two days after her mortgage offer ran out.
+// Ann's purchase completed last Friday, two days after her mortgage offer ran out.
 fn pinned_too_late() -> Chain {
   var chain = Chain { ..easy_chain(), exchange: march(1) - 7 }
   chain.households[0].mortgage_expiry = march(1) - 5
   chain.pin(0, march(1) - 3)
-  chain
+  confirmed(chain, march(1))
 }
 
 test "nobody is asked to extend an offer to a day that has passed" {
@@ -158,14 +159,9 @@ test "nobody is asked to extend an offer to a day that has passed" {
   expect tab.texts(css(".request span")) == ["Get the mortgage offer extended to Mon 1 Mar"]
 }
 
-test "she's told when a pin is taken for a completed sale, and what to check if that's stuck" {
+test "she's told what to check if a completed sale leaves the chain stuck" {
   var chain = pinned_too_late()
   chain.pin(1, march(1))
   tab = open_with(chain)
-  expect tab.texts(css(".passed-pins")) == [
-    "The pinned date has passed for 1 Birch Row, so the page counts that money as paid. Unpin any sale that didn’t complete.",
-  ]
   expect tab.has_text(css(".shortlist"), "Check that each completed sale")
-  tab.click("Pin Fri 26 Feb for 1 Birch Row")
-  expect tab.count(css(".passed-pins")) == 0
 }

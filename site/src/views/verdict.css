@@ -1,4 +1,5 @@
-/* The sky is clear when one day suits everyone, amber for a split, and red when there's no plan. */
+/* The sky is clear when one day suits everyone, amber for a split, and red when there's no plan.
+   It's blue while a question is open. */
 .verdict {
   --sky: light-dark(#d3ece6, #15352f);
   padding: 0;
@@ -6,6 +7,7 @@
   background: linear-gradient(var(--sky), var(--card) 85%);
 }
 
+.asking { --sky: light-dark(#dbe2f7, #1f2642) }
 .divided { --sky: light-dark(#fbe6c2, #3b2e16) }
 .stuck { --sky: light-dark(#f7d9d4, #3f2020) }
 

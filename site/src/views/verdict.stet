@@ -4,21 +4,31 @@ import ../desk
 import ../model/chain { max_households }
 import ../wording
 import ./forms
+import ./questions { Questions }
 import ./street { Street }
 
 pub view Verdict() {
+  live is_asking = not desk.open_questions.is_empty()
+
   <section
     class="verdict panel"
-    class.stuck={desk.goal == :any_plan}
+    class.asking={@is_asking}
+    class.stuck={desk.goal == :any_plan and not @is_asking}
     class.divided={desk.goal == :one_day}
   >
     <header>
       <hgroup aria-live="polite">
-        <h1>{wording.headline(desk.chain, desk.plan)}</h1>
-        <p>{wording.explanation(desk.chain, desk.today, desk.plan)}</p>
+        if @is_asking {
+          <h1>"Confirm what has happened"</h1>
+          <p>"Dates can slip, so nothing is planned until each one that has passed is answered."</p>
+        } else {
+          <h1>{wording.headline(desk.chain, desk.plan)}</h1>
+          <p>{wording.explanation(desk.chain, desk.today, desk.plan)}</p>
+        }
       </hgroup>
       <Buttons/>
     </header>
+    if @is_asking { <Questions/> }
     <Street/>
   </section>
 }

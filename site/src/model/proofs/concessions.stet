@@ -93,6 +93,7 @@ proof fn pricing_is_fair(
   plan: [Day],
 ) {
   require plan.size == chain.sale_count() and plan.size > 0
+  require rules.is_past_confirmed(chain, today)
   require every day: Day { calendar.has(day) == rules.is_in_calendar(chain, day) }
   claim is_priced_fairly(chain, today, goal, spared, calendar, plan)
 
@@ -148,6 +149,7 @@ proof fn granting_meets_goal(chain: Chain, today: Day, goal: Goal, wanted: [Ask]
   require is_promising(chain, today, goal, wanted)
   require eased.households.size == chain.households.size
   require eased.exchange == chain.exchange and eased.weeks == chain.weeks
+  require eased.confirmed_exchange == chain.confirmed_exchange
   require every who, household in chain.households {
     asks.has_given(wanted, who, household, eased.households[who])
   }
