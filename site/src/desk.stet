@@ -138,7 +138,7 @@ pub fn pin_plan() {
 }
 
 pub fn clear_pins() {
-  change(it => for sale in 0..it.sale_count() { it.pin(sale, none) })
+  change(it => it.clear_pins(@today))
 }
 
 pub fn show_preview(at: Size?) { @previewed = at }

@@ -12,6 +12,11 @@ pub fn open_with(chain: Chain, zone: Str = "UTC") -> BrowserTab {
   tab
 }
 
+pub fn choose(tab: BrowserTab, item: Str) {
+  tab.click(css(".chain-menu"))
+  tab.click(item)
+}
+
 pub fn saved_chain(tab: BrowserTab) -> Chain? {
   (try json.try_decode<Cabinet>(try tab.stored(:local, "chains"))).matters[0].chain
 }

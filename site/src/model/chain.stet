@@ -47,6 +47,8 @@ pub Chain is Json
 
 pub fn Chain.sale_count(self) -> Size { max(@households.size - 1, 0) }
 
+pub fn Chain.sales(self) -> List<Size> { List.filled_by(@sale_count(), sale => sale) }
+
 pub fn Chain.buyer(self, sale: Size) -> read Household { @households[sale] }
 
 pub fn Chain.seller(self, sale: Size) -> read Household { @households[sale + 1] }
@@ -88,6 +90,24 @@ pub fn Chain.pin(edit self, sale: Size, day: Day?) {
   }
 
   @households[sale + 1].pin(day)
+}
+
+pub fn Chain.has_pins_to_clear(self, today: Day) -> Bool {
+  @sales().any(sale => @seller(sale).pinned is not none and not @is_completed(sale, today))
+}
+
+pub fn Chain.clear_pins(edit self, today: Day) {
+  // A completed sale stays as it is, and every other pin goes.
+  claim identical(self, Chain { ..old self, households: @households })
+  claim @households.size == (old @households).size
+  claim every who, before in old @households {
+    is_kept = who == 0 or (old self).is_completed(who - 1, today)
+    is_repinned(before, @households[who], if is_kept { before.pinned } else { none })
+  }
+
+  for sale in 0..@sale_count() {
+    if not @is_completed(sale, today) { @pin(sale, none) }
+  }
 }
 
 // Only the pin differs. Its confirmation, and a refusal to move it, last for as long as it does.

@@ -28,7 +28,8 @@ pub fn obstacles(chain: Chain, position: Size, day: Day) -> List<Obstacle> {
   })
 }
 
-// For each sale, the days from today on to which it could be pinned and still leave a plan.
+// For each sale, the days from today on to which it could be pinned and still leave a plan. A
+// completed sale has none.
 pub fn pinnable_days(chain: Chain, today: Day) -> List<List<Day>> {
   claim if not rules.is_past_confirmed(chain, today) {
     every days in result { days.is_empty() }
@@ -41,7 +42,8 @@ pub fn pinnable_days(chain: Chain, today: Day) -> List<List<Day>> {
   for sale, onward in onward_days(chain, today, calendar) {
     var loose = copy chain
     loose.pin(sale, none)
-    pinnable.push(onward.filter(day => reached.any(sold => fits(loose, today, sale, sold, day))))
+    choices = if chain.is_completed(sale, today) { [] } else { onward }
+    pinnable.push(choices.filter(day => reached.any(sold => fits(loose, today, sale, sold, day))))
     reached = calendar
       .filter(day => reached.any(sold => fits(chain, today, sale, sold, day)))
       .map(day => some(day))

@@ -5,6 +5,11 @@ test "a day is pinnable just if some plan has the sale on it, once its own pin i
     (chain, today) = small_case(seed)
     found = pinnable_days(chain, today)
     for sale in 0..chain.sale_count() {
+      if chain.households[sale + 1].pinned is some(day) and day < today {
+        expect found[sale] == []  // It has completed.
+        continue
+      }
+
       var loose = copy chain
       loose.households[sale + 1].pinned = none
       plans = working_plans(loose, today)

@@ -1,14 +1,9 @@
 import json
-import test_tabs { BrowserTab, css, open_tab, role }
+import test_tabs { css, open_tab, role }
 import ../model/helpers { easy_chain, stuck_chain }
-import ../page_helpers { headline, names, open_with, pins }
+import ../page_helpers { choose, headline, names, open_with, pins }
 
 with test_tabs
-
-fn choose(tab: BrowserTab, item: Str) {
-  tab.click(css(".chain-menu"))
-  tab.click(item)
-}
 
 test "a new chain leaves the others alone, and is the one that a reload opens" {
   tab = open_with(easy_chain())

@@ -2,11 +2,22 @@ import fields
 import extra/data_table { column }
 import ../desk
 import ../model/chain { Chain }
+import ../model/days { Day }
 import ../model/payments
 import ../model/planner { Plan }
 import ../wording
 
-data Line { number: Text, date: Text, from: Text, to: Text, home: Text, amount: Text, after: Text }
+data Line {
+  number: Text,
+  date: Text,
+  from: Text,
+  to: Text,
+  home: Text,
+  amount: Text,
+  after: Text,
+  is_paid: Bool,
+}
+
 Line is fields.Fields
 
 // The order is the point of this table, so it can't be sorted.
@@ -20,8 +31,8 @@ const columns = [
   column("after", "Waits for", sortable: false),
 ]
 
-fn lines(chain: Chain, plan: Plan) -> List<Line> {
-  ordered = payments.in_order(chain, plan)
+fn lines(chain: Chain, today: Day, plan: Plan) -> List<Line> {
+  ordered = payments.in_order(chain, today, plan)
   var found = List<Line>()
   for at, payment in ordered {
     found.push(Line {
@@ -32,6 +43,7 @@ fn lines(chain: Chain, plan: Plan) -> List<Line> {
       home: wording.home(chain.households[payment.payee]),
       amount: payment.amount.map(it => wording.pounds(it)) else "—",
       after: waits_for(at, planner.nights_between(plan, payment.payer)),
+      is_paid: payment.is_paid,
     })
   }
 
@@ -45,7 +57,7 @@ fn waits_for(earlier_number: Int, nights_held: Int) -> Text {
 }
 
 pub view PaymentTable() {
-  live rows = lines(desk.chain, desk.plan else [])
+  live rows = lines(desk.chain, desk.today, desk.plan else [])
   live table = data_table.table(@rows, line => line.number, columns, is_paged: false)
 
   <section class="panel payments">
@@ -56,7 +68,12 @@ pub view PaymentTable() {
       <p class="hint">
         "Money moves up from the bottom of the chain. Send each payment once the one before has arrived."
       </p>
-      <data_table.Table table={@table} label="Order of payments"/>
+      <data_table.Table table={@table} label="Order of payments">
+        view cell(line, field) {
+          {@table.cell_text(line, field)}
+          if field == "date" and line.is_paid { " " <span class="badge success">"Paid"</span> }
+        }
+      </data_table.Table>
     }
   </section>
 }

@@ -1,6 +1,6 @@
 import test_tabs { BrowserTab, css, wait }
-import ../model/helpers { away_on, due_to_complete, due_to_exchange, february, march }
-import ../page_helpers { dates, headline, open_with, payments, pins }
+import ../model/helpers { away_on, confirmed, due_to_complete, due_to_exchange, march }
+import ../page_helpers { choose, dates, headline, open_with, payments, pins }
 
 with test_tabs
 
@@ -68,6 +68,15 @@ test "a sale that completed is planned around, and one that didn't is unpinned" 
   tab.click("Completed: 1 Birch Row")
   expect headline(tab) == "Two moving days: Friday 26 February and Monday 1 March"
   expect tab.texts(css(".plot:has(.bridging)")) == ["Bob 1 Birch Row Renting for 3 nights"]
+  expect payments(tab) == [
+    "1 Fri 26 Feb Paid Ann Bob 1 Birch Row — Nothing",
+    "2 Mon 1 Mar Bob Cat 2 Cedar Way — No. 1, held 3 nights",
+  ]
+  expect tab.count(css(".days .opening")) == 4
+  for day in ["Tue 2", "Wed 3", "Thu 4", "Fri 5"] {
+    expect tab.is_visible("2 Cedar Way, {day} Mar: Would also work")
+  }
+
   tab.click("Undo")
   expect asked(tab) == ["Did the sale of 1 Birch Row complete on Friday 26 February 2027?"]
   tab.click("Didn’t complete: 1 Birch Row")
@@ -91,7 +100,7 @@ test "today's dates are asked about tomorrow, and there's no plan until both are
   tab.click(answers[first])
   expect headline(tab) == "Confirm what has happened" and payments(tab) == []
   tab.click(answers[1 - first])
-  expect headline(tab) == "Everyone moves on Monday 1 March 2027"
+  expect payments(tab) == ["1 Mon 1 Mar Paid Ann Bob 1 Birch Row — Nothing"]
 }
 
 test "nothing is offered while a question is open, on screen or in print" {
@@ -116,4 +125,39 @@ test "nothing is offered while a question is open, on screen or in print" {
   expect tab.is_visible("2 Cedar Way, Mon 8 Mar: Not known yet")
   tab.click("Exchanged")
   expect offers.filter(it => tab.count(css(it)) == 0) == []
+}
+
+test "a completed sale outlasts Clear pins, a copy and a file, but not a new buyer" {
+  set_time_limit(2m)
+  tab = open_with(due_to_complete())
+  for label in ["Exchanged", "Completed: 1 Birch Row", "Pin all dates"] { tab.click(label) }
+  expect pins(tab) == ["Fri 26 Feb", "Mon 1 Mar"]
+  tab.click("Clear pins")
+  expect pins(tab) == ["Fri 26 Feb"] and not tab.is_visible("Clear pins")
+
+  choose(tab, "Make a copy to try things on")
+  choose(tab, "Download as a file")
+  tab.add_file("chain.json", "application/json", tab.downloads()[0].body)
+  choose(tab, "Start a new chain")
+  tab.click("Cancel")
+  tab.type("Chain file", "chain.json")
+  expect asked(tab) == []
+  expect payments(tab)[0] == "1 Fri 26 Feb Paid Ann Bob 1 Birch Row — Nothing"
+
+  tab.click("Add household")
+  tab.type("Name", "Dev")
+  tab.type("Place in the chain", "Selling to Ann")
+  tab.click("Save")
+  expect pins(tab) == [] and not tab.has_text(css(".payments"), "Paid")
+  expect headline(tab) == "Everyone moves on Monday 1 March 2027"
+}
+
+test "a completed sale can be unpinned by itself, and is asked about if it's pinned again" {
+  tab = open_with(confirmed(due_to_complete(), march(1)))
+  tab.click(each("Pin Fri 26 Feb for 1 Birch Row", "1 Birch Row, Fri 26 Feb: Pinned"))
+  expect headline(tab) == "Everyone moves on Monday 1 March 2027"
+  tab.click("1 Birch Row, Fri 26 Feb: Past")
+  expect asked(tab) == ["Did the sale of 1 Birch Row complete on Friday 26 February 2027?"]
+  tab.click("Clear pins")
+  expect asked(tab) == [] and pins(tab) == []
 }

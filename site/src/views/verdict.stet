@@ -39,7 +39,7 @@ view Buttons() {
     desk.plan is not none and desk.chain.households[1..].any(it => it.pinned is none)
 
   <div class="row screen-only">
-    if desk.chain.has_pins() {
+    if desk.chain.has_pins_to_clear(desk.today) {
       <button class="ghost" on.click={desk.clear_pins()}>
         <Icon name={icons.pin_off}/>"Clear pins"
       </button>
