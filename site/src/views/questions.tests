@@ -1,5 +1,5 @@
 import test_tabs { BrowserTab, css, wait }
-import ../model/helpers { away_on, confirmed, due_to_complete, due_to_exchange, march }
+import ../model/helpers { away_on, confirmed, due_to_complete, due_to_exchange, february, march }
 import ../page_helpers { choose, dates, headline, open_with, payments, pins }
 
 with test_tabs
@@ -160,4 +160,22 @@ test "a completed sale can be unpinned by itself, and is asked about if it's pin
   expect asked(tab) == ["Did the sale of 1 Birch Row complete on Friday 26 February 2027?"]
   tab.click("Clear pins")
   expect asked(tab) == [] and pins(tab) == []
+}
+
+// What follows an answer moves up, and so comes under the pointer.
+test "a double click gives one answer, and does nothing else" {
+  set_time_limit(2m)
+  var chain = due_to_complete()
+  chain.pin(1, february(26))
+  tab = open_with(chain)
+  tab.resize(each(1280, 390), 800)
+  for answer in ["Exchanged", "Didn’t complete: 2 Cedar Way", "Completed: 1 Birch Row"] {
+    before = asked(tab).size
+    tab.double_click(answer)
+    expect asked(tab).size == before - 1 and tab.count(css("dialog")) == 0
+  }
+
+  tab.click("Undo")
+  tab.double_click("Clear pins")
+  expect pins(tab) == [] and tab.count(css("dialog")) == 0
 }
