@@ -1,0 +1,28 @@
+import test_tabs { css }
+import ./model/days
+import ./model/helpers { easy_chain }
+import ./page_helpers { open_with }
+
+with test_tabs
+
+test "days that were typed for last year can be told from this year's" {
+  tab = open_with(easy_chain())
+  tab.click("Edit Bob")
+  for year in [2026, 2027] {
+    tab.type("From", "{year}-03-02")
+    tab.type("To (optional)", "{year}-03-12")
+    tab.click("Add these days")
+  }
+
+  expect tab.texts(css(".spans button"))
+    == ["Mon 2 Mar 2026 to Thu 12 Mar 2026", "Tue 2 Mar to Fri 12 Mar"]
+}
+
+test "an offer that was typed for last year says so, in a copied request too" {
+  var chain = easy_chain()
+  chain.households[0].mortgage_expiry = days.of(2026, 3, 12)
+  tab = open_with(chain)
+  expect tab.texts(css(".request small")) == ["Its last day is Thu 12 Mar 2026."]
+  tab.click("Copy request: option 1")
+  expect tab.copied()?.contains("Its last day is Thu 12 Mar 2026.") == true
+}
