@@ -2,7 +2,8 @@
 import ./model/asks { Ask }
 import ./model/chain { Chain, Topic }
 import ./model/concessions { Suggestion }
-import ./wording { nights, short_date }
+import ./model/days { Day }
+import ./wording { nights, short_date, typed_date }
 
 pub fn who(chain: Chain, ask: Ask) -> Text { parties(chain, ask.who, ask.topic()) }
 
@@ -29,23 +30,23 @@ pub fn what(chain: Chain, ask: Ask) -> Text {
 }
 
 // Where things stand now, which shows how much is being asked.
-pub fn at_present(chain: Chain, ask: Ask) -> Text {
+pub fn at_present(chain: Chain, today: Day, ask: Ask) -> Text {
   household = chain.households[ask.who]
   match ask.topic() {
     :dates => "That day is ruled out at present."
     :notice => "It’s {household.notice_days.with_noun("day", "days")} at present."
     :renting if household.max_nights == 0 => "No renting is agreed at present."
     :renting => "The limit is {nights(household.max_nights)} at present."
-    :mortgage =>
-      "Its last day is {short_date(household.mortgage_expiry else panic("there's no offer"))}."
+    :mortgage => "Its last day is {typed_date(household.mortgage_expiry else panic("there's no offer"), today)}."
     :pin => "It’s pinned to {short_date(household.pinned else panic("there's no pin"))}."
   }
 }
 
 // A suggestion as plain text, to paste into an email to the other conveyancers.
-pub fn message(chain: Chain, suggestion: Suggestion) -> Text {
-  lines =
-    suggestion.asks.map(ask => "- {who(chain, ask)}: {what(chain, ask)}. {at_present(chain, ask)}")
+pub fn message(chain: Chain, today: Day, suggestion: Suggestion) -> Text {
+  lines = suggestion.asks.map(
+    ask => "- {who(chain, ask)}: {what(chain, ask)}. {at_present(chain, today, ask)}"
+  )
   outcome = wording.summary(chain, suggestion.plan)
   "Could the following be agreed?\n\n{lines.join("\n")}\n\nIf so: {outcome}"
 }

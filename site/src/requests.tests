@@ -18,7 +18,7 @@ test "any chain that a file can hold is planned, and its requests name who gives
   _ = horizon.look_further(chain, today, plan)
   goal = concessions.goal_for(chain, plan) else return
   for suggestion in shortlist(chain, today, goal) {
-    text = message(chain, suggestion)
+    text = message(chain, today, suggestion)
     expect suggestion.asks.all(ask => text.contains("{chain.households[ask.who].name}: "))
   }
 }

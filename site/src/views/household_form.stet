@@ -8,7 +8,7 @@ import ../desk
 import ../model/availability { Span }
 import ../model/chain { Chain, Household }
 import ../model/entry { Entry }
-import ../wording { short_date }
+import ../wording { typed_date }
 
 // `position` is none for a new household. A click outside doesn't close this, and lose the typing.
 pub view HouseholdForm(position: Size?, on.close) {
@@ -163,6 +163,6 @@ view AvailableDays(edit typed: Entry, edit problem: Text?) {
 }
 
 fn describe(span: Span) -> Text {
-  if span.first == span.last { return short_date(span.first) }
-  "{short_date(span.first)} to {short_date(span.last)}"
+  if span.first == span.last { return typed_date(span.first, desk.today) }
+  "{typed_date(span.first, desk.today)} to {typed_date(span.last, desk.today)}"
 }

@@ -86,7 +86,7 @@ view Option(at: Size, suggestion: Suggestion) {
       <button
         class="small ghost"
         aria-label="Copy request: option {at + 1}"
-        on.click={copy_message(requests.message(desk.chain, suggestion))}
+        on.click={copy_message(requests.message(desk.chain, desk.today, suggestion))}
       >
         <Icon name={icons.mail}/>"Copy request"
       </button>
@@ -101,7 +101,7 @@ view Request(ask: Ask, option: Int) {
     <p>
       <strong>{@who}</strong>
       <span>{requests.what(desk.chain, ask)}</span>
-      <small>{requests.at_present(desk.chain, ask)}</small>
+      <small>{requests.at_present(desk.chain, desk.today, ask)}</small>
     </p>
     <button
       class="small ghost screen-only"

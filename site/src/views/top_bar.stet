@@ -17,7 +17,7 @@ pub view TopBar() {
     >
       <Icon name={icons.calendar_cog}/>
       <span>
-        "Exchange {wording.short_date(desk.chain.exchange)} · {desk.chain.weeks.with_noun("week", "weeks")}"
+        "Exchange {wording.typed_date(desk.chain.exchange, desk.today)} · {desk.chain.weeks.with_noun("week", "weeks")}"
       </span>
     </button>
     <div class="tools screen-only">
