@@ -1,5 +1,6 @@
 import test_tabs { BrowserTab, css }
-import ../model/helpers { confirmed, due_to_complete, february, march }
+import ../model/chain { Chain }
+import ../model/helpers { confirmed, due_to_complete, easy_chain, february, march }
 import ../page_helpers { headline, open_with }
 
 with test_tabs
@@ -37,4 +38,99 @@ test "a completed sale is named with the sale that had to complete first" {
   tab = open_with(confirmed(chain, march(1)))
   expect headline(tab) == "No plan works yet" and tab.count(css(".option")) == 0
   expect named(tab) == [cedar_way, "The sale of 1 Birch Row, which had to complete first."]
+}
+
+// Ann bought on Tuesday and Bob on Friday. Each limit that bears on those sales is only just kept.
+fn only_just() -> Chain {
+  var chain = Chain { ..easy_chain(), exchange: february(15), weeks: 3 }
+  chain.pin(0, february(23))
+  chain.pin(1, february(26))
+  for who, notice in [8, 8, 11] { chain.households[who].notice_days = notice }
+  for who, expiry in [february(23), february(26), march(1)] {
+    chain.households[who].mortgage_expiry = expiry
+  }
+
+  for who in 1..=2 { chain.households[who].max_nights = 3 }
+  chain
+}
+
+type Slip =
+  | exchange
+  | weeks
+  | weekend
+  | buyer_days
+  | seller_days
+  | buyer_notice
+  | seller_notice
+  | offer
+  | nights
+  | order
+
+test "each kind of entry is named once it's a day out, and no other is" {
+  set_time_limit(2m)
+  var chain = only_just()
+  tuesday = "The sale of 1 Birch Row completed on Tue 23 Feb, which conflicts with:"
+  expected: List<Text> = match each(Slip.all) {
+    :exchange => {
+      for edit household in chain.households { household.notice_days = 0 }
+      chain.set_exchange(february(24))
+      [tuesday, "The exchange date, Wed 24 Feb, which is later."]
+    }
+    :weeks => {
+      chain.set_exchange(february(11))
+      chain.weeks = 2
+      [cedar_way, "The weeks to look ahead, which end on Thu 25 Feb."]
+    }
+    :weekend => {
+      for who in 1..=2 { chain.households[who].max_nights = 4 }
+      chain.households[1].mortgage_expiry = none
+      chain.pin(1, february(27))
+      [cedar_way.replace("Fri 26", "Sat 27"), "The calendar, since that isn’t a working day."]
+    }
+    :buyer_days => {
+      chain.households[1].availability.set_free(february(26), false)
+      [cedar_way, "The days entered for Bob, which rule that day out."]
+    }
+    :seller_days => {
+      chain.households[2].availability.set_free(february(26), false)
+      [cedar_way, "The days entered for Cat, which rule that day out."]
+    }
+    :buyer_notice => {
+      chain.households[0].notice_days = 9
+      [tuesday, "The notice for Ann, which runs until Wed 24 Feb."]
+    }
+    :seller_notice => {
+      chain.households[2].notice_days = 12
+      [cedar_way, "The notice for Cat, which runs until Sat 27 Feb."]
+    }
+    :offer => {
+      chain.households[1].mortgage_expiry = february(25) - 365
+      [cedar_way, "The mortgage offer for Bob, whose last day is Wed 25 Feb 2026."]
+    }
+    :nights => {
+      chain.households[1].max_nights = 2
+      [cedar_way, "The nights that Bob will rent, since the limit is 2 and the gap was 3."]
+    }
+    :order => {
+      chain.households[0].mortgage_expiry = none
+      chain.pin(0, march(1))
+      [cedar_way, "The sale of 1 Birch Row, which had to complete first."]
+    }
+  }
+
+  tab = open_with(confirmed(chain, march(1)))
+  expect named(tab) == expected and tab.count(css(".option, .payments tr")) == 0
+  expect tab.has_text(css(".shortlist"), "Nobody is asked to give way over a completed sale.")
+}
+
+test "nothing is named if the limits are just kept, or only stop a sale that's still to come" {
+  var chain = confirmed(only_just(), march(1))
+  tab = open_with(chain)
+  expect named(tab) == [] and headline(tab).starts_with("3 moving days")
+
+  // Cat has sold, so her offer and her nights only bear on her purchase.
+  chain.households[2].mortgage_expiry = february(25)
+  chain.households[2].max_nights = 0
+  stuck = open_with(chain)
+  expect named(stuck) == [] and stuck.texts(css(".option:first-of-type strong")) == ["Cat", "Cat"]
 }
