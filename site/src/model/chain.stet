@@ -60,10 +60,14 @@ pub fn Chain.calendar(self) -> List<Day> { days.working_days(@exchange, @last_da
 
 pub fn Chain.has_pins(self) -> Bool { @households.any(household => household.pinned is not none) }
 
-// Its pinned date has passed, and she has confirmed that it completed on that day.
+// A sale has completed once its pinned date has passed, and she has confirmed that very date.
+pub fn Chain.completed_on(self, sale: Size, today: Day) -> Day? {
+  day = try @seller(sale).pinned
+  if day < today and @seller(sale).confirmed_sale == day { day } else { none }
+}
+
 pub fn Chain.is_completed(self, sale: Size, today: Day) -> Bool {
-  seller = @seller(sale)
-  seller.pinned is some(day) and day < today and seller.confirmed_sale == day
+  @completed_on(sale, today) is not none
 }
 
 pub fn Chain.set_exchange(edit self, day: LikelyDay) {

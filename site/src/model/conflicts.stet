@@ -1,0 +1,100 @@
+// Finds the entries that a completed sale can't be squared with. Nobody can give way over what has
+// happened, so these are for her to correct.
+import ./chain { Chain }
+import ./days { Day }
+import ./rules
+
+// `who` is a position in the chain. The mortgage offer and the nights are the buyer's.
+pub type Conflict =
+  | exchange
+  | weeks
+  | closed_day
+  | dates(who: Size)
+  | notice(who: Size)
+  | mortgage
+  | nights(gap: Int)
+  | earlier_sale(Size)
+
+pub fn of_sale(chain: Chain, today: Day, sale: Size) -> List<Conflict> {
+  require sale < chain.sale_count()
+  claim every conflict: Conflict {
+    result.has(conflict) == is_real(chain, today, sale, conflict)
+  }
+
+  var found = List<Conflict>()
+  day = chain.completed_on(sale, today) else return found
+  if day < chain.exchange { found.push(:exchange) }
+  if day > chain.last_day() { found.push(:weeks) }
+  if not days.is_working_day(day) { found.push(:closed_day) }
+  for who in sale..=sale + 1 {
+    household = chain.households[who]
+    if not household.availability.is_free(day) { found.push(:dates(who)) }
+    if household.notice_days > max(day - chain.exchange, 0) { found.push(:notice(who)) }
+  }
+
+  buyer = chain.buyer(sale)
+  if buyer.mortgage_expiry is some(expiry) and day > expiry { found.push(:mortgage) }
+  if sale > 0
+      and chain.completed_on(sale - 1, today) is some(sold)
+      and day - sold > buyer.max_nights {
+    found.push(:nights(day - sold))
+  }
+
+  // One that's pinned in time but isn't confirmed may have completed, and she's asked about that.
+  for earlier in 0..sale {
+    is_in_time = chain.seller(earlier).pinned is some(pinned) and pinned <= day
+    if not is_in_time { found.push(:earlier_sale(earlier)) }
+  }
+
+  found
+}
+
+// The sale has completed, and its day breaks the rule for this entry.
+pub spec fn is_real(chain: Chain, today: Day, sale: Size, conflict: Conflict) -> Bool {
+  require sale + 1 < chain.households.size
+
+  (buyer, seller) = (chain.households[sale], chain.households[sale + 1])
+  day = seller.pinned else return false
+  day < today and seller.confirmed_sale == day and match conflict {
+    :exchange => day < chain.exchange
+    :weeks => day > chain.exchange + 7 * chain.weeks
+    :closed_day => not days.is_working_day(day)
+    :dates(who) => sale <= who <= sale + 1 and not rules.is_available(chain.households[who], day)
+    // A sale before exchange isn't the fault of someone who needs no notice.
+    :notice(who) => sale <= who <= sale + 1
+      and chain.households[who].notice_days > 0
+      and day < chain.exchange + chain.households[who].notice_days
+    :mortgage => not rules.is_offer_valid(buyer, day)
+    :nights(gap) => sale > 0
+      and buyer.pinned is some(sold)
+      and buyer.confirmed_sale == sold
+      and gap == day - sold
+      and gap > buyer.max_nights
+    :earlier_sale(earlier) =>
+      earlier < sale and not (chain.households[earlier + 1].pinned is some(sold) and sold <= day)
+  }
+}
+
+// She's never sent to correct something for nothing, since no plan works while any is named.
+pub proof fn each_one_stops_the_chain(
+  chain: Chain,
+  today: Day,
+  sale: Size,
+  conflict: Conflict,
+  plan: [Day],
+) {
+  require sale + 1 < chain.households.size and is_real(chain, today, sale, conflict)
+  claim not rules.works(chain, today, plan)
+
+  if rules.works(chain, today, plan) { rules.nobody_is_harmed(chain, today, plan, sale) }
+}
+
+// Nor is she left to guess. If nothing is named, a completed sale keeps every rule.
+pub proof fn none_is_missed(chain: Chain, today: Day, sale: Size, plan: [Day]) {
+  require plan.size + 1 == chain.households.size and sale < plan.size and plan[sale] < today
+  require rules.is_past_confirmed(chain, today) and chain.households[sale + 1].pinned is not none
+  require every at, day in plan { (chain.households[at + 1].pinned else day) == day }
+  claim if of_sale(chain, today, sale) returns found and found.is_empty() {
+    rules.sale_works(chain, today, plan, sale)
+  }
+}
