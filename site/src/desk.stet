@@ -8,6 +8,7 @@ import ./model/cabinet { Cabinet, Matter }
 import ./model/asks { Ask }
 import ./model/chain { Chain, Topic }
 import ./model/concessions { Suggestion }
+import ./model/conflicts
 import ./model/days { Day }
 import ./model/entry { Mistake }
 import ./model/example
@@ -38,6 +39,7 @@ pub live matters = @store.value.matters
 pub live matter: Matter = @store.value.find(@chosen_id)
 pub live chain = @matter.chain
 pub live open_questions = questions.open(@chain, @today)
+pub live sale_conflicts = @chain.sales().map(sale => conflicts.of_sale(@chain, @today, sale))
 pub live plan = planner.best_plan(@chain, @today)
 pub live goal = concessions.goal_for(@chain, @plan)
 pub live suggestions = @goal.map(it => concessions.shortlist(@chain, @today, it)) else []

@@ -134,3 +134,14 @@ test "nothing is named if the limits are just kept, or only stop a sale that's s
   stuck = open_with(chain)
   expect named(stuck) == [] and stuck.texts(css(".option:first-of-type strong")) == ["Cat", "Cat"]
 }
+
+test "a conflict is named while another question is still open, and in print" {
+  var chain = due_to_complete()
+  chain.households[0].mortgage_expiry = february(25)
+  tab = open_with(chain)
+  expect named(tab) == []
+  tab.click("Completed: 1 Birch Row")
+  tab.set_printing(true)
+  expect headline(tab) == "Confirm what has happened" and tab.is_visible(birch_row)
+  expect named(tab) == [birch_row, "The mortgage offer for Ann, whose last day is Thu 25 Feb."]
+}

@@ -32,8 +32,7 @@ fn introduction() -> Text {
       "The plan works as it stands. Any one of these would bring it down to a single day."
     (some(:one_day), true) => "The plan works as it stands. A single day would mean removing a pin or going back to someone who has said no."
     (some(:any_plan), false) => "Any one of these would get the chain moving."
-    (some(:any_plan), true)
-      if desk.chain.sales().any(it => desk.chain.is_completed(it, desk.today)) => "There’s nothing left to ask for. Check that each completed sale fits the exchange date and what’s entered for both sides, and that the sales before it are pinned too. If so, try looking further ahead, or going back to someone who has said no."
+    (some(:any_plan), true) if desk.sale_conflicts.any(it => not it.is_empty()) => "Nobody is asked to give way over a completed sale. Correct what’s named above, or unpin the sale if it’s wrong."
     (some(:any_plan), true) => "There’s nothing left to ask for. Try looking further ahead, removing a pin, or going back to someone who has said no."
   }
 }

@@ -158,10 +158,3 @@ test "nobody is asked to extend an offer to a day that has passed" {
   tab.click("Pin Fri 26 Feb for 1 Birch Row")
   expect tab.texts(css(".request span")) == ["Get the mortgage offer extended to Mon 1 Mar"]
 }
-
-test "she's told what to check if a completed sale leaves the chain stuck" {
-  var chain = pinned_too_late()
-  chain.pin(1, march(1))
-  tab = open_with(chain)
-  expect tab.has_text(css(".shortlist"), "Check that each completed sale")
-}

@@ -3,6 +3,7 @@ import icons { Icon }
 import ../desk
 import ../model/chain { max_households }
 import ../wording
+import ./conflicts { Conflicts }
 import ./forms
 import ./questions { Questions }
 import ./street { Street }
@@ -29,6 +30,7 @@ pub view Verdict() {
       <Buttons/>
     </header>
     if @is_asking { <Questions/> }
+    <Conflicts/>
     <Street/>
   </section>
 }
