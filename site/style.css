@@ -32,6 +32,7 @@ main { display: grid; grid-template-columns: minmax(0, 1fr); gap: 1rem }
 .panel h2 { margin: 0; font: 700 1.35rem var(--font-heading) }
 .payments :is(table, tr, th, td) { background: var(--card) }
 .payments td { white-space: normal }
+.payments .badge { margin-inline: 0.25rem 0; vertical-align: baseline }
 main > .alert { margin: 0 }
 .hint { margin: 0.15rem 0 0.75rem; font-size: 0.875rem; color: var(--muted-foreground) }
 
