@@ -139,9 +139,7 @@ pub fn pin_plan() {
   change(it => for sale, day in proposed { it.pin(sale, day) })
 }
 
-pub fn clear_pins() {
-  change(it => it.clear_pins(@today))
-}
+pub fn clear_pins() { change(it => it.clear_pins(@today)) }
 
 pub fn show_preview(at: Size?) { @previewed = at }
 

@@ -62,6 +62,9 @@ pub fn Chain.has_pins(self) -> Bool { @households.any(household => household.pin
 
 // A sale has completed once its pinned date has passed, and she has confirmed that very date.
 pub fn Chain.completed_on(self, sale: Size, today: Day) -> Day? {
+  require sale < @sale_count()
+  claim never panics
+
   day = try @seller(sale).pinned
   if day < today and @seller(sale).confirmed_sale == day { day } else { none }
 }
@@ -105,7 +108,8 @@ pub fn Chain.clear_pins(edit self, today: Day) {
   claim identical(self, Chain { ..old self, households: @households })
   claim @households.size == (old @households).size
   claim every who, before in old @households {
-    is_kept = who == 0 or (old self).is_completed(who - 1, today)
+    has_completed = before.pinned is some(day) and day < today and before.confirmed_sale == day
+    is_kept = who == 0 or has_completed
     is_repinned(before, @households[who], if is_kept { before.pinned } else { none })
   }
 

@@ -94,7 +94,20 @@ pub proof fn none_is_missed(chain: Chain, today: Day, sale: Size, plan: [Day]) {
   require plan.size + 1 == chain.households.size and sale < plan.size and plan[sale] < today
   require rules.is_past_confirmed(chain, today) and chain.households[sale + 1].pinned is not none
   require every at, day in plan { (chain.households[at + 1].pinned else day) == day }
-  claim if of_sale(chain, today, sale) returns found and found.is_empty() {
-    rules.sale_works(chain, today, plan, sale)
+  require every conflict: Conflict { not is_real(chain, today, sale, conflict) }
+  claim rules.sale_works(chain, today, plan, sale)
+
+  // The prover only tries the conflicts that something mentions.
+  prove not is_real(chain, today, sale, :exchange)
+  prove not is_real(chain, today, sale, :weeks)
+  prove not is_real(chain, today, sale, :closed_day)
+  prove not is_real(chain, today, sale, :mortgage)
+  prove every who in sale..=sale + 1 {
+    not is_real(chain, today, sale, :dates(who)) and not is_real(chain, today, sale, :notice(who))
+  }
+
+  prove if sale > 0 {
+    not is_real(chain, today, sale, :earlier_sale(sale - 1))
+      and not is_real(chain, today, sale, :nights(plan[sale] - plan[sale - 1]))
   }
 }
