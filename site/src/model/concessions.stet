@@ -39,8 +39,6 @@ pub fn goal_for(chain: Chain, found: Plan?) -> Goal? {
   plan = found else return :any_plan
   prove every other: Plan {
     if other.size >= 1 and rules.is_one_day(other) { rules.bridgers(other, other.size) == 0 }
-  } by {
-    rules.one_day_has_no_bridgers(other, other.size)
   }
 
   if planner.day_count(plan) == 1 { none } else { :one_day }

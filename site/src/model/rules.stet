@@ -123,13 +123,6 @@ pub spec fn is_one_day(plan: [Day]) -> Bool {
   every sale in 0..plan.size { plan[sale] == plan[0] }
 }
 
-pub proof fn one_day_has_no_bridgers(plan: [Day], sales: Int) {
-  require sales <= plan.size and is_one_day(plan)
-  claim bridgers(plan, sales) == 0
-
-  if sales > 1 { one_day_has_no_bridgers(plan, sales - 1) }
-}
-
 // The harm that the rules are there to prevent, from the side of one household that's buying.
 pub proof fn nobody_is_harmed(chain: Chain, today: Day, plan: [Day], buyer: Size) {
   require works(chain, today, plan) and buyer < plan.size
