@@ -2,7 +2,8 @@ import json
 import test_tabs { css, open_tab, wait }
 import ./model/cabinet { Cabinet }
 import ./model/chain { Chain, Household, max_households, max_weeks }
-import ./model/helpers { away_on, easy_chain, march, stuck_chain }
+import ./model/days
+import ./model/helpers { away_on, confirmed, due_to_complete, easy_chain, march, stuck_chain }
 import ./page_helpers { dates, headline, open_with, pins, saved_chain }
 
 with test_tabs
@@ -192,9 +193,31 @@ test "the longest chain on the longest calendar can be put right" {
   expect tab.count(css(".street button.tag")) == 14
 }
 
+test "the longest chain can have every sale in conflict with all of those before it" {
+  set_time_limit(2m)
+  var chain = Chain { name: "Long", exchange: march(1) - 28, weeks: max_weeks }
+  for n in 0..max_households { chain.households.push(Household { name: "H{n}" }) }
+  open_days = days.working_days(chain.exchange, march(1) - 1).reversed()
+  for sale in chain.sales() { chain.pin(sale, open_days[sale]) }
+  tab = open_with(chain)
+  expect tab.count(css(".questions li")) == 15
+  tab.click("Exchanged")
+  for n in 1..max_households { tab.click("Completed: Home of H{n}") }
+  expect headline(tab) == "No plan works yet" and tab.count(css(".conflicts li")) == 13 * 14 / 2
+}
+
 test "random use never breaks the page" {
   set_time_limit(2m)
   open_with(stuck_chain()).run_random_steps(60)
+}
+
+test "random use of a chain that's under way never breaks the page" {
+  set_time_limit(2m)
+  var chain = due_to_complete()
+  chain.households[0].mortgage_expiry = chain.exchange
+  chain = confirmed(chain, march(1))
+  chain.pin(1, chain.exchange)
+  open_with(chain).run_random_steps(60)
 }
 
 test "on a phone the page fits, and the calendar opens at the plan" {

@@ -1,6 +1,8 @@
-import test_tabs { BrowserTab, css, wait }
+import json
+import test_tabs { BrowserTab, css, open_tab, wait }
+import ../model/cabinet { Cabinet }
 import ../model/helpers { away_on, confirmed, due_to_complete, due_to_exchange, february, march }
-import ../page_helpers { choose, dates, headline, open_with, payments, pins }
+import ../page_helpers { choose, dates, headline, open_with, payments, pins, saved_chain }
 
 with test_tabs
 
@@ -178,4 +180,17 @@ test "a double click gives one answer, and does nothing else" {
   tab.click("Undo")
   tab.double_click("Clear pins")
   expect pins(tab) == [] and tab.count(css("dialog")) == 0
+}
+
+test "an answer reaches another tab, and isn't taken for a date that this tab hasn't seen" {
+  (first, second) = (open_with(due_to_complete()), open_tab("/"))
+  second.click("Exchanged")
+  expect asked(first) == ["Did the sale of 1 Birch Row complete on Friday 26 February 2027?"]
+
+  var moved = saved_chain(first) else panic("nothing was saved")
+  moved.pin(0, february(25))
+  first.store(:local, "chains", json.encode(Cabinet(moved)), is_heard: false)
+  first.click("Completed: 1 Birch Row")
+  expect saved_chain(first) == moved
+  expect asked(first) == ["Did the sale of 1 Birch Row complete on Thursday 25 February 2027?"]
 }
