@@ -14,17 +14,29 @@ It's written in Stet, whose pages are experimental, and has only been tried in C
 2. Click a house to set its dates, notice, mortgage offer and the nights that it would rent. You can also click or drag over its days in the calendar.
 3. Pin dates as they're agreed, and the rest is planned around them. A ring in the calendar marks another day that would work.
 4. Point at a concession to see its plan in the calendar. Copy it into an email, and then record "Agreed" or "Said no".
+5. Once the exchange date or a pin has passed, say whether it happened. There's no plan, payment, concession or ring until you have.
 
-Changes to a chain can be undone until you reload or open another chain, or another tab changes that one. The browser asks before you leave the page with work unsaved. A chain can be printed, copied, or downloaded for a colleague to open.
+Changes to a chain can be undone until you reload or open another chain, or another tab changes that one. The browser asks before you leave the page with work unsaved, but Escape cancels a form without asking. A chain can be printed, copied, or downloaded for a colleague to open. A long calendar prints in one piece, so it's cramped beyond about six weeks, and at 26 its dates can't be read.
+
+A household's listed days, an offer's last day and the exchange date show their year when it isn't this one.
+
+## Dates that have passed
+
+- **A date before today only counts once you confirm it.** The page asks about the exchange date and each pin, in any chain that has a sale. "Not yet" opens Chain details for a new date, and "Didn't complete" unpins the sale.
+- **A confirmation belongs to its date.** It goes if the date changes or the pin goes, and doesn't come back with the date. It can be undone, and is kept when a chain is saved, copied or downloaded. A chain from an earlier version of the page has nothing confirmed.
+- **A completed sale** has its payment marked "Paid". It has no rings, and "Clear pins" leaves it. To correct a mistake, unpin it by itself.
+- **Nobody is asked to move a completed sale, or to give way over it.** If it conflicts with an entry, the page names both, even while other questions are open, and there's no plan until one is corrected. The entry may be the exchange date, the weeks to look ahead, either side's days or notice, the buyer's mortgage offer or nights, or any earlier sale that hadn't completed by then. A sale on a day that isn't a working day is named too.
+- A sale before exchange conflicts with the notice of those who need any. The buyer's nights are only counted from a sale that you've confirmed.
 
 ## Questions that the brief leaves open
 
-- **When does notice start?** At exchange of contracts, which is one date for the whole chain. It's counted in calendar days. An expected date that has passed is taken to be the actual one, so move it if exchange slips.
+- **When does notice start?** At exchange of contracts, which is one date for the whole chain. It's counted in calendar days.
 - **Can an offer be used on the day that it expires?** Yes.
-- **Which days count?** Working days in England and Wales. The regular bank holidays are worked out, but one-off or moved ones aren't known. If you mark one as unavailable, a concession may still ask for it. Today counts until midnight.
-- **Does a pin override anyone's limits?** No. A pin that doesn't suit someone leads to a concession. A pin whose date has passed is taken to be a completed sale, and the page warns you of that. Nobody is asked to move it or to give way over it. If it conflicts with what's entered for a household, there's no plan until you unpin it or correct their details.
+- **Which days count?** Working days in England and Wales. The regular bank holidays are worked out, but one-off or moved ones aren't known, and a chain has no closed days of its own. If you mark one as unavailable, a concession may still ask for it. Today counts until midnight, with no bank cut-off.
+- **Does a pin override anyone's limits?** No. A pin that doesn't suit someone leads to a concession.
 - **How much does "Said no" cover?** That household and that subject, such as its dates or its notice, until you choose "Ask again".
-- **What about the ends of the chain?** The first household only buys and the last only sells. The page warns if the first has a home to sell or the last has a mortgage offer. Chains that branch, and bridging loans, aren't covered.
+- **Are there always three concessions if three exist?** No. The first is always found, and the second and third are best effort.
+- **What about the ends of the chain?** The first household only buys and the last only sells. The page warns if the first has a home to sell or the last has a mortgage offer, but plans as if they hadn't. The nights that either would rent are ignored. Chains that branch, and bridging loans, aren't covered.
 
 A chain has up to 15 households, and its calendar up to 26 weeks. A payment shows the sale's price, and not deposits, redemptions or fees.
 
@@ -37,22 +49,32 @@ A chain has up to 15 households, and its calendar up to 26 weeks. A payment show
 - No purchase comes before the sale that pays for it, or after its buyer's mortgage offer expires.
 - Nobody is between homes for more nights than they've agreed to.
 - Each sale is on a working day in the calendar, when both sides are free and have had their notice.
-- Pinned dates are kept, and no other date is in the past. The sales that you're warned are counted as paid are just those in the past.
-- If any plan works within the calendar, one is found, and no other has fewer households moving twice. So the chain is only split if no single day there works. Ties go to the fewest nights, and then to the soonest finish.
+- Pinned dates are kept, and no other date is in the past.
+- There's no plan, ring or offer to look further ahead until the exchange date and every pin that has passed are confirmed for those very dates. You're asked about just the ones that aren't.
+- The payments that are marked as paid are just those in the past, and you've confirmed each.
+- Once everything is confirmed, if any plan works within the calendar, one is found, and no other has fewer households moving twice. So the chain is only split if no single day there works. Ties go to the fewest nights, and then to the soonest finish.
 - In the order of payments, anyone who is selling is paid before they pay.
 - Looking further ahead is offered just when 26 weeks would give a stuck chain a plan, or a split one fewer moving days. The weeks that it offers give the very plan that it promises.
 
 **Proved of the concessions:**
 
+- There are none while a date that has passed is unconfirmed.
 - Each names at least one household, only loosens limits that they really have, and asks for nothing that's been refused.
 - Each comes with the very plan that the planner gives once it's granted, which keeps the rules above. For a split chain, that plan has one day and moves no pin.
 - If that plan goes past a household's limit, the concession asks that household to go at least that far.
 - A completed sale stays where it is, and no other is moved into the past. No concession's plan depends on anyone giving way over a day that has passed.
 - Granting one gives just what was asked for. Everyone's other limits, pins and refusals stay as they were, whether they're named or not.
-- A stuck or split chain gets at least one whenever there's a way out in the calendar that keeps to all of this, even if a stuck chain's only way out is to move a pin. A chain that already fits one day gets none.
+- Once everything is confirmed, a stuck or split chain gets at least one whenever there's a way out in the calendar that keeps to all of this, even if a stuck chain's only way out is to move a pin. A chain that already fits one day gets none.
+
+**Proved of a completed sale's conflicts:**
+
+- An entry is listed just when the sale's date breaks the rule for it, and no plan works while any is listed.
+- If none is listed and everything is confirmed, that sale keeps every rule of a plan.
 
 **Proved of changes to a chain:**
 
+- A yes records the date that was asked about, and changes nothing else. Setting the exchange date, pinning and reordering keep a confirmation just when its date stays. A concession that moves a pin drops its confirmation, and keeps the others.
+- "Clear pins" removes every pin except those of completed sales.
 - Pinning a sale changes nobody's limits, and no other sale's pin. Reordering keeps a pin just when its sale keeps its buyer.
 - Marking, listing or unlisting a household's days changes no other day.
 - Saving or deleting a chain leaves alone those with other ids. A save goes through just when the saved chain is still the one that you were looking at, and otherwise changes nothing.
@@ -67,9 +89,9 @@ A chain has up to 15 households, and its calendar up to 26 weeks. A payment show
 **Only tested:**
 
 - Against a slow calendar: every working day from 2000 to 2100. Six of those years are also checked against the published bank holidays.
-- Against a slow model that tries every plan: none of a concession's asks can be left out; those that move the fewest pins come first, and then those with the fewest asks; none repeats an earlier one; and the rings are on the right days. Its chains have up to five households and two weeks, some over Easter, Christmas or a leap day, and today is anywhere from before exchange to after the calendar's end.
+- Against a slow model that tries every plan: none of a concession's asks can be left out; those that move the fewest pins come first, and then those with the fewest asks; none repeats an earlier one; the rings are on the right days, and a completed sale has none; and a conflict is listed just when the completed sales fit no plan, and then there's no concession. Its chains have up to five households and two weeks, some over Easter, Christmas or a leap day, and today is anywhere from before exchange to after the calendar's end.
 - By examples: the rest of the concessions' order, which is a judgment, in `burden` in [concessions.stet](site/src/model/concessions.stet), and that a second and a third are found. The search for those two is limited, and can miss one.
-- Everything that the page shows and does, including the wording of each concession, what "Agreed" and "Said no" save, the forms, opening a file, adding and removing households, storage, undo and two tabs at once. The print styles have only been looked at on a screen, and a calendar of more than about six weeks will be cramped on paper. At 26 weeks its dates can't be read.
+- Everything that the page shows and does, including the wording of each question, conflict and concession, the years in dates, what "Agreed" and "Said no" save, the forms, opening a file, adding and removing households, storage, undo and two tabs at once. The print styles have only been tried on a screen.
 
 ## The code
 
