@@ -26,7 +26,7 @@ A household's listed days, an offer's last day and the exchange date show their 
 - **A confirmation belongs to its date.** It goes if the date changes or the pin goes, and doesn't come back with the date. It can be undone, and is kept when a chain is saved, copied or downloaded. A chain from an earlier version of the page has nothing confirmed.
 - **A completed sale** has its payment marked "Paid". It has no rings, and "Clear pins" leaves it. To correct a mistake, unpin it by itself.
 - **Nobody is asked to move a completed sale, or to give way over it.** If it conflicts with an entry, the page names both, even while other questions are open, and there's no plan until one is corrected. The entry may be the exchange date, the weeks to look ahead, either side's days or notice, the buyer's mortgage offer or nights, or any earlier sale that hadn't completed by then. A sale on a day that isn't a working day is named too.
-- A sale before exchange conflicts with the notice of those who need any. The buyer's nights are only counted from a sale that you've confirmed.
+- A sale before exchange also conflicts with the notice of either side that needs any. The buyer's nights are only counted from a sale that you've confirmed.
 
 ## Questions that the brief leaves open
 
