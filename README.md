@@ -1,6 +1,6 @@
 # House Chain Moving Day
 
-A web page that finds a completion date for a chain of linked home sales. If no single day suits everyone, it splits the chain and says who would rent in between. It lists the payments in order, and up to three concessions that would get a stuck chain moving or bring a split one down to one day. It has no server, and keeps your chains in your browser.
+A web page that finds a completion date for a chain of linked home sales. If no single day suits everyone, it splits the chain and says who would rent in between, or buy first and own both homes. It lists the payments in order, and up to three concessions that would get a stuck chain moving or bring a split one down to one day. It has no server, and keeps your chains in your browser.
 
 It's written in Stet, whose pages are experimental, and has only been tried in Chromium.
 
@@ -11,7 +11,7 @@ It's written in Stet, whose pages are experimental, and has only been tried in C
 ## Using it
 
 1. The first visit shows an example. Start your own chain from the menu at the top, and add its households from the first buyer to the last seller.
-2. Click a house to set its dates, notice, mortgage offer and the nights that it would rent. You can also click or drag over its days in the calendar.
+2. Click a house to set its dates, notice, mortgage offer, money, and the nights that it would rent or own both homes. You can also click or drag over its days in the calendar.
 3. Pin dates as they're agreed, and the rest is planned around them. A ring in the calendar marks another day that would work.
 4. Point at a concession to see its plan in the calendar. Copy it into an email, and then record "Agreed" or "Said no".
 5. Once the exchange date or a pin has passed, say whether it happened. There's no plan, payment, concession or ring until you have.
@@ -20,13 +20,25 @@ Changes to a chain can be undone until you reload or open another chain, or anot
 
 A household's listed days, an offer's last day and the exchange date show their year when it isn't this one.
 
+## Buying before selling
+
+- **A household's four figures** are the price that it pays, its money without its sale, what it owes on its home, and its own sale price. A blank is unknown. A blank loan, or blank nights, are 0.
+- **A buyer is short** if the price that they pay, plus what they owe, is more than their own money plus their sale price. For the first household, only the price that they pay and their own money count. The page names everyone who's short, with or without a plan, unless a figure in their sum is unknown. That doesn't stop a plan in the usual order.
+- **The loan that they need** is the price that they pay less their own money, or none if that's enough. **Interest and extra tax aren't counted.**
+- **They're covered** if all four figures are known, they aren't short, and they need no more loan than is agreed. Only then can they buy before they sell, by no more than their nights with both homes. Their purchase is then their first move, so their notice has to have run by that day.
+- **The best plan** has the fewest households with a gap, whether they rent or own both homes. Ties go to the fewest loans, then the fewest nights in all gaps together, then the earliest date for the top sale, and so on down. Looking further ahead is offered when it gives a plan, or fewer gaps.
+- **Payments** are listed by date, and within a day from the bottom up. Each waits for its payer's sale, unless the purchase comes first. Then it shows the loan that's needed, which may be less than is agreed, and the payment for their sale shows it being repaid.
+- **A concession** can ask for a larger loan, or for more nights with both homes, but only of a household whose four figures are known and who isn't short.
+
 ## Dates that have passed
 
 - **A date before today only counts once you confirm it.** The page asks about the exchange date and each pin, in any chain that has a sale. "Not yet" opens Chain details for a new date, and "Didn't complete" unpins the sale.
 - **A confirmation belongs to its date.** It goes if the date changes or the pin goes, and doesn't come back with the date. It can be undone, and is kept when a chain is saved, copied or downloaded. A chain from an earlier version of the page has nothing confirmed.
 - **A completed sale** has its payment marked "Paid". It has no rings, and "Clear pins" leaves it. To correct a mistake, unpin it by itself.
 - **Nobody is asked to move a completed sale, or to give way over it.** If it conflicts with an entry, the page names both, even while other questions are open, and there's no plan until one is corrected. The entry may be the exchange date, the weeks to look ahead, either side's days or notice, the buyer's mortgage offer or nights, or any earlier sale that hadn't completed by then. A sale on a day that isn't a working day is named too.
-- A sale before exchange also conflicts with the notice of either side that needs any. The buyer's nights are only counted from a sale that you've confirmed.
+- A sale before exchange also conflicts with the notice of either side that needs any. Nights are only counted between sales that you've confirmed.
+- **A covered household's completed purchase** doesn't conflict with its own sale's being later, or with any sale below that. Nor does a completed sale further up, since its money didn't have to come from below that household.
+- Until that household's sale completes, it can be asked for more nights with both homes. After that, too many nights is a conflict, and is named under that sale. Nobody is asked for a loan on a completed purchase.
 
 ## Questions that the brief leaves open
 
@@ -36,9 +48,9 @@ A household's listed days, an offer's last day and the exchange date show their 
 - **Does a pin override anyone's limits?** No. A pin that doesn't suit someone leads to a concession.
 - **How much does "Said no" cover?** That household and that subject, such as its dates or its notice, until you choose "Ask again".
 - **Are there always three concessions if three exist?** No. The first is always found, and the second and third are best effort.
-- **What about the ends of the chain?** The first household only buys and the last only sells. The page warns if the first has a home to sell or the last has a mortgage offer, but plans as if they hadn't. The nights that either would rent are ignored. Chains that branch, and bridging loans, aren't covered.
+- **What about the ends of the chain?** The first household only buys and the last only sells. The page warns if the first has a home to sell or the last has a mortgage offer, but plans as if they hadn't. Neither has a gap, so their nights, loans and what they owe are ignored. Chains that branch aren't covered.
 
-A chain has up to 15 households, and its calendar up to 26 weeks. A payment shows the sale's price, and not deposits, redemptions or fees.
+A chain has up to 15 households, and its calendar up to 26 weeks. A payment shows the sale's price and any bridging loan, and not deposits, redemptions or fees.
 
 ## The rules that it keeps
 
