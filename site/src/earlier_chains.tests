@@ -1,0 +1,43 @@
+import codec
+import sha256
+import ./model/chain { Chain }
+import ./model/concessions { Goal }
+import ./model/days { Day }
+import ./model/horizon
+import ./model/payments
+import ./model/planner
+import ./model/slow_model { small_case }
+import ./requests
+import ./wording
+
+// A chain's plan, payments, offer to look further and concessions, in the order that they're shown.
+fn answers(chain: Chain, today: Day) -> Text {
+  plan = planner.best_plan(chain, today)
+  var lines: List<Text> = [wording.headline(chain, plan), wording.explanation(chain, today, plan)]
+  for it in payments.in_order(chain, today, plan else []) {
+    lines.push("{it.day} {it.payer} {it.payee} {it.is_paid}")
+  }
+
+  if horizon.look_further(chain, today, plan) is some(later) {
+    lines.push("{later.weeks} {wording.summary(chain, later.plan)}")
+  }
+
+  for suggestion in Goal.all.flat_map(goal => concessions.shortlist(chain, today, goal)) {
+    lines.push(requests.message(chain, today, suggestion))
+  }
+
+  lines.join("\n")
+}
+
+// The digest was taken before a household could buy first. To see what differs, print the answers
+// here and at the commit that added this test.
+test "a chain without figures has the plan, payments and concessions that it always had" {
+  set_time_limit(2m)
+  all = List.filled_by(5000, seed => {
+    (chain, today) = small_case(seed)
+    answers(chain, today)
+  })
+
+  expect codec.hex(sha256.sha256(all.join("\n\n")))
+    == "f72a2706bf6edfe6010d7f37e26892b2b5d8da1dc8336181f47b2c51b5ecf1e4"
+}
