@@ -15,6 +15,10 @@ pub data Entry {
   notice_days: DayCount?,
   mortgage_expiry: Date?,
   max_nights: DayCount?,
+  own_money: Text,
+  owed: Text,
+  max_loan: Text,
+  max_overlap: DayCount?,
   availability: Availability,
   // Dates that have been typed, but not yet added to `availability`.
   from: Date? = none,
@@ -25,10 +29,14 @@ pub fn Entry.new(household: Household) -> Entry {
   Entry {
     name: household.name,
     home: household.home,
-    price: household.price.map(it => it.with_commas()) else "",
+    price: write_amount(household.price),
     notice_days: household.notice_days,
     mortgage_expiry: household.mortgage_expiry.map(days.date),
     max_nights: household.max_nights,
+    own_money: write_amount(household.own_money),
+    owed: write_amount(household.owed),
+    max_loan: write_amount(household.max_loan),
+    max_overlap: household.max_overlap,
     availability: household.availability,
   }
 }
@@ -64,10 +72,14 @@ pub fn Entry.finish(take self, original: Household, others: [Household]) -> Hous
     ..original,
     name,
     home: unicode.trim(@home),
-    price: read_price(@price),
+    price: read_amount(@price, "the price"),
     notice_days: @notice_days else 0,
     mortgage_expiry: @mortgage_expiry.map(date => read_day(date)),
     max_nights: @max_nights else 0,
+    own_money: read_amount(@own_money, "the money without their sale"),
+    owed: read_amount(@owed, "what’s owed"),
+    max_loan: read_amount(@max_loan, "the bridging loan") else 0,
+    max_overlap: @max_overlap else 0,
     availability: @availability,
   }
 }
@@ -86,11 +98,13 @@ pub fn read_day(date: Date) -> LikelyDay {
   LikelyDay.of(date.day_number()) else fail Mistake { message: "Check the year {date.year}." }
 }
 
-fn read_price(typed: Str) -> Pounds? {
+fn write_amount(amount: Pounds?) -> Text { amount.map(it => it.with_commas()) else "" }
+
+fn read_amount(typed: Str, subject: Str) -> Pounds? {
   if typed.is_blank() { return none }
   if typed.replace("£", "").replace(",", "").trim().to_int() is some(amount) and amount >= 0 {
     return amount
   }
 
-  fail Mistake { message: "Enter the price in whole pounds, such as 325,000." }
+  fail Mistake { message: "Enter {subject} in whole pounds, such as 325,000." }
 }

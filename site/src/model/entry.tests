@@ -17,6 +17,10 @@ test "an untouched form gives back the same household, with all that the form le
     ..easy_chain().households[1],
     notice_days: 3,
     max_nights: 4,
+    own_money: 250_000,
+    owed: 0,
+    max_loan: 150_000,
+    max_overlap: 7,
     mortgage_expiry: march(9),
     pinned: march(8),
     confirmed_sale: march(8),
@@ -30,6 +34,19 @@ test "a price can be written as people write it, or left out" {
   expect finished(it => it.price = " £1,250,000 ").price == 1_250_000
   expect finished(it => it.price = " ").price is none
   expect complaint(it => it.price = each("-5", "325k", "1.50")).starts_with("Enter the price")
+}
+
+test "the other amounts are checked as a price is, and a blank loan is none at all" {
+  bob = finished(it => (it.own_money, it.owed, it.max_loan) = ("£250,000", "0", " 1500 "))
+  expect (bob.own_money, bob.owed, bob.max_loan) == (some(250_000), some(0), 1500)
+  blank = finished(it => (it.own_money, it.owed, it.max_loan, it.max_overlap) = ("", " ", "", none))
+  expect blank.own_money is none and blank.owed is none
+  expect blank.max_loan == 0 and blank.max_overlap == 0
+
+  wrong: Text = each("-5", "12.50")
+  expect complaint(it => it.own_money = wrong).starts_with("Enter the money without their sale in")
+  expect complaint(it => it.owed = wrong).starts_with("Enter what’s owed in whole pounds")
+  expect complaint(it => it.max_loan = wrong).starts_with("Enter the bridging loan in whole pounds")
 }
 
 test "a household needs a name of its own" {
@@ -76,4 +93,10 @@ test "a file from before dates were confirmed opens with nothing confirmed" {
       Household { name: "Bob", pinned: february(26), confirmed_sale: none },
     ],
   }
+}
+
+test "a file from before anyone could buy first opens with no figures" {
+  text = `{"name":"Old","exchange":20864,"households":[{"name":"Ann","price":5,"max_nights":3}]}`
+  ann = (read_file(text) else panic("it didn't open")).households[0]
+  expect ann.own_money is none and ann.owed is none and ann.max_loan == 0 and ann.max_overlap == 0
 }

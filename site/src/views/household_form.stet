@@ -64,6 +64,7 @@ pub view HouseholdForm(position: Size?, on.close) {
         }
       </div>
       <Terms typed={edit @typed}/>
+      <Figures typed={edit @typed}/>
       <AvailableDays typed={edit @typed} problem={edit @problem}/>
       if @problem is some(message) { <p class="alert danger" role="alert">{message}</p> }
       <footer>
@@ -116,6 +117,38 @@ view Terms(edit typed: Entry) {
       "Nights they’ll rent"
       <input inputmode="numeric" id="nights" value={edit @typed.max_nights}/>
       <small>"Between selling and buying"</small>
+    </label>
+  </div>
+}
+
+view Figures(edit typed: Entry) {
+  <div class="fields">
+    <label>
+      "Money without their sale"
+      <input
+        inputmode="numeric"
+        id="own-money"
+        placeholder="Unknown"
+        value={edit @typed.own_money}
+      />
+      <small>"Savings and new mortgage, after costs, in pounds"</small>
+    </label>
+    <label>
+      "Owed on their home"
+      <input inputmode="numeric" id="owed" placeholder="Unknown" value={edit @typed.owed}/>
+      <small>"In pounds, or 0 if nothing is"</small>
+    </label>
+  </div>
+  <div class="fields">
+    <label>
+      "Bridging loan agreed"
+      <input inputmode="numeric" id="loan" value={edit @typed.max_loan}/>
+      <small>"In pounds. Interest and extra tax aren’t counted."</small>
+    </label>
+    <label>
+      "Nights they’ll own both homes"
+      <input inputmode="numeric" id="overlap" value={edit @typed.max_overlap}/>
+      <small>"If they buy before they sell"</small>
     </label>
   </div>
 }

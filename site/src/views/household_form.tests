@@ -68,6 +68,44 @@ test "a mistake keeps the form open, and Cancel keeps nothing" {
   expect tab.value(css("#notice")) == "8"
 }
 
+test "a household's figures start blank or at 0, and are kept and undone like its other entries" {
+  var chain = easy_chain()
+  tab = open_with(chain)
+  fields = [css("#own-money"), css("#owed"), css("#loan"), css("#overlap")]
+  tab.click("Edit Bob")
+  expect fields.map(it => tab.value(it)) == ["", "", "0", "0"]
+  for at, typed in ["250000", "£100,000", "150,000", "365"] { tab.type(fields[at], typed) }
+  tab.click("Save")
+  tab.click("Undo")
+  expect saved_chain(tab) == chain
+
+  tab.click("Redo")
+  edit bob = chain.households[1]
+  (bob.own_money, bob.owed, bob.max_loan, bob.max_overlap) = (250_000, 100_000, 150_000, 365)
+  expect saved_chain(tab) == chain
+  tab.reload()
+  tab.click("Edit Bob")
+  expect fields.map(it => tab.value(it)) == ["250,000", "100,000", "150,000", "365"]
+}
+
+test "amounts that aren't whole pounds are refused, and so are 366 nights with both homes" {
+  tab = open_with(easy_chain())
+  tab.click("Edit Bob")
+  for field in [css("#own-money"), css("#owed"), css("#loan")] {
+    for wrong in ["-5", "12.50"] {
+      tab.type(field, wrong)
+      tab.click("Save")
+      expect tab.has_text(css("dialog .alert"), "in whole pounds")
+    }
+
+    tab.type(field, "5")
+  }
+
+  tab.type(css("#overlap"), "366")
+  tab.click("Save")
+  expect tab.count(css("#overlap:invalid")) == 1 and saved_chain(tab) == easy_chain()
+}
+
 test "a household can be removed, and brought back" {
   tab = open_with(stuck_chain())
   tab.click("Edit Dev")
@@ -118,6 +156,7 @@ test "an entry that can't be read is never taken as blank, whatever else is pres
   (field, key) = each(
     (css("#notice"), "x"),
     (css("#nights"), "x"),
+    (css("#overlap"), "x"),
     (css("#expiry"), "backspace"),
     (css(".range label:nth-of-type(1) input"), "backspace"),
     (css(".range label:nth-of-type(2) input"), "backspace"),
