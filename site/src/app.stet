@@ -39,6 +39,9 @@ view Page() {
         </p>
       }
       <Verdict/>
+      for sentence in wording.shortfalls(desk.chain) {
+        <p class="alert danger shortfall">{sentence}</p>
+      }
       for warning in wording.loose_ends(desk.chain) {
         <p class="alert warning loose-end">{warning}</p>
       }

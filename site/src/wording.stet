@@ -1,7 +1,8 @@
 // The sentences that the page says about dates, households and plans.
 import time
-import ./model/chain { Chain, Household, Pounds }
+import ./model/chain { Chain, Household }
 import ./model/days { Day }
+import ./model/funds
 import ./model/planner { Plan }
 
 const weekday_names = ["Monday", "Tuesday", "Wednesday", "Thursday", "Friday", "Saturday", "Sunday"]
@@ -24,7 +25,7 @@ pub fn long_date(day: Day) -> Text { "{weekday(day)} {days.date(day).day} {month
 
 pub fn full_date(day: Day) -> Text { "{long_date(day)} {days.date(day).year}" }
 
-pub fn pounds(amount: Pounds) -> Text { "£{amount.with_commas()}" }
+pub fn pounds(amount: i128) -> Text { "£{amount.text().with_commas()}" }
 
 pub fn nights(count: Int) -> Text { count.with_noun("night", "nights") }
 
@@ -94,6 +95,10 @@ fn gaps(chain: Chain, plan: Plan) -> Text? {
   }
 
   if parts.is_empty() { none } else { "{series(parts)}." }
+}
+
+pub fn shortfalls(chain: Chain) -> List<Text> {
+  funds.shortfalls(chain).map(it => "{chain.households[it.who].name} is short by {pounds(it.amount)}.")
 }
 
 // Signs that the real chain goes on past one of the ends of this one, where the plan can't see.

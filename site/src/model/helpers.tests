@@ -56,6 +56,29 @@ pub fn due_to_complete() -> Chain {
   }
 }
 
+// Ann needs notice until the 19th, and Bob's offer runs out on the 12th. He's only just covered to
+// buy first.
+pub fn buying_first() -> Chain {
+  Chain {
+    name: "Test chain",
+    exchange: march(1),
+    households: [
+      Household { name: "Ann", notice_days: 18 },
+      Household {
+        name: "Bob",
+        home: "1 Birch Row",
+        price: 300_000,
+        mortgage_expiry: march(12),
+        own_money: 250_000,
+        owed: 100_000,
+        max_loan: 150_000,
+        max_overlap: 7,
+      },
+      Household { name: "Cat", home: "2 Cedar Way", price: 400_000 },
+    ],
+  }
+}
+
 // The chain once she has said yes to every date before `today`.
 pub fn confirmed(take chain: Chain, today: Day) -> Chain {
   if chain.exchange < today { chain.confirmed_exchange = chain.exchange }

@@ -63,6 +63,20 @@ pub spec fn is_available(household: Household, day: Day) -> Bool {
   }
 }
 
+// The first household has no sale, so only the price that they pay and their own money count.
+pub spec fn is_short_by(chain: Chain, who: Int, amount: Int) -> Bool {
+  buyer = chain.households.get(who) else return false
+  price = chain.households.get(who + 1)?.price else return false
+  own_money = buyer.own_money else return false
+  amount > 0 and if who == 0 {
+    price == own_money + amount
+  } else {
+    buyer.owed is some(owed)
+      and buyer.price is some(proceeds)
+      and price + owed == own_money + proceeds + amount
+  }
+}
+
 // How many of the buyers in the first `sales` sales spend a night between homes.
 pub spec fn bridgers(plan: [Day], sales: Int) -> Int {
   require sales <= plan.size

@@ -1,0 +1,27 @@
+// Whether a buyer's money adds up. Interest and extra tax aren't counted.
+import ./chain { Chain }
+import ./rules
+
+// `who` is a position in the chain. Two amounts may add up to more than Pounds can hold.
+pub data Shortfall { who: Size, amount: i128 }
+
+pub fn shortfalls(chain: Chain) -> List<Shortfall> {
+  // Everyone who's short is named, with the amount, and nobody else is.
+  claim every it: Shortfall {
+    result.has(it) == rules.is_short_by(chain, it.who, it.amount)
+  }
+
+  var found = List<Shortfall>()
+  for who in 0..chain.sale_count() {
+    if deficit(chain, who) is some(amount) and amount > 0 { found.push(Shortfall { who, amount }) }
+  }
+
+  found
+}
+
+// What a buyer has to find, less what they'll have. It's none if a figure in that sum is unknown.
+fn deficit(chain: Chain, who: Size) -> i128? {
+  buyer = chain.buyer(who)
+  to_find = i128(try chain.seller(who).price) - (try buyer.own_money)
+  if who == 0 { to_find } else { to_find + (try buyer.owed) - (try buyer.price) }
+}
