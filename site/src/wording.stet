@@ -52,7 +52,8 @@ pub fn series(items: [Text]) -> Text {
 pub fn headline(chain: Chain, found: read Plan?) -> Text {
   if chain.sale_count() == 0 { return "Who’s in the chain?" }
   plan = found else return "No plan works yet"
-  (first, last) = (plan[0], plan[plan.size - 1])
+  in_order = plan.sorted()
+  (first, last) = (in_order[0], in_order[plan.size - 1])
   match planner.day_count(plan) {
     1 => "Everyone moves on {full_date(first)}"
     2 => "Two moving days: {long_date(first)} and {long_date(last)}"
@@ -76,9 +77,9 @@ pub fn explanation(chain: Chain, today: Day, found: Plan?) -> Text {
   plan = found
     else return "No set of dates up to {long_date(chain.last_day())} keeps to what everyone has agreed."
 
-  who_rents = gaps(chain, plan) else return "Nobody spends a night between homes."
+  who_bridges = gaps(chain, plan) else return "Nobody spends a night between homes."
   reason = if chain.has_pins() { "fits everyone and the pinned dates" } else { "suits everyone" }
-  "No single day {reason}, but the gap can be bridged. {who_rents}"
+  "No single day {reason}, but the gap can be bridged. {who_bridges}"
 }
 
 pub fn summary(chain: Chain, plan: Plan) -> Text {
@@ -92,13 +93,18 @@ fn gaps(chain: Chain, plan: Plan) -> Text? {
     if count > 0 {
       parts.push("{household.name} would rent for {nights(count)}")
     }
+
+    if count < 0 {
+      parts.push("{household.name} would own both homes for {nights(-count)}")
+    }
   }
 
   if parts.is_empty() { none } else { "{series(parts)}." }
 }
 
 pub fn shortfalls(chain: Chain) -> List<Text> {
-  funds.shortfalls(chain).map(it => "{chain.households[it.who].name} is short by {pounds(it.amount)}.")
+  funds.shortfalls(chain)
+    .map(it => "{chain.households[it.who].name} is short by {pounds(it.amount)}.")
 }
 
 // Signs that the real chain goes on past one of the ends of this one, where the plan can't see.

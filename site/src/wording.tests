@@ -10,9 +10,18 @@ test "the headline counts days, and not sales" {
   expect headline(chain, none) == "No plan works yet"
 }
 
+test "the headline has each day once and in date order, when someone buys first" {
+  expect headline(easy_chain(), each([19, 12, 12], [19, 12, 19], [12, 19, 12]).map(march))
+    == "Two moving days: Friday 12 March and Friday 19 March"
+  expect headline(easy_chain(), [9, 12, 5].map(march))
+    == "3 moving days, from Friday 5 March to Friday 12 March"
+}
+
 test "the explanation names everyone who bridges" {
   expect explanation(easy_chain(), march(1), [5, 8, 9].map(march))
     == "No single day suits everyone, but the gap can be bridged. Bob would rent for 3 nights and Cat would rent for 1 night."
+  expect explanation(easy_chain(), march(1), [9, 8, 12].map(march))
+    .ends_with("Bob would own both homes for 1 night and Cat would rent for 4 nights.")
 }
 
 test "a calendar that has run out is given as the reason for having no plan" {

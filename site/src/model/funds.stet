@@ -1,5 +1,5 @@
 // Whether a buyer's money adds up. Interest and extra tax aren't counted.
-import ./chain { Chain }
+import ./chain { Chain, Household, Pounds }
 import ./rules
 
 // `who` is a position in the chain. Two amounts may add up to more than Pounds can hold.
@@ -24,4 +24,20 @@ fn deficit(chain: Chain, who: Size) -> i128? {
   buyer = chain.buyer(who)
   to_find = i128(try chain.seller(who).price) - (try buyer.own_money)
   if who == 0 { to_find } else { to_find + (try buyer.owed) - (try buyer.price) }
+}
+
+// What the buyer would have to borrow to buy before selling, which may be 0. It's none if no loan
+// would do, because they're short or one of their four figures is unknown.
+pub fn loan_needed(buyer: Household, seller: Household) -> Pounds? {
+  claim never panics
+  claim (result is not none) == rules.can_afford(buyer, seller)
+  claim if result is some(loan) { loan == rules.loan_for(buyer, seller) }
+
+  to_find = (try seller.price) - (try buyer.own_money)
+  equity = (try buyer.price) - (try buyer.owed)
+  if to_find > equity { none } else { max(to_find, 0) }
+}
+
+pub fn is_covered(buyer: Household, seller: Household) -> Bool {
+  loan_needed(buyer, seller) is some(loan) and loan <= buyer.max_loan
 }

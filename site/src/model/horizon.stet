@@ -8,7 +8,7 @@ part proofs/horizon
 
 pub data LaterPlan { weeks: Weeks, plan: Plan }
 
-// A longer calendar that has a plan, with fewer moving days than the `current` one if there is one.
+// A longer calendar that has a plan, with fewer gaps than the `current` one if there is one.
 pub fn look_further(chain: Chain, today: Day, current: Plan?) -> LaterPlan? {
   spec is_current = is_best(chain, today, current)
 
@@ -33,10 +33,11 @@ pub fn look_further(chain: Chain, today: Day, current: Plan?) -> LaterPlan? {
     }
   }
 
-  if current is some(plan) and planner.day_count(plan) == 1 { return none }
+  if current is some(plan) and planner.gap_count(plan) == 0 { return none }
   later = try planner.best_plan(Chain { ..chain, weeks: max_weeks }, today)
-  if current is some(plan) and planner.day_count(plan) <= planner.day_count(later) { return none }
-  weeks = (later[later.size - 1] - chain.exchange).ceil_div(7)
+  if current is some(plan) and planner.gap_count(plan) <= planner.gap_count(later) { return none }
+  last_move = later.max() else panic("a plan has at least one sale")
+  weeks = (last_move - chain.exchange).ceil_div(7)
   prove if is_current { weeks > chain.weeks } by {
     longer_calendar_adds_later_plans(chain, today, chain.weeks)
   }

@@ -1,6 +1,7 @@
 // Proposes a completion day for each sale.
 import ./chain { Chain, Household }
 import ./days { Day }
+import ./funds
 import ./questions
 import ./rules { bridgers, is_one_day, works }
 import ./search { Cost }
@@ -10,16 +11,16 @@ part proofs/planner
 // The completion day of each sale, from the bottom of the chain to the top.
 pub type Plan = List<Day>
 
-// This is more than the nights in the longest calendar, so one household's long wait is always
-// preferred to two households' moving twice.
-const cost_of_moving_twice = 1000
+// A loan costs more than all the nights that the longest chain could have, and a gap more than all
+// of those and its loans.
+const cost_of_a_loan = 10_000
+const cost_of_a_gap = 1_000_000
 
-// The plan that leaves the fewest households between homes, and then for the fewest nights, and
-// then finishes soonest.
+// The plan that leaves the fewest households with a gap.
 pub fn best_plan(chain: Chain, today: Day) -> Plan? {
   claim if result is some(plan) { works(chain, today, plan) }
 
-  // If any plan works then one is found, and no other has fewer households moving twice.
+  // If any plan works then one is found, and no other has fewer households with a gap.
   claim every other: Plan {
     if works(chain, today, other) {
       result is some(plan) and bridgers(plan, plan.size) <= bridgers(other, other.size)
@@ -33,7 +34,7 @@ pub fn best_plan(chain: Chain, today: Day) -> Plan? {
     }
   }
 
-  // Ties go to the fewest nights, and then to the soonest finish.
+  // Ties go to the fewest loans, then to the fewest nights, and then to the soonest top sale.
   claim rules.is_best(chain, today, result)
 
   if chain.sale_count() == 0 or not questions.open(chain, today).is_empty() { return none }
@@ -52,10 +53,12 @@ pub fn best_plan(chain: Chain, today: Day) -> Plan? {
 }
 
 pub fn day_count(plan: [Day]) -> Size {
-  // Each household that moves twice adds one moving day.
+  // In the usual order, each household that moves twice adds one moving day.
   claim if plan.size >= 1 and (every sale in 1..plan.size { plan[sale - 1] <= plan[sale] }) {
-    result == bridgers(plan, plan.size) + 1 and (result == 1) == is_one_day(plan)
+    result == bridgers(plan, plan.size) + 1
   }
+
+  claim if plan.size >= 1 { (result == 1) == is_one_day(plan) }
 
   distinct = Set.of(plan)
   prove if plan.size >= 1 and (every sale in 1..plan.size { plan[sale - 1] <= plan[sale] }) {
@@ -67,7 +70,21 @@ pub fn day_count(plan: [Day]) -> Size {
   distinct.size
 }
 
-// The nights that the household at this position spends between selling and buying.
+pub fn gap_count(plan: [Day]) -> Size {
+  claim result == bridgers(plan, plan.size)
+
+  var count: Size = 0
+  for sale in 1..plan.size {
+    invariant count == bridgers(plan, sale)
+
+    if plan[sale - 1] != plan[sale] { count += 1 }
+  }
+
+  count
+}
+
+// The nights that the household at this position spends between selling and buying. If it buys
+// first, they're negative.
 pub fn nights_between(plan: [Day], position: Size) -> Int {
   if 0 < position < plan.size { plan[position] - plan[position - 1] } else { 0 }
 }
@@ -75,15 +92,21 @@ pub fn nights_between(plan: [Day], position: Size) -> Int {
 fn cost(chain: Chain, today: Day, sale: Size, previous: Day?, day: Day) -> Cost? {
   if not fits(chain, today, sale, previous, day) { return none }
   nights = day - (previous else day)
-  if nights == 0 { 0 } else { cost_of_moving_twice + nights }
+  if nights == 0 { return 0 }
+  is_borrowing = nights < 0 and funds.loan_needed(chain.buyer(sale), chain.seller(sale)) != 0
+  cost_of_a_gap + (if is_borrowing { cost_of_a_loan } else { 0 }) + nights.abs()
 }
 
-// Whether a sale can complete on this day of the calendar, if its buyer sold on `previous`.
+// Whether a sale can complete on this day of the calendar, if its buyer sells on `previous`.
 pub fn fits(chain: Chain, today: Day, sale: Size, previous: Day?, day: Day) -> Bool {
   if sale >= chain.sale_count() { return false }
   buyer = chain.buyer(sale)
   seller = chain.seller(sale)
-  if previous is some(sold) and not (0 <= day - sold <= buyer.max_nights) { return false }
+  if previous is some(sold) {
+    if not (-buyer.max_overlap <= day - sold <= buyer.max_nights) { return false }
+    if day < sold and not funds.is_covered(buyer, seller) { return false }
+  }
+
   if buyer.mortgage_expiry is some(expiry) and day > expiry { return false }
   is_allowed = if seller.pinned is some(pinned) { day == pinned } else { day >= today }
   is_allowed and can_move(chain, buyer, day) and can_move(chain, seller, day)

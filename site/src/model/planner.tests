@@ -1,5 +1,5 @@
-import ./helpers { away_on, confirmed, easy_chain, march, only_on }
-import ./slow_model { small_case, working_plans }
+import ./helpers { away_on, buying_first, confirmed, easy_chain, march, only_on }
+import ./slow_model { loan, small_case, working_plans }
 
 fn dates(chain: Chain, today: Int = 1) -> List<Int>? {
   (try best_plan(confirmed(chain, march(today)), march(today))).map(day => Int(days.date(day).day))
@@ -67,21 +67,72 @@ test "there's nothing to plan without a buyer and a seller" {
   expect dates(chain) is none
 }
 
-fn rank(plan: [Day]) -> (Int, Int, Int) {
-  last = plan[plan.size - 1]
-  (Set.of(plan).size, last - plan[0], last)
+test "a covered household buys first, and nobody does without every figure, pound and night" {
+  var chain = buying_first()
+  expect dates(chain) == [19, 12]
+  match each(0..7) {
+    0 => chain.households[1].max_loan = 149_999
+    1 => chain.households[1].max_overlap = 6
+    2 => chain.households[1].owed = none
+    3 => chain.households[2].price = none
+    4 => chain.households[1].own_money = none
+    5 => chain.households[1].price = none
+    else => chain.households[1].owed = 150_001
+  }
+
+  expect dates(chain) is none
 }
 
-test "the plan has the fewest days, then the fewest nights, then the soonest end" {
-  var split = 0, stuck = 0, under_way = 0
-  for seed in 0..1200 {
-    (chain, today) = small_case(seed)
-    plans = working_plans(chain, today)
+test "a household can buy first with just enough of its own, or with nothing left after its sale" {
+  var chain = buying_first()
+  edit bob = chain.households[1]
+  if each(true, false) { (bob.own_money, bob.max_loan) = (400_000, 0) } else { bob.owed = 150_000 }
+  expect dates(chain) == [19, 12]
+}
+
+test "a week's renting beats a night's loan, but not a night with both homes and no loan" {
+  var chain = buying_first()
+  chain.households[0] = Household { name: "Ann", availability: only_on([12]) }
+  chain.households[1].mortgage_expiry = none
+  chain.households[1].max_nights = 7
+  chain.households[2].availability = only_on([11, 19])
+  expect dates(chain) == [12, 19]
+  chain.households[1].own_money = 400_000
+  expect dates(chain) == [12, 11]
+}
+
+test "notice runs to a purchase that comes first" {
+  var chain = buying_first()
+  chain.households[1].notice_days = 12
+  expect dates(chain) is none
+  chain.households[1].notice_days = 11
+  expect dates(chain) == [19, 12]
+}
+
+// A plan's gaps, loans and nights, and then its dates from the top down.
+fn rank(chain: Chain, plan: [Day]) -> (Int, Int, Int, List<Day>) {
+  var gaps = 0, loans = 0, nights = 0
+  for who in 1..plan.size {
+    if plan[who] != plan[who - 1] { gaps += 1 }
+    if plan[who] < plan[who - 1] and loan(chain, who) != 0 { loans += 1 }
+    nights += (plan[who] - plan[who - 1]).abs()
+  }
+
+  (gaps, loans, nights, plan.reversed())
+}
+
+test "the plan has the fewest gaps, then loans, then nights, and then the soonest top sale" {
+  set_time_limit(2m)
+  has_figures = each(false, true)
+  var split = 0, stuck = 0, under_way = 0, borrowing = 0
+  for seed in 0..if has_figures { 6000 } else { 1200 } {
+    (chain, today) = small_case(seed, has_figures: has_figures)
     found = best_plan(chain, today)
-    expect found.map(plan => rank(plan)) == plans.map(plan => rank(plan)).min()
+    expect found == working_plans(chain, today).min_by(plan => rank(chain, plan))
     if found is some(plan) {
-      expect plans.has(plan)
-      if rank(plan).0 > 1 { split += 1 }
+      (gaps, loans, _, _) = rank(chain, plan)
+      if gaps > 0 { split += 1 }
+      if loans > 0 { borrowing += 1 }
       if plan[0] < today { under_way += 1 }
     } else {
       stuck += 1
@@ -89,5 +140,6 @@ test "the plan has the fewest days, then the fewest nights, then the soonest end
   }
 
   // The sample has to have every kind of chain in it.
-  expect split >= 30 and 200 <= stuck <= 800 and under_way >= 30
+  expect split >= 30 and stuck >= 200 and under_way >= 30
+  expect if has_figures { borrowing >= 30 } else { stuck <= 800 }
 }

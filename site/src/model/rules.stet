@@ -25,11 +25,11 @@ pub spec fn sale_works(chain: Chain, today: Day, plan: [Day], sale: Int) -> Bool
   (buyer, seller, day) = (chain.households[sale], chain.households[sale + 1], plan[sale])
 
   // No purchase comes before the money that it depends on, or after its mortgage offer expires.
-  is_funded = sale == 0 or plan[sale - 1] <= day
+  is_funded = sale == 0 or plan[sale - 1] <= day or is_covered(buyer, seller)
   is_in_time = is_offer_valid(buyer, day)
 
-  // Nobody is left between homes for longer than they've agreed to be.
-  is_gap_agreed = sale == 0 or day - plan[sale - 1] <= buyer.max_nights
+  // Nobody is left between homes, or with both, for longer than they've agreed to be.
+  is_gap_agreed = sale == 0 or -buyer.max_overlap <= day - plan[sale - 1] <= buyer.max_nights
 
   // A pinned date is kept. It's the only kind that may have passed, as it has once a sale is done.
   is_date_allowed = if seller.pinned is some(pinned) { day == pinned } else { day >= today }
@@ -63,6 +63,26 @@ pub spec fn is_available(household: Household, day: Day) -> Bool {
   }
 }
 
+// Only a household that's covered may buy before it sells.
+pub spec fn is_covered(buyer: Household, seller: Household) -> Bool {
+  can_afford(buyer, seller) and loan_for(buyer, seller) <= buyer.max_loan
+}
+
+// The buyer's four figures are known, and they aren't short.
+pub spec fn can_afford(buyer: Household, seller: Household) -> Bool {
+  seller.price is some(price)
+    and buyer.owed is some(owed)
+    and buyer.own_money is some(own_money)
+    and buyer.price is some(proceeds)
+    and price + owed <= own_money + proceeds
+}
+
+pub spec fn loan_for(buyer: Household, seller: Household) -> Int {
+  price = seller.price else return 0
+  own_money = buyer.own_money else return 0
+  if own_money >= price { 0 } else { price - own_money }
+}
+
 // The first household has no sale, so only the price that they pay and their own money count.
 pub spec fn is_short_by(chain: Chain, who: Int, amount: Int) -> Bool {
   buyer = chain.households.get(who) else return false
@@ -77,7 +97,7 @@ pub spec fn is_short_by(chain: Chain, who: Int, amount: Int) -> Bool {
   }
 }
 
-// How many of the buyers in the first `sales` sales spend a night between homes.
+// How many of the buyers in the first `sales` sales have a gap, whether they rent or own both homes.
 pub spec fn bridgers(plan: [Day], sales: Int) -> Int {
   require sales <= plan.size
   claim result >= 0
@@ -86,15 +106,39 @@ pub spec fn bridgers(plan: [Day], sales: Int) -> Int {
   bridgers(plan, sales - 1) + if plan[sales - 2] == plan[sales - 1] { 0 } else { 1 }
 }
 
-// Of two plans, the better has fewer households moving twice, then fewer nights from its first sale
-// to its last, and then finishes sooner.
-pub spec fn is_as_good(plan: [Day], other: [Day]) -> Bool {
-  require plan.size >= 1 and other.size >= 1
+// How many of those buyers buy first, and need a loan to do it.
+pub spec fn loans(households: [Household], plan: [Day], sales: Int) -> Int {
+  require sales <= plan.size and plan.size < households.size
+  claim 0 <= result <= max(sales, 0)
 
-  (moves, other_moves) = (bridgers(plan, plan.size), bridgers(other, other.size))
-  (nights, other_nights) = (plan[plan.size - 1] - plan[0], other[other.size - 1] - other[0])
-  if moves != other_moves { return moves < other_moves }
-  if nights != other_nights { return nights < other_nights }
+  if sales <= 1 { return 0 }
+  is_borrowing =
+    plan[sales - 1] < plan[sales - 2] and loan_for(households[sales - 1], households[sales]) > 0
+  loans(households, plan, sales - 1) + if is_borrowing { 1 } else { 0 }
+}
+
+// The nights in all of those buyers' gaps together.
+pub spec fn nights(plan: [Day], sales: Int) -> Int {
+  require sales <= plan.size
+  claim result >= 0
+
+  if sales <= 1 { return 0 }
+  (sold, bought) = (plan[sales - 2], plan[sales - 1])
+  nights(plan, sales - 1) + if sold <= bought { bought - sold } else { sold - bought }
+}
+
+// Of two plans, the better has fewer gaps, then fewer loans, then fewer nights in its gaps, and then
+// the earlier date for the top sale, and so on down.
+pub spec fn is_as_good(households: [Household], plan: [Day], other: [Day]) -> Bool {
+  require plan.size == other.size and plan.size < households.size
+
+  sales = plan.size
+  (gaps, other_gaps) = (bridgers(plan, sales), bridgers(other, sales))
+  (borrowers, other_borrowers) = (loans(households, plan, sales), loans(households, other, sales))
+  (length, other_length) = (nights(plan, sales), nights(other, sales))
+  if gaps != other_gaps { return gaps < other_gaps }
+  if borrowers != other_borrowers { return borrowers < other_borrowers }
+  if length != other_length { return length < other_length }
   is_as_soon(plan, other)
 }
 
@@ -109,7 +153,7 @@ pub spec fn is_as_soon(plan: [Day], other: [Day]) -> Bool {
 // It's the best plan that works, or none if no plan does.
 pub spec fn is_best(chain: Chain, today: Day, found: List<Day>?) -> Bool {
   (if found is some(plan) { works(chain, today, plan) } else { true }) and every other: List<Day> {
-    if works(chain, today, other) { found is some(plan) and is_as_good(plan, other) }
+    if works(chain, today, other) { found is some(plan) and is_as_good(chain.households, plan, other) }
   }
 }
 
@@ -137,23 +181,49 @@ pub spec fn is_one_day(plan: [Day]) -> Bool {
   every sale in 0..plan.size { plan[sale] == plan[0] }
 }
 
+// A sale depends on one further down unless its buyer, or a household between them, is covered.
+pub spec fn is_waiting_for(chain: Chain, sale: Int, below: Int) -> Bool {
+  require 0 <= below and sale + 1 < chain.households.size
+
+  every who in below + 1..=sale { not is_covered(chain.households[who], chain.households[who + 1]) }
+}
+
 // The harm that the rules are there to prevent, from the side of one household that's buying.
 pub proof fn nobody_is_harmed(chain: Chain, today: Day, plan: [Day], buyer: Size) {
   require works(chain, today, plan) and buyer < plan.size
 
-  // They never have to pay while any of the money from further down is still to move.
-  claim every below in 0..buyer { plan[below] <= plan[buyer] }
+  spec household = chain.households[buyer]
 
-  // Once the nights that they agreed to have run out, they have their keys.
+  // If they pay before they're paid, their own money and their agreed loan meet the whole price.
+  // What their sale leaves them, once what they owe is paid off, then repays all that they borrowed.
+  claim if buyer > 0 and plan[buyer] < plan[buyer - 1] {
+    chain.households[buyer + 1].price is some(price)
+      and household.own_money is some(own_money)
+      and household.price is some(proceeds)
+      and household.owed is some(owed)
+      and own_money + household.max_loan >= price
+      and proceeds - owed >= price - own_money
+  }
+
+  // Otherwise they never have to pay while any money that theirs depends on is still to move.
+  claim every below in 0..buyer {
+    if is_waiting_for(chain, buyer, below) { plan[below] <= plan[buyer] }
+  }
+
+  // Once the nights that they agreed to have run out, they have their keys, and only one home.
   claim every day: Day {
-    if buyer > 0 and day >= plan[buyer - 1] + chain.households[buyer].max_nights {
-      plan[buyer] <= day
-    }
+    if buyer > 0 and day >= plan[buyer - 1] + household.max_nights { plan[buyer] <= day }
+  }
+
+  claim every day: Day {
+    if buyer > 0 and day >= plan[buyer] + household.max_overlap { plan[buyer - 1] <= day }
   }
 
   // No sale that they're waiting for is left until after their own offer has expired.
-  claim if chain.households[buyer].mortgage_expiry is some(expiry) {
-    every sale in 0..=buyer { plan[sale] <= expiry }
+  claim if household.mortgage_expiry is some(expiry) {
+    every sale in 0..=buyer {
+      if is_waiting_for(chain, buyer, sale) { plan[sale] <= expiry }
+    }
   }
 
   if buyer > 0 { nobody_is_harmed(chain, today, plan, buyer - 1) }

@@ -19,7 +19,7 @@ const exchanges: List<Day> = [
 // A chain of two to five households and a day to look at it on, which is anywhere from before
 // exchange to after the calendar has ended. Every date that has passed is confirmed. Over half of
 // these have no plan.
-pub fn small_case(seed: Int) -> (Chain, Day) {
+pub fn small_case(seed: Int, has_figures: Bool = false) -> (Chain, Day) {
   var rng = random.new(seed)
   exchange = exchanges[rng.below(exchanges.size)]
   var chain = Chain { name: "Small", exchange, weeks: 1 + rng.below(2) }
@@ -51,7 +51,35 @@ pub fn small_case(seed: Int) -> (Chain, Day) {
     chain.households[1].pinned = day
   }
 
+  if has_figures { add_figures(edit chain, today, rng.below(1_000_000)) }
   (confirmed(chain, today), today)
+}
+
+// The amounts are tiny, so that many households are only just covered, or only just not.
+fn add_figures(edit chain: Chain, today: Day, seed: Int) {
+  var rng = random.new(seed)
+  for edit household in chain.households {
+    household.price = if rng.below(20) == 0 { none } else { 4 + rng.below(2) }
+    household.own_money = if rng.below(20) == 0 { none } else { 2 + rng.below(4) }
+    household.owed = if rng.below(20) == 0 { none } else { rng.below(4) }
+    household.max_loan = rng.below(4)
+    household.max_overlap = rng.below(8)
+    if rng.below(2) == 0 { (household.notice_days, household.mortgage_expiry) = (0, none) }
+  }
+
+  // Most chains are given a reason to buy first: a delay low down and a deadline higher up, or a
+  // purchase that has just completed.
+  if chain.sale_count() < 2 { return }
+  sale = 1 + rng.below(chain.sale_count() - 1)
+  if rng.below(3) > 0 {
+    deadline = max(today, chain.exchange) + rng.below(6)
+    chain.households[rng.below(sale)].notice_days = deadline - chain.exchange + 1
+    chain.households[sale].mortgage_expiry = deadline
+  }
+
+  if rng.below(3) == 0 and open_days(chain).last_where(day => day < today) is some(day) {
+    chain.households[sale + 1].pinned = day
+  }
 }
 
 // The same, but any confirmation may be missing, or be for the day before.
@@ -88,35 +116,49 @@ pub fn working_plans(chain: Chain, today: Day) -> List<List<Day>> {
   conceivable_plans(chain, today).filter(plan => objections(chain, plan).is_empty())
 }
 
-// The plans that would work if everyone gave way on everything. Money still moves in order, a
-// completed sale stays where it is, and nothing else happens in the past. Nor can anyone give way
-// over what's past, or anything be planned while the past is in doubt.
+// The plans that would work if everyone gave way on everything. Money still moves in order unless
+// someone is covered, a completed sale stays where it is, and nothing else happens in the past. Nor can
+// anyone give way over what's past, or anything be planned while the past is in doubt.
 pub fn conceivable_plans(chain: Chain, today: Day) -> List<List<Day>> {
   if is_in_doubt(chain, today) { return [] }
   open = open_days(chain)
   var plans: List<List<Day>> = [[]]
-  for seller in chain.households[1..] {
+  for sale, seller in chain.households[1..] {
     is_completed = seller.pinned is some(pinned) and pinned < today
     choices = open.filter(day => if is_completed { seller.pinned == day } else { day >= today })
+    buyer = chain.households[sale]
+    is_covered = loan(chain, sale) is some(amount) and amount <= buyer.max_loan
+    head_start = if is_covered { buyer.max_overlap } else { 0 }
     plans = plans.flat_map(
-      plan => choices.filter(day => plan.all(it => it <= day)).map(day => plan + [day])
+      plan => choices
+        .filter(day => sale == 0 or plan[sale - 1] <= day + head_start)
+        .map(day => plan + [day])
     )
   }
 
-  plans.filter(plan => objections(chain, plan.filter(day => day < today)).is_empty())
+  plans.filter(plan => objections(chain, plan, before: today).is_empty())
 }
 
-// Who would object to this plan, and about what. A household objects to each day that it's away.
-pub fn objections(chain: Chain, plan: [Day]) -> List<(Size, Topic)> {
+// What a household would borrow to buy first, if its four figures are known and it isn't short.
+pub fn loan(chain: Chain, who: Size) -> Int? {
+  household = chain.households[who]
+  (price, own_money) = (try chain.households[who + 1].price, try household.own_money)
+  if price + (try household.owed) > own_money + (try household.price) { return none }
+  max(price - own_money, 0)
+}
+
+// Who would object to this plan, and about what, counting only its days `before` that one. A
+// household objects to each day that it's away.
+pub fn objections(chain: Chain, plan: [Day], before: Day? = none) -> List<(Size, Topic)> {
   var found = List<(Size, Topic)>()
   for who, household in chain.households {
-    (sells, buys) = (plan.get(who - 1), plan.get(who))
-    first = sells else buys else continue
-    last = buys else first
+    (sells, buys) = (counted(plan.get(who - 1), before), counted(plan.get(who), before))
+    one = sells else buys else continue
+    (first, last) = (min(one, buys else one), max(one, buys else one))
     if is_away(household, first) { found.push((who, :dates)) }
     if last != first and is_away(household, last) { found.push((who, :dates)) }
     if first < chain.exchange + household.notice_days { found.push((who, :notice)) }
-    if last > first + household.max_nights { found.push((who, :renting)) }
+    if sells == first and last > first + household.max_nights { found.push((who, :renting)) }
     if buys is some(bought) and household.mortgage_expiry is some(expiry) and bought > expiry {
       found.push((who, :mortgage))
     }
@@ -127,6 +169,10 @@ pub fn objections(chain: Chain, plan: [Day]) -> List<(Size, Topic)> {
   }
 
   found
+}
+
+fn counted(day: Day?, before: Day?) -> Day? {
+  if before is some(end) and (try day) >= end { none } else { day }
 }
 
 fn is_away(household: Household, day: Day) -> Bool {

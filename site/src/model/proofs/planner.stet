@@ -1,7 +1,7 @@
 part of planner
 
 // The search allows the first `sales` sales of a plan just when they keep the rules, and charges
-// for each household that moves twice and for each night.
+// for each gap, each loan and each night.
 spec fn is_priced_fairly(
   chain: Chain,
   today: Day,
@@ -12,7 +12,7 @@ spec fn is_priced_fairly(
   require 1 <= sales <= plan.size and plan.size < chain.households.size
 
   keeps_rules = every sale in 0..sales { rules.sale_works(chain, today, plan, sale) }
-  nights = plan[sales - 1] - plan[0]
+  (loans, nights) = (rules.loans(chain.households, plan, sales), rules.nights(plan, sales))
   is_together = every sale in 0..sales { plan[sale] == plan[0] }
   match search.total(
     plan[..sales],
@@ -21,8 +21,8 @@ spec fn is_priced_fairly(
   ) {
     none => not keeps_rules
     some(total) => keeps_rules
-      and total == cost_of_moving_twice * bridgers(plan, sales) + nights
-      and 0 <= nights < cost_of_moving_twice
+      and total == cost_of_a_gap * bridgers(plan, sales) + cost_of_a_loan * loans + nights
+      and nights <= 365 * sales
       and is_together == (bridgers(plan, sales) == 0)
   }
 }
