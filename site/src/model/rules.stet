@@ -83,6 +83,13 @@ pub spec fn loan_for(buyer: Household, seller: Household) -> Int {
   if own_money >= price { 0 } else { price - own_money }
 }
 
+// The loan that a household takes in this plan.
+pub spec fn borrowed(households: [Household], plan: [Day], who: Int) -> Int {
+  buyer = households.get(who) else return 0
+  seller = households.get(who + 1) else return 0
+  if 0 < who < plan.size and plan[who] < plan[who - 1] { loan_for(buyer, seller) } else { 0 }
+}
+
 // The first household has no sale, so only the price that they pay and their own money count.
 pub spec fn is_short_by(chain: Chain, who: Int, amount: Int) -> Bool {
   buyer = chain.households.get(who) else return false
@@ -108,13 +115,11 @@ pub spec fn bridgers(plan: [Day], sales: Int) -> Int {
 
 // How many of those buyers buy first, and need a loan to do it.
 pub spec fn loans(households: [Household], plan: [Day], sales: Int) -> Int {
-  require sales <= plan.size and plan.size < households.size
+  require sales <= plan.size
   claim 0 <= result <= max(sales, 0)
 
   if sales <= 1 { return 0 }
-  is_borrowing =
-    plan[sales - 1] < plan[sales - 2] and loan_for(households[sales - 1], households[sales]) > 0
-  loans(households, plan, sales - 1) + if is_borrowing { 1 } else { 0 }
+  loans(households, plan, sales - 1) + if borrowed(households, plan, sales - 1) > 0 { 1 } else { 0 }
 }
 
 // The nights in all of those buyers' gaps together.
@@ -130,7 +135,7 @@ pub spec fn nights(plan: [Day], sales: Int) -> Int {
 // Of two plans, the better has fewer gaps, then fewer loans, then fewer nights in its gaps, and then
 // the earlier date for the top sale, and so on down.
 pub spec fn is_as_good(households: [Household], plan: [Day], other: [Day]) -> Bool {
-  require plan.size == other.size and plan.size < households.size
+  require plan.size == other.size
 
   sales = plan.size
   (gaps, other_gaps) = (bridgers(plan, sales), bridgers(other, sales))

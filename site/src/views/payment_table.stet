@@ -3,7 +3,7 @@ import extra/data_table { column }
 import ../desk
 import ../model/chain { Chain }
 import ../model/days { Day }
-import ../model/payments
+import ../model/payments { Payment }
 import ../model/planner { Plan }
 import ../wording
 
@@ -14,6 +14,7 @@ data Line {
   to: Text,
   home: Text,
   amount: Text,
+  loan: Text,
   after: Text,
   is_paid: Bool,
 }
@@ -28,6 +29,7 @@ const columns = [
   column("to", "To", sortable: false),
   column("home", "For", sortable: false),
   column("amount", "Price", sortable: false, numeric: true),
+  column("loan", "Bridging loan", sortable: false),
   column("after", "Waits for", sortable: false),
 ]
 
@@ -42,7 +44,8 @@ fn lines(chain: Chain, today: Day, plan: Plan) -> List<Line> {
       to: chain.households[payment.payee].name,
       home: wording.home(chain.households[payment.payee]),
       amount: payment.amount.map(it => wording.pounds(it)) else "—",
-      after: waits_for(at, planner.nights_between(plan, payment.payer)),
+      loan: loans(chain, payment),
+      after: waits_for(ordered, payment),
       is_paid: payment.is_paid,
     })
   }
@@ -50,15 +53,33 @@ fn lines(chain: Chain, today: Day, plan: Plan) -> List<Line> {
   found
 }
 
-fn waits_for(earlier_number: Int, nights_held: Int) -> Text {
-  if earlier_number == 0 { return "Nothing" }
-  if nights_held == 0 { return "No. {earlier_number}" }
-  "No. {earlier_number}, held {wording.nights(nights_held)}"
+fn loans(chain: Chain, payment: Payment) -> Text {
+  (payer, payee) = (chain.households[payment.payer].name, chain.households[payment.payee].name)
+  var parts = List<Text>()
+  if payment.loan > 0 {
+    parts.push("{wording.pounds(payment.loan)} borrowed by {payer}")
+  }
+
+  if payment.repayment > 0 {
+    parts.push("{wording.pounds(payment.repayment)} repaid by {payee}")
+  }
+
+  wording.series(parts)
+}
+
+fn waits_for(ordered: [Payment], payment: Payment) -> Text {
+  at = payments.awaited(ordered, payment) else return "Nothing"
+  nights_held = payment.day - ordered[at].day
+  if nights_held == 0 { return "No. {at + 1}" }
+  "No. {at + 1}, held {wording.nights(nights_held)}"
 }
 
 pub view PaymentTable() {
-  live rows = lines(desk.chain, desk.today, desk.plan else [])
-  live table = data_table.table(@rows, line => line.number, columns, is_paged: false)
+  live plan = desk.plan else []
+  live rows = lines(desk.chain, desk.today, @plan)
+  live has_loans = @rows.any(line => not line.loan.is_empty())
+  live shown_columns = columns.filter(it => it.field != "loan" or @has_loans)
+  live table = data_table.table(@rows, line => line.number, @shown_columns, is_paged: false)
 
   <section class="panel payments">
     <h2>"Order of payments"</h2>
@@ -66,7 +87,11 @@ pub view PaymentTable() {
       <p class="hint">"The payments will be listed here once there’s a plan."</p>
     } else {
       <p class="hint">
-        "Money moves up from the bottom of the chain. Send each payment once the one before has arrived."
+        if @plan == @plan.sorted() {
+          "Money moves up from the bottom of the chain. Send each payment once the one before has arrived."
+        } else {
+          "A purchase that comes before its buyer’s sale waits for nothing. Send each payment on its date, once the one that it waits for has arrived."
+        }
       </p>
       <data_table.Table table={@table} label="Order of payments">
         view cell(line, field) {
