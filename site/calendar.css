@@ -28,6 +28,7 @@
   }
 
   .completion .label { padding-left: 0.75rem; small { color: var(--primary-text) } }
+  .label small.owning-both { white-space: normal; color: var(--both) }
   .asked .label strong { color: var(--trial) }
 
   .cell {
@@ -68,8 +69,10 @@
   .money-in { top: -0.85rem; bottom: 50% }
   .money-out { top: 50%; bottom: -0.85rem }
   .wait { inset: calc(50% - 4px) -8px; border-radius: 4px; background: var(--bridge) }
-  .wait.begins { left: calc(50% - 4px) }
-  .wait.ends { right: calc(50% - 4px) }
+  /* Two rails for two homes, so that it can be told from renting without its colour. */
+  .overlap { inset: calc(50% - 6px) -8px; border-block: 3px solid var(--both); background: var(--both-soft) }
+  :is(.wait, .overlap).begins { left: calc(50% - 4px) }
+  :is(.wait, .overlap).ends { right: calc(50% - 4px) }
   .opening { width: 10px; height: 10px; border: 2px solid var(--primary-text); border-radius: 50% }
   &.trial .days .opening { visibility: hidden }
 
@@ -80,7 +83,7 @@
   .legend { display: flex; flex-wrap: wrap; gap: 0.3rem 1rem; margin: 0.75rem 0 0; padding: 0; font-size: 0.8125rem; color: var(--muted-foreground) }
   .legend li { display: flex; align-items: center; gap: 0.35rem; margin: 0 }
   .swatch { position: relative; display: grid; place-items: center; width: 1.1rem; height: 1.1rem; border-radius: 3px; line-height: 1 }
-  .swatch .wait { inset-inline: 0 }
+  .swatch :is(.wait, .overlap) { inset-inline: 0 }
 
   @media screen and (max-width: 40rem) {
     .scroller { --label-width: 8.75rem }

@@ -14,6 +14,8 @@
   --bridge: #e39a22;
   --bridge-soft: light-dark(#fdebc8, #46330f);
   --bridge-text: light-dark(#704300, #f8cf86);
+  --both: light-dark(#0b5cad, #8cc4ff);
+  --both-soft: light-dark(#e0efff, #12304f);
 }
 
 html, body { background: var(--paper) }

@@ -1,5 +1,6 @@
 // What the page shows when a household's figures are known.
 import test_tabs { BrowserTab, css }
+import ./model/chain { Household }
 import ./model/helpers { buying_first }
 import ./page_helpers { headline, open_with }
 
@@ -11,6 +12,30 @@ fn enter(tab: BrowserTab, name: Str, field: Str, typed: Str) {
   tab.click("Edit {name}")
   tab.type(css(field), typed)
   tab.click("Save")
+}
+
+const two_days = "Two moving days: Friday 12 March and Friday 19 March"
+
+test "the page says who would own both homes and who would rent, and tells them apart" {
+  var chain = buying_first()
+  tab = open_with(chain)
+  expect headline(tab) == two_days and shortfalls(tab) == []
+  expect tab.texts(css("hgroup p")) == [
+    "No single day suits everyone, but the gap can be bridged. Bob would own both homes for 7 nights.",
+  ]
+
+  chain.households[2].max_nights = 7
+  chain.households.push(Household { name: "Dev", price: 500_000, notice_days: 18 })
+  longer = open_with(chain)
+  expect headline(longer) == two_days
+  expect longer.has_text(
+    css("hgroup p"),
+    "Bob would own both homes for 7 nights and Cat would rent for 7 nights.",
+  )
+  expect longer.texts(css(".plot:has(.owning-both)")) == ["Bob 1 Birch Row Both homes for 7 nights"]
+  expect longer.texts(css(".plot:has(.bridging)")) == ["Cat 2 Cedar Way Renting for 7 nights"]
+  expect longer.texts(css(".lane:has(.overlap) strong")) == ["Bob"]
+  expect longer.texts(css(".lane:has(.wait) strong")) == ["Cat"]
 }
 
 test "everyone who's short is named, in print too, and that doesn't stop the usual order" {

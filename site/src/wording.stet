@@ -29,6 +29,8 @@ pub fn pounds(amount: i128) -> Text { "£{amount.text().with_commas()}" }
 
 pub fn nights(count: Int) -> Text { count.with_noun("night", "nights") }
 
+pub fn both_homes(count: Int) -> Text { "Both homes for {nights(count)}" }
+
 pub fn home(seller: Household) -> Text {
   if seller.home.is_empty() { "Home of {seller.name}" } else { seller.home }
 }

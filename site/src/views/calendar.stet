@@ -1,5 +1,5 @@
 // A column for each working day, with a row for each household and each sale. The plan runs down
-// it as a line, which steps sideways wherever someone is between homes.
+// it as a line, which steps sideways wherever someone is between homes, or owns both.
 import page
 import ../desk
 import ../model/days { Day }
@@ -90,6 +90,7 @@ view Legend() {
       <li><span class="swatch slot is-{obstacle.name}"></span>{obstacle.label}</li>
     }
     <li><span class="swatch"><i class="wait"></i></span>"Between homes"</li>
+    <li><span class="swatch"><i class="overlap"></i></span>"Owns both homes"</li>
     <li><span class="swatch"><i class="opening"></i></span>"Would also work"</li>
   </ul>
 }

@@ -1,5 +1,5 @@
 import test_tabs { BrowserTab, css }
-import ../model/helpers { away_on, easy_chain, march, only_on, stuck_chain }
+import ../model/helpers { away_on, buying_first, easy_chain, march, only_on, stuck_chain }
 import ../page_helpers { dates, headline, open_with, pins }
 import ../model/chain
 
@@ -7,7 +7,7 @@ with test_tabs
 
 // The days of March on which the cell in this row matches the selector.
 fn marked(tab: BrowserTab, row: Str, selector: Str) -> List<Int> {
-  [1, 2, 3, 4, 5, 8, 9, 10, 11, 12, 15].filter(day => {
+  [1, 2, 3, 4, 5, 8, 9, 10, 11, 12, 15, 16, 17, 18, 19, 22, 23].filter(day => {
     tab.count(css("[aria-label^='{row}, {wording.short_date(march(day))}:']{selector}")) > 0
   })
 }
@@ -36,6 +36,24 @@ test "the line follows the plan, and the rings are the other days that would wor
   expect marked(tab, "Cat", " .wait") == [5, 8, 9] and marked(tab, "Bob", " .wait").is_empty()
   expect marked(tab, "2 Cedar Way", " .opening") == [4]
   expect marked(tab, "3 Dock Lane", " .opening") == [10]
+}
+
+test "the line steps back for a household that owns both homes, and the rings include such plans" {
+  var chain = buying_first()
+  tab = open_with(chain)
+  expect tab.texts(css(".moving b")) == ["12", "19"] and tab.count(css(".days .opening")) == 0
+  expect marked(tab, "Bob", " .money-out") == [12] and marked(tab, "Bob", " .money-in") == [19]
+  expect marked(tab, "Bob", " .overlap") == [12, 15, 16, 17, 18, 19]
+  expect tab.count(css(".days .wait")) == 0
+
+  chain.households[1].max_overlap = 10
+  longer = open_with(chain)
+  expect dates(longer) == ["Fri 19 Mar", "Fri 12 Mar"]
+  expect longer.texts(css(".household small"))
+    == ["Only buying", "Both homes for 7 nights", "Only selling"]
+  expect marked(longer, "2 Cedar Way", " .opening") == [9, 10, 11]
+  expect marked(longer, "1 Birch Row", " .opening") == [22]
+  expect longer.count(css(".days .opening")) == 4
 }
 
 test "a click pins a sale, and the rest of the chain follows" {

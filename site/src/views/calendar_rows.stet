@@ -2,6 +2,7 @@ import icons { Icon }
 import ../desk
 import ../model/days { Day }
 import ../model/openings
+import ../model/planner
 import ../wording { short_date }
 import ./brush
 import ./clicks { is_first_click }
@@ -14,11 +15,16 @@ pub fn starts_week(calendar: [Day], column: Size) -> Bool {
 pub view HouseholdRow(position: Size, calendar: List<Day>) {
   household = desk.chain.households.get(position) else return
   is_asked = desk.preview is some(it) and it.asks.any(ask => ask.who == position)
+  nights = planner.nights_between(desk.shown_plan, position)
 
   <div class="lane household" class.asked={is_asked} role="row">
     <div class="label" role="rowheader">
       <strong>{household.name}</strong>
-      <small>{wording.terms(desk.chain, position)}</small>
+      if nights < 0 {
+        <small class="owning-both">{wording.both_homes(-nights)}</small>
+      } else {
+        <small>{wording.terms(desk.chain, position)}</small>
+      }
     </div>
     for column, day in calendar key day {
       obstacles = openings.obstacles(desk.chain, position, day)
@@ -54,6 +60,9 @@ view Thread(day: Day, sold: Day?, bought: Day?) {
   if bought == day { <i class="money-out"></i> }
   if sold is some(first) and bought is some(last) and first < last and first <= day <= last {
     <i class="wait" class.begins={day == first} class.ends={day == last}></i>
+  }
+  if bought is some(first) and sold is some(last) and first < last and first <= day <= last {
+    <i class="overlap" class.begins={day == first} class.ends={day == last}></i>
   }
 }
 

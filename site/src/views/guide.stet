@@ -4,11 +4,11 @@ pub view Guide() {
     <ol class="screen-only">
       <li>
         <strong>"Enter the chain."</strong>
-        " Start your own from the menu at the top. Click a house to set its dates, notice, mortgage offer and willingness to rent."
+        " Start your own from the menu at the top. Click a house to set its dates, notice, mortgage offer, money and willingness to rent or buy first."
       </li>
       <li>
         <strong>"Pin what’s agreed."</strong>
-        " The rest of the chain is planned around it, with as few households moving twice as possible."
+        " The rest of the chain is planned around it, with as few households renting or owning both homes as possible."
       </li>
       <li>
         <strong>"Ask for a concession."</strong>

@@ -29,7 +29,7 @@ const columns = [
   column("to", "To", sortable: false),
   column("home", "For", sortable: false),
   column("amount", "Price", sortable: false, numeric: true),
-  column("loan", "Bridging loan", sortable: false),
+  column("loan", "Bridging loan", sortable: false, width: 220),
   column("after", "Waits for", sortable: false),
 ]
 

@@ -18,7 +18,7 @@ li { position: relative; flex: 1 0 11.25rem; margin: 0; padding: 2rem 0.5rem 0.9
 .vacant { padding-bottom: 2.5rem; opacity: 0.3; filter: grayscale(1) }
 .plot small { color: var(--muted-foreground); overflow-wrap: anywhere }
 
-.bridging, .tag {
+.bridging, .owning-both, .tag {
   display: inline-flex;
   align-items: center;
   gap: 0.3rem;
@@ -29,8 +29,22 @@ li { position: relative; flex: 1 0 11.25rem; margin: 0; padding: 2rem 0.5rem 0.9
   white-space: nowrap;
 }
 
-/* This sits on the kerb, so that the page doesn't jump when it comes and goes. */
-.bridging { position: absolute; top: calc(var(--ground) - 0.85rem); border: 1.5px solid var(--bridge); background: var(--bridge-soft); color: var(--bridge-text) }
+/* These sit on the kerb, so that the page doesn't jump when they come and go. */
+.bridging, .owning-both { position: absolute; top: calc(var(--ground) - 0.85rem) }
+.bridging { border: 1.5px solid var(--bridge); background: var(--bridge-soft); color: var(--bridge-text) }
+
+/* On one line, this would run into its neighbours. */
+.owning-both {
+  width: 8rem;
+  padding-inline: 0.4rem;
+  translate: 0 -0.6rem;
+  border: 1.5px solid var(--both);
+  border-radius: 0.25rem;
+  line-height: 1.15;
+  white-space: normal;
+  background: var(--both-soft);
+  color: var(--both);
+}
 
 .sale { position: absolute; z-index: 1; top: 1.4rem; left: 0; translate: -50%; display: grid; justify-items: center }
 .tag { border: 1.5px solid var(--primary); background: var(--card); color: var(--primary-text) }
@@ -64,7 +78,8 @@ button.tag:hover { box-shadow: 0 2px 8px #0003 }
   .plot { grid-template-columns: 4.5rem 1fr; column-gap: 0.75rem; justify-items: start; text-align: start }
   .plot > :global(svg) { grid-row: span 3; width: 4.5rem; height: 3.75rem }
   .plot strong { margin-top: 0.7rem }
-  .bridging, .sale, .arrow { position: static; translate: none }
+  .bridging, .owning-both, .sale, .arrow { position: static; translate: none }
+  .owning-both { width: auto }
   .sale { grid-template-columns: 4.5rem auto; justify-content: start; align-items: center; gap: 0.75rem; margin-block: 0.5rem 0.1rem }
   .arrow { order: -1; display: flex; align-items: center }
   .arrow :global(svg) { rotate: 90deg }

@@ -40,6 +40,9 @@ view Plot(position: Size, household: Household) {
         <Icon name={icons.luggage}/>"Renting for {wording.nights(@nights)}"
       </span>
     }
+    if @nights < 0 {
+      <span class="owning-both"><Icon name={icons.house_plus}/>{wording.both_homes(-@nights)}</span>
+    }
   </button>
 }
 
