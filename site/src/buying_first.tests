@@ -1,8 +1,8 @@
 // What the page shows when a household's figures are known.
-import test_tabs { BrowserTab, css }
-import ./model/chain { Household }
+import test_tabs { BrowserTab, css, open_tab }
+import ./model/chain { Chain, Household }
 import ./model/helpers { buying_first }
-import ./page_helpers { headline, open_with }
+import ./page_helpers { choose, headline, open_with, saved_chain }
 
 with test_tabs
 
@@ -58,4 +58,80 @@ test "the largest amounts that can be typed are added up exactly" {
   (bob.own_money, bob.price, bob.owed) = (0, 0, Int.max_value())
   chain.households[2].price = Int.max_value()
   expect shortfalls(open_with(chain)) == ["Bob is short by £18,446,744,073,709,551,614."]
+}
+
+fn requests(tab: BrowserTab) -> List<Text> { tab.texts(css(".request p")) }
+
+// Ann has said no about her notice, and Bob about his offer.
+fn deadlocked() -> Chain {
+  var chain = buying_first()
+  chain.households[0].refused = [:notice]
+  chain.households[1].refused = [:mortgage]
+  chain
+}
+
+fn yet_to_agree() -> Chain {
+  var chain = deadlocked()
+  (chain.households[1].max_loan, chain.households[1].max_overlap) = (0, 0)
+  chain
+}
+
+test "a request for a loan and for nights with both homes is previewed and copied" {
+  tab = open_with(yet_to_agree())
+  expect tab.count(css(".option")) == 1
+  tab.hover("Agreed: option 1")
+  expect tab.texts(css(".trial .moving b")) == ["12", "19"]
+  expect tab.texts(css(".asked:has(.overlap) .label")) == ["Bob Both homes for 7 nights"]
+  outcome = "{two_days}. Bob would own both homes for 7 nights."
+  expect tab.texts(css(".outcome")) == [outcome]
+  tab.click("Copy request: option 1")
+  expect tab.copied() == """
+    Could the following be agreed?
+
+    - Bob: Get a bridging loan of £150,000. No loan is agreed at present.
+    - Bob: Own both homes for 7 nights. No nights with both homes are agreed at present.
+
+    If so: {outcome}
+    """
+}
+
+test "a no to the loan or to the nights is saved by itself, and leaves nothing to ask" {
+  tab = open_with(yet_to_agree())
+  for at, refusal in ["Bob won’t borrow", "Bob won’t own both homes"] {
+    tab.click(css(".request:nth-of-type({at + 1}) button"))
+    expect requests(tab) == []
+    tab.click("Ask again: {refusal} beyond what’s agreed")
+    expect saved_chain(tab) == yet_to_agree()
+  }
+}
+
+test "an agreed loan and nights are kept, and a higher price needs a larger loan" {
+  set_time_limit(2m)
+  tab = open_with(yet_to_agree())
+  tab.click("Agreed: option 1")
+  tab.reload()
+  expect headline(tab) == two_days and saved_chain(tab) == deadlocked()
+
+  choose(tab, "Download as a file")
+  other = open_tab("/", browser: "colleague")
+  other.add_file("chain.json", "application/json", tab.downloads()[0].body)
+  other.type("Chain file", "chain.json")
+  expect headline(other) == two_days
+
+  tab.click("Edit Cat")
+  tab.type("Sale price (£)", "410,000")
+  tab.click("Save")
+  expect headline(tab) == "No plan works yet"
+  expect requests(tab)
+    == ["Bob Get a bridging loan of £160,000 A loan of £150,000 is agreed at present."]
+}
+
+test "someone who buys first is asked to shorten their notice to that purchase" {
+  var chain = deadlocked()
+  chain.households[1].notice_days = 14
+  tab = open_with(chain)
+  expect headline(tab) == "No plan works yet"
+  expect requests(tab) == ["Bob Shorten notice to 11 days It’s 14 days at present."]
+  tab.click("Agreed: option 1")
+  expect headline(tab) == two_days
 }

@@ -3,7 +3,7 @@ import ./model/asks { Ask }
 import ./model/chain { Chain, Topic }
 import ./model/concessions { Suggestion }
 import ./model/days { Day }
-import ./wording { nights, short_date, typed_date }
+import ./wording { nights, pounds, short_date, typed_date }
 
 pub fn who(chain: Chain, ask: Ask) -> Text { parties(chain, ask.who, ask.topic()) }
 
@@ -26,6 +26,8 @@ pub fn what(chain: Chain, ask: Ask) -> Text {
     :extend_offer_to(day) => "Get the mortgage offer extended to {short_date(day)}"
     :move_pin_to(day) =>
       "Move the sale of {wording.home(chain.households[ask.who])} to {short_date(day)}"
+    :borrow(amount) => "Get a bridging loan of {pounds(amount)}"
+    :own_both_for(count) => "Own both homes for {nights(count)}"
   }
 }
 
@@ -39,6 +41,10 @@ pub fn at_present(chain: Chain, today: Day, ask: Ask) -> Text {
     :renting => "The limit is {nights(household.max_nights)} at present."
     :mortgage => "Its last day is {typed_date(household.mortgage_expiry else panic("there's no offer"), today)}."
     :pin => "It’s pinned to {short_date(household.pinned else panic("there's no pin"))}."
+    :loan if household.max_loan == 0 => "No loan is agreed at present."
+    :loan => "A loan of {pounds(household.max_loan)} is agreed at present."
+    :overlap if household.max_overlap == 0 => "No nights with both homes are agreed at present."
+    :overlap => "The limit is {nights(household.max_overlap)} at present."
   }
 }
 
@@ -57,4 +63,6 @@ pub table refusal(topic: Topic) -> Str {
   :renting  => "won’t rent beyond what’s agreed"
   :mortgage => "can’t extend the mortgage offer"
   :pin      => "won’t move the agreed date"
+  :loan     => "won’t borrow beyond what’s agreed"
+  :overlap  => "won’t own both homes beyond what’s agreed"
 }

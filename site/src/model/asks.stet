@@ -1,6 +1,7 @@
 // The things that a household can be asked to give up, and which of them a date would need.
-import ./chain { Chain, DayCount, Household, Topic }
+import ./chain { Chain, DayCount, Household, Pounds, Topic }
 import ./days { Day }
+import ./funds
 import ./planner
 import ./rules { is_available }
 
@@ -10,6 +11,8 @@ pub type Change =
   | rent_for(DayCount)
   | extend_offer_to(Day)
   | move_pin_to(Day)
+  | borrow(Pounds)
+  | own_both_for(DayCount)
 
 // `who` is a position in the chain. For a pin it's the seller's, and their buyer has to agree too.
 pub data Ask { who: Size, change: Change }
@@ -21,6 +24,8 @@ pub fn Ask.topic(self) -> Topic {
     :rent_for(_) => :renting
     :extend_offer_to(_) => :mortgage
     :move_pin_to(_) => :pin
+    :borrow(_) => :loan
+    :own_both_for(_) => :overlap
   }
 }
 
@@ -39,6 +44,8 @@ pub spec fn has_said_no(household: Household, change: Change) -> Bool {
     :rent_for(_) => household.refused.has(:renting)
     :extend_offer_to(_) => household.refused.has(:mortgage)
     :move_pin_to(_) => household.refused.has(:pin)
+    :borrow(_) => household.refused.has(:loan)
+    :own_both_for(_) => household.refused.has(:overlap)
   }
 }
 
@@ -75,14 +82,30 @@ pub spec fn has_given(asks: [Ask], who: Size, before: Household, after: Househol
     after.pinned == before.pinned and after.confirmed_sale == before.confirmed_sale
   }
 
+  is_loan_right = if any ask in asks { ask.who == who and ask.change is :borrow(_) } {
+    asks.has(Ask { who, change: :borrow(after.max_loan) })
+  } else {
+    after.max_loan == before.max_loan
+  }
+
+  is_overlap_right = if any ask in asks { ask.who == who and ask.change is :own_both_for(_) } {
+    asks.has(Ask { who, change: :own_both_for(after.max_overlap) })
+  } else {
+    after.max_overlap == before.max_overlap
+  }
+
   are_days_right
     and is_notice_right
     and are_nights_right
     and is_offer_right
     and is_pin_right
+    and is_loan_right
+    and is_overlap_right
     and after.name == before.name
     and after.home == before.home
     and after.price == before.price
+    and after.own_money == before.own_money
+    and after.owed == before.owed
     and after.refused == before.refused
 }
 
@@ -115,6 +138,8 @@ pub fn granted(take chain: Chain, asks: [Ask]) -> Chain {
       :rent_for(nights) => household.max_nights = nights
       :extend_offer_to(day) => household.mortgage_expiry = day
       :move_pin_to(day) => (household.pinned, household.confirmed_sale) = (day, none)
+      :borrow(amount) => household.max_loan = amount
+      :own_both_for(nights) => household.max_overlap = nights
     }
   }
 
@@ -135,8 +160,8 @@ pub spec fn is_needed_for_sale(
     :move_on(asked) => (is_seller or (is_buyer and previous != day))
       and asked == day
       and not is_available(household, day)
-    :cut_notice_to(count) => (is_seller or (is_buyer and previous is none))
-      and count == day - chain.exchange
+    :cut_notice_to(count) => (is_buyer or (is_seller and ask.who == chain.households.size - 1))
+      and count == (if is_buyer { min(previous else day, day) } else { day }) - chain.exchange
       and count < household.notice_days
     :rent_for(nights) =>
       is_buyer and previous is some(sold) and nights == day - sold and nights > household.max_nights
@@ -144,16 +169,30 @@ pub spec fn is_needed_for_sale(
       is_buyer and asked == day and not rules.is_offer_valid(household, day)
     :move_pin_to(asked) =>
       is_seller and asked == day and household.pinned is some(pinned) and pinned != day
+    :borrow(amount) =>
+      is_buyer and previous is some(sold) and day < sold and is_loan_needed(chain, ask.who, amount)
+    :own_both_for(nights) =>
+      is_buyer and previous is some(sold) and nights == sold - day and nights > household.max_overlap
   }
 }
 
-// What has to be asked for a sale to complete on this day of the calendar, if its buyer sold on
-// `previous`. It leaves out whatever was already asked of the buyer for that earlier sale.
+// This is just what the household would need to buy first, and it's more than they've agreed.
+pub spec fn is_loan_needed(chain: Chain, who: Int, amount: Int) -> Bool {
+  buyer = chain.households.get(who) else return false
+  seller = chain.households.get(who + 1) else return false
+  rules.can_afford(buyer, seller)
+    and amount == rules.loan_for(buyer, seller)
+    and amount > buyer.max_loan
+}
+
+// What has to be asked for a sale to complete on this day of the calendar, if its buyer sells on
+// `previous`. It leaves out whatever was already asked of the buyer for their own sale.
 pub fn for_sale(chain: Chain, sale: Size, previous: Day?, day: Day) -> List<Ask> {
   require sale < chain.sale_count()
-  require chain.exchange <= (previous else day) <= day <= chain.last_day()
+  require chain.exchange <= (previous else day) <= chain.last_day()
+  require chain.exchange <= day <= chain.last_day()
   claim never panics
-  claim result.size <= 7
+  claim result.size <= 8
   claim every ask: Ask {
     result.has(ask) == is_needed_for_sale(chain, sale, previous, day, ask)
   }
@@ -167,13 +206,25 @@ pub fn for_sale(chain: Chain, sale: Size, previous: Day?, day: Day) -> List<Ask>
       asks.push(Ask { who, change: :move_on(day) })
     }
 
-    if sold is none and day - chain.exchange < household.notice_days {
-      asks.push(Ask { who, change: :cut_notice_to(day - chain.exchange) })
+    // Notice runs to a household's first move, which isn't known until all its moves have a day.
+    notice_given = min(sold else day, day) - chain.exchange
+    if (who == sale or who == chain.sale_count()) and notice_given < household.notice_days {
+      asks.push(Ask { who, change: :cut_notice_to(notice_given) })
     }
   }
 
   if previous is some(sold) and day - sold > buyer.max_nights {
     asks.push(Ask { who: sale, change: :rent_for(day - sold) })
+  }
+
+  if previous is some(sold) and day < sold {
+    if funds.loan_needed(buyer, chain.seller(sale)) is some(loan) and loan > buyer.max_loan {
+      asks.push(Ask { who: sale, change: :borrow(loan) })
+    }
+
+    if sold - day > buyer.max_overlap {
+      asks.push(Ask { who: sale, change: :own_both_for(sold - day) })
+    }
   }
 
   if buyer.mortgage_expiry is some(expiry) and day > expiry {
@@ -193,7 +244,7 @@ pub spec fn is_needed(chain: Chain, plan: [Day], ask: Ask) -> Bool {
   (sells, buys) = (plan.get(ask.who - 1), plan.get(ask.who))
   match ask.change {
     :move_on(day) => (sells == day or buys == day) and not is_available(household, day)
-    :cut_notice_to(count) => (sells else buys) is some(first)
+    :cut_notice_to(count) => first_move(plan, ask.who) is some(first)
       and count == first - chain.exchange
       and count < household.notice_days
     :rent_for(nights) => sells is some(sold)
@@ -202,7 +253,20 @@ pub spec fn is_needed(chain: Chain, plan: [Day], ask: Ask) -> Bool {
       and nights > household.max_nights
     :extend_offer_to(day) => buys == day and not rules.is_offer_valid(household, day)
     :move_pin_to(day) => sells == day and household.pinned is some(pinned) and pinned != day
+    :borrow(amount) => sells is some(sold)
+      and buys is some(bought)
+      and bought < sold
+      and is_loan_needed(chain, ask.who, amount)
+    :own_both_for(nights) => sells is some(sold)
+      and buys is some(bought)
+      and nights == sold - bought
+      and nights > household.max_overlap
   }
+}
+
+pub spec fn first_move(plan: [Day], who: Int) -> Day? {
+  sold = plan.get(who - 1) else return plan.get(who)
+  if plan.get(who) is some(bought) and bought < sold { bought } else { sold }
 }
 
 pub spec fn are_needs_of(chain: Chain, plan: [Day], asks: [Ask]) -> Bool {
@@ -215,5 +279,14 @@ pub fn for_plan(chain: Chain, plan: planner.Plan) -> List<Ask> {
 
   var asks = List<Ask>()
   for sale, day in plan { asks.append(for_sale(chain, sale, plan.get(sale - 1), day)) }
-  asks.sorted_by(ask => ask.who)
+  asks.sorted_by(ask => (ask.who, place(plan, ask)))
+}
+
+// A household's asks begin with the day of its sale, or of its only move, and then its notice.
+fn place(plan: [Day], ask: Ask) -> Int {
+  match ask.change {
+    :move_on(day) if day == plan[max(ask.who - 1, 0)] => 0
+    :cut_notice_to(_) => 1
+    else => 2
+  }
 }

@@ -13,7 +13,7 @@ pub type DayCount = Int where 0 <= it <= 365, "Enter a whole number from 0 to 36
 pub type Pounds = Int where it >= 0
 
 // The things on which a household can be asked to give way.
-pub type Topic = dates | notice | renting | mortgage | pin
+pub type Topic = dates | notice | renting | mortgage | pin | loan | overlap
 
 pub data Household {
   name: Text,

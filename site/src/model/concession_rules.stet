@@ -22,6 +22,7 @@ pub spec fn is_sound(chain: Chain, today: Day, goal: Goal, suggestion: Suggestio
 pub spec fn may_be_asked(chain: Chain, today: Day, goal: Goal, ask: Ask) -> Bool {
   household = chain.households.get(ask.who) else return false
   has_bought = chain.households.get(ask.who + 1)?.pinned is some(bought) and bought < today
+  has_sold = household.pinned is some(sold) and sold < today
   not asks.has_said_no(household, ask.change) and match ask.change {
     :move_on(day) => not rules.is_available(household, day) and day >= today
     :cut_notice_to(count) => count < household.notice_days and chain.exchange + count >= today
@@ -34,7 +35,18 @@ pub spec fn may_be_asked(chain: Chain, today: Day, goal: Goal, ask: Ask) -> Bool
       and pinned != day
       and pinned >= today
       and day >= today
+    :borrow(amount) => could_buy_first(chain, ask.who)
+      and asks.is_loan_needed(chain, ask.who, amount)
+      and not has_bought
+    :own_both_for(nights) =>
+      could_buy_first(chain, ask.who) and nights > household.max_overlap and not has_sold
   }
+}
+
+// They're selling and buying, their four figures are known, and they aren't short.
+pub spec fn could_buy_first(chain: Chain, who: Int) -> Bool {
+  0 < who < chain.households.size - 1
+    and rules.can_afford(chain.households[who], chain.households[who + 1])
 }
 
 pub spec fn is_met(chain: Chain, today: Day, goal: Goal) -> Bool {
@@ -51,7 +63,7 @@ pub spec fn is_way_out(chain: Chain, today: Day, goal: Goal, plan: [Day]) -> Boo
     and (goal is :any_plan or rules.is_one_day(plan))
     and (every sale, day in plan {
       rules.is_in_calendar(chain, day)
-        and (sale == 0 or plan[sale - 1] <= day)
+        and (sale == 0 or plan[sale - 1] <= day or could_buy_first(chain, sale))
         and (day >= today or chain.households[sale + 1].pinned == day)
     })
     and every ask: Ask {
@@ -91,6 +103,11 @@ pub proof fn nobody_gives_more_than_asked(
       and bought - (sells else bought) <= household.max_nights
   }
 
+  claim if sells is some(sold) and buys is some(bought) and bought < sold {
+    (bought >= today or rules.is_covered(household, chain.households[who + 1]))
+      and (sold >= today or sold - bought <= household.max_overlap)
+  }
+
   // Wherever the plan goes past one of their limits, they're named, and asked to go that far.
   claim if sells is some(sold) and household.pinned is some(pinned) and sold != pinned {
     suggestion.asks.has(Ask { who, change: :move_pin_to(sold) })
@@ -108,9 +125,26 @@ pub proof fn nobody_gives_more_than_asked(
     }
   }
 
-  claim if (sells else buys) is some(first) and first - chain.exchange < household.notice_days {
+  claim if sells is some(sold) and buys is some(bought) and sold - bought > household.max_overlap {
     any ask in suggestion.asks {
-      ask.who == who and ask.change is :cut_notice_to(count) and first - chain.exchange >= count
+      ask.who == who and ask.change is :own_both_for(nights) and sold - bought <= nights
+    }
+  }
+
+  // They only buy first if they aren't short, and they're asked for any loan that isn't agreed yet.
+  claim if sells is some(sold) and buys is some(bought) and bought < sold {
+    seller = chain.households[who + 1]
+    rules.can_afford(household, seller)
+      and (rules.is_covered(household, seller) or any ask in suggestion.asks {
+        ask.who == who and ask.change is :borrow(amount) and amount == rules.loan_for(household, seller)
+      })
+  }
+
+  claim every day: Day {
+    if (sells == day or buys == day) and day - chain.exchange < household.notice_days {
+      any ask in suggestion.asks {
+        ask.who == who and ask.change is :cut_notice_to(count) and day - chain.exchange >= count
+      }
     }
   }
 

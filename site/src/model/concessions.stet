@@ -3,6 +3,7 @@ import ./asks { Ask }
 import ./chain { Chain, Topic }
 import ./concession_rules { is_met, is_sound, is_way_out, may_be_asked }
 import ./days { Day }
+import ./funds
 import ./planner { Plan }
 import ./questions
 import ./rules
@@ -183,10 +184,10 @@ fn cost(
 
   if not is_negotiable(chain, today, goal, sale, previous, day) { return none }
 
-  // Where the asks are equally hard, those that leave fewer households between homes win.
+  // Where the asks are equally hard, those that leave fewer households with a gap win.
   var total: Cost = if (previous else day) == day { 0 } else { 1 }
   for ask in asks.for_sale(chain, sale, previous, day) {
-    if day < today { return none }  // It's too late for anyone to give way.
+    if is_too_late(chain, today, day, ask) { return none }
     if ask.is_refused(chain) or spared.has((ask.who, ask.topic())) { return none }
     total += burden(chain, ask)
   }
@@ -194,8 +195,19 @@ fn cost(
   total
 }
 
-// No concession can make money arrive early or change the past. An agreed date is only reopened
-// when there's otherwise no plan at all.
+// Nobody can give way over a move that has been made. `day` is that of the sale that needs this
+// ask.
+fn is_too_late(chain: Chain, today: Day, day: Day, ask: Ask) -> Bool {
+  match ask.change {
+    :cut_notice_to(count) => chain.exchange + count < today
+    // Someone who has bought can keep both homes for longer, until their own sale completes.
+    :own_both_for(_) => chain.households[ask.who].pinned is some(sold) and sold < today
+    else => day < today
+  }
+}
+
+// No concession can change the past, or let anyone buy first who couldn't repay a loan. An agreed
+// date is only reopened when there's otherwise no plan at all.
 fn is_negotiable(
   chain: Chain,
   today: Day,
@@ -205,8 +217,13 @@ fn is_negotiable(
   day: Day,
 ) -> Bool {
   if sale >= chain.sale_count() { return false }
-  if (previous else day) < chain.exchange or day > chain.last_day() { return false }
-  if previous is some(sold) and (day < sold or (goal is :one_day and day != sold)) { return false }
+  sold = previous else day
+  if goal is :one_day and day != sold { return false }
+  if day < sold and funds.loan_needed(chain.buyer(sale), chain.seller(sale)) is none {
+    return false
+  }
+
+  if min(sold, day) < chain.exchange or max(sold, day) > chain.last_day() { return false }
   pinned = chain.seller(sale).pinned else return day >= today
   day == pinned or (goal is :any_plan and min(day, pinned) >= today)
 }
@@ -222,6 +239,9 @@ fn burden(chain: Chain, ask: Ask) -> Int {
       (if household.max_nights == 0 { 40 } else { 15 }, nights - household.max_nights)
     :extend_offer_to(day) => (30, day - (household.mortgage_expiry else day))
     :move_pin_to(day) => (100_000_000, (day - (household.pinned else day)).abs())
+    :borrow(_) => (if household.max_loan == 0 { 60 } else { 30 }, 0)
+    :own_both_for(nights) =>
+      (if household.max_overlap == 0 { 40 } else { 15 }, nights - household.max_overlap)
   }
 
   cost_of_asking + 20 * (weight + days_given_up)

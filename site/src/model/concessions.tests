@@ -1,5 +1,5 @@
-import ./helpers { away_on, confirmed, easy_chain, march, stuck_chain }
-import ./slow_model { conceivable_plans, objections, open_days, small_case, working_plans }
+import ./helpers { away_on, buying_first, confirmed, easy_chain, march, stuck_chain }
+import ./slow_model { conceivable_plans, loan, objections, open_days, small_case, working_plans }
 
 fn one(who: Size, change: asks.Change, dates: [Int]) -> Suggestion {
   Suggestion { asks: [Ask { who, change }], plan: dates.map(march) }
@@ -55,6 +55,7 @@ fn is_enough(chain: Chain, today: Day, goal: Goal, wanted: [Ask]) -> Bool {
 fn possible_asks(chain: Chain) -> List<Ask> {
   changes = open_days(chain).map(day => asks.Change.move_on(day))
     + [:cut_notice_to(0), :rent_for(14), :extend_offer_to(chain.exchange + 14)]
+    + [:borrow(9), :own_both_for(14)]
   chain.positions()
     .flat_map(who => changes.map(change => Ask { who, change }))
     .filter(ask => not ask.is_refused(chain))
@@ -62,9 +63,9 @@ fn possible_asks(chain: Chain) -> List<Ask> {
 
 test "suggestions work, ask nothing needless, and are found whenever there are any" {
   set_time_limit(2m)
-  goal = each(Goal.any_plan, Goal.one_day)
+  (goal, has_figures) = (each(Goal.any_plan, Goal.one_day), each(false, true))
   for seed in 0..1000 {
-    (chain, today) = small_case(seed)
+    (chain, today) = small_case(seed, has_figures: has_figures)
     if is_enough(chain, today, goal, []) { continue }
     found = shortlist(chain, today, goal)
     for suggestion in found {
@@ -104,9 +105,10 @@ fn ways_out(chain: Chain, today: Day, goal: Goal) -> List<(Int, Int)> {
 
 test "any way out is found, even by moving a pin, and the fewest pins and asks come first" {
   set_time_limit(2m)
+  has_figures = each(false, true)
   var only_by_pin = 0, only_by_pin_under_way = 0, hopeless = 0
-  for seed in 0..4000 {
-    (chain, today) = small_case(seed)
+  for seed in 0..if has_figures { 7000 } else { 4000 } {
+    (chain, today) = small_case(seed, has_figures: has_figures)
     for goal in Goal.all {
       least = ways_out(chain, today, goal).min()
       found = shortlist(chain, today, goal)
@@ -127,9 +129,9 @@ test "any way out is found, even by moving a pin, and the fewest pins and asks c
 
 test "a suggestion asks just those who would object to its plan, and isn't repeated" {
   set_time_limit(2m)
-  goal = each(Goal.any_plan, Goal.one_day)
+  (goal, has_figures) = (each(Goal.any_plan, Goal.one_day), each(false, true))
   for seed in 0..2000 {
-    (chain, today) = small_case(seed)
+    (chain, today) = small_case(seed, has_figures: has_figures)
     var earlier = List<List<(Size, Topic)>>()
     for suggestion in shortlist(chain, today, goal) {
       asked = suggestion.asks.map(ask => (ask.who, ask.topic()))
@@ -140,6 +142,39 @@ test "a suggestion asks just those who would object to its plan, and isn't repea
       earlier.push(asked)
     }
   }
+}
+
+test "a loan, and nights with both homes, are just what the promised plan needs" {
+  set_time_limit(2m)
+  var loans = 0, overlaps = 0, after_buying = 0
+  for seed in 0..8000 {
+    (chain, today) = small_case(seed, has_figures: true)
+    for suggestion in shortlist(chain, today, :any_plan) {
+      for ask in suggestion.asks {
+        if ask.topic() is not :loan | :overlap { continue }
+        (sold, bought) = (suggestion.plan[ask.who - 1], suggestion.plan[ask.who])
+        if ask.change is :borrow(amount) {
+          expect loan(chain, ask.who) == amount and today <= bought < sold
+          loans += 1
+        } else {
+          expect ask.change == :own_both_for(sold - bought) and today <= sold
+          overlaps += 1
+          if bought < today { after_buying += 1 }
+        }
+      }
+    }
+  }
+
+  // The sample has to have every kind of ask in it.
+  expect loans >= 100 and overlaps >= 100 and after_buying >= 10
+}
+
+test "nobody is asked to buy first if they're short, or if one of their figures is unknown" {
+  var chain = buying_first()
+  (chain.households[1].max_loan, chain.households[1].max_overlap) = (0, 0)
+  chain.households[1].owed = each(some(150_001), none)
+  expect shortlist(chain, march(1), :any_plan)
+    == [one(0, :cut_notice_to(11), [12, 12]), one(1, :extend_offer_to(march(19)), [19, 19])]
 }
 
 test "agreed dates that work aren't reopened for the sake of a single day" {

@@ -34,7 +34,7 @@ pub fn small_case(seed: Int, has_figures: Bool = false) -> (Chain, Day) {
     }
 
     household.max_nights = rng.below(8)
-    household.refused = Topic.all.filter(_ => rng.below(4) == 0)
+    household.refused = [Topic.dates, :notice, :renting, :mortgage, :pin].filter(_ => rng.below(4) == 0)
     if rng.below(4) == 0 { household.notice_days = rng.below(length + 2) }
     if rng.below(4) == 0 {
       household.mortgage_expiry = exchange - 1 + rng.below(length + 3)
@@ -64,6 +64,7 @@ fn add_figures(edit chain: Chain, today: Day, seed: Int) {
     household.owed = if rng.below(20) == 0 { none } else { rng.below(4) }
     household.max_loan = rng.below(4)
     household.max_overlap = rng.below(8)
+    household.refused += [Topic.loan, :overlap].filter(_ => rng.below(4) == 0)
     if rng.below(2) == 0 { (household.notice_days, household.mortgage_expiry) = (0, none) }
   }
 
@@ -117,7 +118,7 @@ pub fn working_plans(chain: Chain, today: Day) -> List<List<Day>> {
 }
 
 // The plans that would work if everyone gave way on everything. Money still moves in order unless
-// someone is covered, a completed sale stays where it is, and nothing else happens in the past. Nor can
+// a loan would do, a completed sale stays where it is, and nothing else happens in the past. Nor can
 // anyone give way over what's past, or anything be planned while the past is in doubt.
 pub fn conceivable_plans(chain: Chain, today: Day) -> List<List<Day>> {
   if is_in_doubt(chain, today) { return [] }
@@ -126,13 +127,9 @@ pub fn conceivable_plans(chain: Chain, today: Day) -> List<List<Day>> {
   for sale, seller in chain.households[1..] {
     is_completed = seller.pinned is some(pinned) and pinned < today
     choices = open.filter(day => if is_completed { seller.pinned == day } else { day >= today })
-    buyer = chain.households[sale]
-    is_covered = loan(chain, sale) is some(amount) and amount <= buyer.max_loan
-    head_start = if is_covered { buyer.max_overlap } else { 0 }
+    may_buy_first = sale == 0 or loan(chain, sale) is not none
     plans = plans.flat_map(
-      plan => choices
-        .filter(day => sale == 0 or plan[sale - 1] <= day + head_start)
-        .map(day => plan + [day])
+      plan => choices.filter(day => may_buy_first or plan[sale - 1] <= day).map(day => plan + [day])
     )
   }
 
@@ -165,6 +162,12 @@ pub fn objections(chain: Chain, plan: [Day], before: Day? = none) -> List<(Size,
 
     if sells is some(sold) and household.pinned is some(pinned) and pinned != sold {
       found.push((who, :pin))
+    }
+
+    if who > 0 and buys is some(bought) and bought < plan[who - 1] {
+      amount = loan(chain, who) else panic("this plan isn't conceivable")
+      if amount > household.max_loan { found.push((who, :loan)) }
+      if last > first + household.max_overlap { found.push((who, :overlap)) }
     }
   }
 
