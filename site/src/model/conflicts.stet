@@ -2,9 +2,11 @@
 // happened, so these are for her to correct.
 import ./chain { Chain }
 import ./days { Day }
+import ./funds
 import ./rules
 
-// `who` is a position in the chain. The mortgage offer and the nights are the buyer's.
+// `who` is a position in the chain. The mortgage offer and the nights of renting are the buyer's,
+// and the overlap is the nights for which the seller had both homes.
 pub type Conflict =
   | exchange
   | weeks
@@ -13,6 +15,7 @@ pub type Conflict =
   | notice(who: Size)
   | mortgage
   | nights(gap: Int)
+  | overlap(gap: Int)
   | earlier_sale(Size)
 
 pub fn of_sale(chain: Chain, today: Day, sale: Size) -> List<Conflict> {
@@ -40,13 +43,36 @@ pub fn of_sale(chain: Chain, today: Day, sale: Size) -> List<Conflict> {
     found.push(:nights(day - sold))
   }
 
+  seller = chain.seller(sale)
+  if sale + 1 < chain.sale_count()
+      and chain.completed_on(sale + 1, today) is some(bought)
+      and funds.is_covered(seller, chain.seller(sale + 1))
+      and day - bought > seller.max_overlap {
+    found.push(:overlap(day - bought))
+  }
+
   // One that's pinned in time but isn't confirmed may have completed, and she's asked about that.
-  for earlier in 0..sale {
+  for earlier in source_of_money(chain, sale)..sale {
     is_in_time = chain.seller(earlier).pinned is some(pinned) and pinned <= day
     if not is_in_time { found.push(:earlier_sale(earlier)) }
   }
 
   found
+}
+
+// The lowest sale that this one depends on. No money has to come from below a covered buyer.
+fn source_of_money(chain: Chain, sale: Size) -> Size {
+  require sale < chain.sale_count()
+  claim result <= sale
+  claim every below in 0..sale {
+    (below >= result) == rules.is_waiting_for(chain, sale, below)
+  }
+
+  for who in reverse 1..sale + 1 {
+    if funds.is_covered(chain.buyer(who), chain.seller(who)) { return who }
+  }
+
+  0
 }
 
 // The sale has completed, and its day breaks the rule for this entry.
@@ -70,8 +96,15 @@ pub spec fn is_real(chain: Chain, today: Day, sale: Size, conflict: Conflict) ->
       and buyer.confirmed_sale == sold
       and gap == day - sold
       and gap > buyer.max_nights
-    :earlier_sale(earlier) =>
-      earlier < sale and not (chain.households[earlier + 1].pinned is some(sold) and sold <= day)
+    :overlap(gap) => chain.households.get(sale + 2) is some(next)
+      and next.pinned is some(bought)
+      and next.confirmed_sale == bought
+      and rules.is_covered(seller, next)
+      and gap == day - bought
+      and gap > seller.max_overlap
+    :earlier_sale(earlier) => earlier < sale
+      and rules.is_waiting_for(chain, sale, earlier)
+      and not (chain.households[earlier + 1].pinned is some(sold) and sold <= day)
   }
 }
 
@@ -93,6 +126,18 @@ pub proof fn none_is_missed(chain: Chain, today: Day, sale: Size, plan: [Day]) {
   require rules.is_past_confirmed(chain, today) and chain.households[sale + 1].pinned is not none
   require every at, day in plan { (chain.households[at + 1].pinned else day) == day }
   require every conflict: Conflict { not is_real(chain, today, sale, conflict) }
+
+  // A covered buyer's nights with both homes go with their own sale. Until that has completed, they
+  // can be asked for more.
+  require if sale > 0 and rules.is_covered(chain.households[sale], chain.households[sale + 1]) {
+    if plan[sale - 1] < today {
+      chain.households[sale].pinned is not none
+        and not is_real(chain, today, sale - 1, :overlap(plan[sale - 1] - plan[sale]))
+    } else {
+      plan[sale - 1] - plan[sale] <= chain.households[sale].max_overlap
+    }
+  }
+
   claim rules.sale_works(chain, today, plan, sale)
 
   // The prover only tries the conflicts that something mentions.

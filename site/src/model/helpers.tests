@@ -79,6 +79,14 @@ pub fn buying_first() -> Chain {
   }
 }
 
+// Bob bought from Cat on Friday 26 February, and Ann can buy from him at once.
+pub fn already_bought() -> Chain {
+  var chain = Chain { ..buying_first(), exchange: february(15) }
+  chain.households[0].notice_days = 0
+  chain.pin(1, february(26))
+  confirmed(chain, march(1))
+}
+
 // The chain once she has said yes to every date before `today`.
 pub fn confirmed(take chain: Chain, today: Day) -> Chain {
   if chain.exchange < today { chain.confirmed_exchange = chain.exchange }

@@ -40,6 +40,10 @@ fn describe(chain: Chain, today: Day, sale: Size, conflict: Conflict) -> Text {
       "The mortgage offer for {buyer.name}, whose last day is {expiry}."
     }
     :nights(gap) => "The nights that {buyer.name} will rent, since the limit is {buyer.max_nights} and the gap was {gap}."
+    :overlap(gap) => {
+      seller = chain.seller(sale)
+      "The nights that {seller.name} will own both homes, since the limit is {seller.max_overlap} and the gap was {gap}."
+    }
     :earlier_sale(earlier) =>
       "The sale of {home(chain.seller(earlier))}, which had to complete first."
   }

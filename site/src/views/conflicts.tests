@@ -1,7 +1,7 @@
-import test_tabs { BrowserTab, css }
+import test_tabs { BrowserTab, css, wait }
 import ../model/chain { Chain }
-import ../model/helpers { confirmed, due_to_complete, easy_chain, february, march }
-import ../page_helpers { headline, open_with }
+import ../model/helpers { already_bought, confirmed, due_to_complete, easy_chain, february, march }
+import ../page_helpers { headline, open_with, payments }
 
 with test_tabs
 
@@ -144,4 +144,40 @@ test "a conflict is named while another question is still open, and in print" {
   tab.set_printing(true)
   expect headline(tab) == "Confirm what has happened" and tab.is_visible(birch_row)
   expect named(tab) == [birch_row, "The mortgage offer for Ann, whose last day is Thu 25 Feb."]
+}
+
+test "a covered household's completed purchase doesn't conflict with its sale's being later" {
+  tab = open_with(already_bought())
+  expect named(tab) == []
+    and tab.has_text(css("hgroup p"), "Bob would own both homes for 3 nights.")
+  expect payments(tab) == [
+    "1 Fri 26 Feb Paid Bob Cat 2 Cedar Way £400,000 £150,000 borrowed by Bob Nothing",
+    "2 Mon 1 Mar Ann Bob 1 Birch Row £300,000 £150,000 repaid by Bob Nothing",
+  ]
+}
+
+test "more nights with both homes are asked for until the sale completes, and then they're named" {
+  var chain = already_bought()
+  chain.households[1].max_overlap = 2
+  tab = open_with(chain, zone: "Pacific/Kiritimati")  // It's 11 at night there.
+  expect headline(tab) == "No plan works yet" and named(tab) == []
+  expect tab.texts(css(".request p"))
+    == ["Bob Own both homes for 3 nights The limit is 2 nights at present."]
+
+  tab.click("1 Birch Row, Mon 1 Mar: Wouldn’t work")
+  wait(61m)
+  tab.click("Completed: 1 Birch Row")
+  expect tab.count(css(".option")) == 0
+    and named(tab) == [
+      "The sale of 1 Birch Row completed on Mon 1 Mar, which conflicts with:",
+      "The nights that Bob will own both homes, since the limit is 2 and the gap was 3.",
+    ]
+}
+
+test "nobody is asked for a loan on a completed purchase" {
+  var chain = already_bought()
+  chain.households[1].max_loan = 149_999
+  tab = open_with(chain)
+  expect headline(tab) == "No plan works yet" and tab.count(css(".option")) == 0
+  expect named(tab) == [cedar_way, "The sale of 1 Birch Row, which had to complete first."]
 }
