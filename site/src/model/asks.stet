@@ -189,8 +189,8 @@ pub spec fn is_loan_needed(chain: Chain, who: Int, amount: Int) -> Bool {
 // `previous`. It leaves out whatever was already asked of the buyer for their own sale.
 pub fn for_sale(chain: Chain, sale: Size, previous: Day?, day: Day) -> List<Ask> {
   require sale < chain.sale_count()
-  require chain.exchange <= (previous else day) <= chain.last_day()
-  require chain.exchange <= day <= chain.last_day()
+  require chain.exchange <= min(previous else day, day)
+  require max(previous else day, day) <= chain.last_day()
   claim never panics
   claim result.size <= 8
   claim every ask: Ask {

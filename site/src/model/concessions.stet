@@ -223,7 +223,8 @@ fn is_negotiable(
     return false
   }
 
-  if min(sold, day) < chain.exchange or max(sold, day) > chain.last_day() { return false }
+  last_day = chain.last_day()
+  if not (chain.exchange <= sold <= last_day and chain.exchange <= day <= last_day) { return false }
   pinned = chain.seller(sale).pinned else return day >= today
   day == pinned or (goal is :any_plan and min(day, pinned) >= today)
 }
