@@ -171,8 +171,10 @@ pub spec fn is_needed_for_sale(
       is_seller and asked == day and household.pinned is some(pinned) and pinned != day
     :borrow(amount) =>
       is_buyer and previous is some(sold) and day < sold and is_loan_needed(chain, ask.who, amount)
-    :own_both_for(nights) =>
-      is_buyer and previous is some(sold) and nights == sold - day and nights > household.max_overlap
+    :own_both_for(nights) => is_buyer
+      and previous is some(sold)
+      and nights == sold - day
+      and nights > household.max_overlap
   }
 }
 

@@ -136,7 +136,9 @@ pub proof fn nobody_gives_more_than_asked(
     seller = chain.households[who + 1]
     rules.can_afford(household, seller)
       and (rules.is_covered(household, seller) or any ask in suggestion.asks {
-        ask.who == who and ask.change is :borrow(amount) and amount == rules.loan_for(household, seller)
+        ask.who == who
+          and ask.change is :borrow(amount)
+          and amount == rules.loan_for(household, seller)
       })
   }
 

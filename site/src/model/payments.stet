@@ -46,15 +46,17 @@ pub fn in_order(chain: Chain, today: Day, plan: Plan) -> List<Payment> {
     }
   }
 
-  List.filled_by(plan.size, sale => Payment {
-    day: plan[sale],
-    payer: sale,
-    payee: sale + 1,
-    amount: chain.seller(sale).price,
-    is_paid: chain.is_completed(sale, today),
-    loan: loan_of(chain, plan, sale),
-    repayment: loan_of(chain, plan, sale + 1),
-  }).sorted_by(payment => (payment.day, payment.payer))
+  List
+    .filled_by(plan.size, sale => Payment {
+      day: plan[sale],
+      payer: sale,
+      payee: sale + 1,
+      amount: chain.seller(sale).price,
+      is_paid: chain.is_completed(sale, today),
+      loan: loan_of(chain, plan, sale),
+      repayment: loan_of(chain, plan, sale + 1),
+    })
+    .sorted_by(payment => (payment.day, payment.payer))
 }
 
 fn loan_of(chain: Chain, plan: Plan, who: Size) -> Pounds {
@@ -84,17 +86,18 @@ pub proof fn nobody_pays_without_the_money(chain: Chain, today: Day, plan: Plan)
       every j, paid in payments {
         if received.payee == paid.payer {
           household = chain.households[paid.payer]
-          received.repayment == paid.loan and if received.day <= paid.day {
-            i < j and paid.loan == 0
-          } else {
-            paid.amount is some(price)
-              and received.amount is some(proceeds)
-              and household.own_money is some(own_money)
-              and household.owed is some(owed)
-              and own_money + paid.loan >= price
-              and paid.loan <= household.max_loan
-              and (paid.loan == 0 or proceeds - owed >= paid.loan)
-          }
+          received.repayment == paid.loan
+            and if received.day <= paid.day {
+              i < j and paid.loan == 0
+            } else {
+              paid.amount is some(price)
+                and received.amount is some(proceeds)
+                and household.own_money is some(own_money)
+                and household.owed is some(owed)
+                and own_money + paid.loan >= price
+                and paid.loan <= household.max_loan
+                and (paid.loan == 0 or proceeds - owed >= paid.loan)
+            }
         }
       }
     }

@@ -34,7 +34,8 @@ pub fn small_case(seed: Int, has_figures: Bool = false) -> (Chain, Day) {
     }
 
     household.max_nights = rng.below(8)
-    household.refused = [Topic.dates, :notice, :renting, :mortgage, :pin].filter(_ => rng.below(4) == 0)
+    household.refused =
+      [Topic.dates, :notice, :renting, :mortgage, :pin].filter(_ => rng.below(4) == 0)
     if rng.below(4) == 0 { household.notice_days = rng.below(length + 2) }
     if rng.below(4) == 0 {
       household.mortgage_expiry = exchange - 1 + rng.below(length + 3)
@@ -65,7 +66,9 @@ fn add_figures(edit chain: Chain, today: Day, seed: Int) {
     household.max_loan = rng.below(4)
     household.max_overlap = rng.below(8)
     household.refused += [Topic.loan, :overlap].filter(_ => rng.below(4) == 0)
-    if rng.below(2) == 0 { (household.notice_days, household.mortgage_expiry) = (0, none) }
+    if rng.below(2) == 0 {
+      (household.notice_days, household.mortgage_expiry) = (0, none)
+    }
   }
 
   // Most chains are given a reason to buy first: a delay low down and a deadline higher up, or a
@@ -118,8 +121,8 @@ pub fn working_plans(chain: Chain, today: Day) -> List<List<Day>> {
 }
 
 // The plans that would work if everyone gave way on everything. Money still moves in order unless
-// a loan would do, a completed sale stays where it is, and nothing else happens in the past. Nor can
-// anyone give way over what's past, or anything be planned while the past is in doubt.
+// a loan would do, a completed sale stays where it is, and nothing else happens in the past. Nor
+// can anyone give way over what's past, or anything be planned while the past is in doubt.
 pub fn conceivable_plans(chain: Chain, today: Day) -> List<List<Day>> {
   if is_in_doubt(chain, today) { return [] }
   open = open_days(chain)
