@@ -30,8 +30,7 @@ pub data Household {
   mortgage_expiry: Day? = none,
   // How long they'll rent between selling and buying.
   max_nights: DayCount = 0,
-  // The savings and new mortgage that they have without their sale, and what they owe on their
-  // home.
+  // Their savings and new mortgage, without their sale, and what they owe on their home.
   own_money: Pounds? = none,
   owed: Pounds? = none,
   // The bridging loan that they've agreed, and how long they'll own both homes if they buy first.

@@ -219,10 +219,7 @@ fn is_negotiable(
   if sale >= chain.sale_count() { return false }
   sold = previous else day
   if goal is :one_day and day != sold { return false }
-  if day < sold and funds.loan_needed(chain.buyer(sale), chain.seller(sale)) is none {
-    return false
-  }
-
+  if day < sold and not funds.could_buy_first(chain, sale) { return false }
   last_day = chain.last_day()
   if not (chain.exchange <= sold <= last_day and chain.exchange <= day <= last_day) { return false }
   pinned = chain.seller(sale).pinned else return day >= today

@@ -118,6 +118,8 @@ pub proof fn each_one_stops_the_chain(
 ) {
   require sale + 1 < chain.households.size and is_real(chain, today, sale, conflict)
   claim not rules.works(chain, today, plan)
+
+  if rules.works(chain, today, plan) { rules.nobody_is_harmed(chain, today, plan, sale) }
 }
 
 // Nor is she left to guess. If nothing is named, a completed sale keeps every rule.

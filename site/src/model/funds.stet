@@ -38,6 +38,11 @@ pub fn loan_needed(buyer: Household, seller: Household) -> Pounds? {
   if to_find > equity { none } else { max(to_find, 0) }
 }
 
+// A large enough loan would let the buyer in this sale go ahead of their own.
+pub fn could_buy_first(chain: Chain, sale: Size) -> Bool {
+  sale > 0 and loan_needed(chain.buyer(sale), chain.seller(sale)) is not none
+}
+
 pub fn is_covered(buyer: Household, seller: Household) -> Bool {
   loan_needed(buyer, seller) is some(loan) and loan <= buyer.max_loan
 }

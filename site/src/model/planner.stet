@@ -74,10 +74,10 @@ pub fn gap_count(plan: [Day]) -> Size {
   claim result == bridgers(plan, plan.size)
 
   var count: Size = 0
-  for sale in 1..plan.size {
+  for sale, day in plan {
     invariant count == bridgers(plan, sale)
 
-    if plan[sale - 1] != plan[sale] { count += 1 }
+    if sale > 0 and plan[sale - 1] != day { count += 1 }
   }
 
   count

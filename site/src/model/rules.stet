@@ -95,19 +95,22 @@ pub spec fn is_short_by(chain: Chain, who: Int, amount: Int) -> Bool {
   buyer = chain.households.get(who) else return false
   price = chain.households.get(who + 1)?.price else return false
   own_money = buyer.own_money else return false
-  amount > 0 and if who == 0 {
-    price == own_money + amount
-  } else {
-    buyer.owed is some(owed)
-      and buyer.price is some(proceeds)
-      and price + owed == own_money + proceeds + amount
-  }
+  amount > 0
+    and if who == 0 {
+      price == own_money + amount
+    } else {
+      buyer.owed is some(owed)
+        and buyer.price is some(proceeds)
+        and price + owed == own_money + proceeds + amount
+    }
 }
 
-// How many of the buyers in the first `sales` sales have a gap, whether they rent or own both homes.
+// How many of the buyers in the first `sales` sales have a gap, whether they rent or own both
+// homes.
 pub spec fn bridgers(plan: [Day], sales: Int) -> Int {
   require sales <= plan.size
   claim result >= 0
+  claim (result == 0) == every sale in 0..sales { plan[sale] == plan[0] }
 
   if sales <= 1 { return 0 }
   bridgers(plan, sales - 1) + if plan[sales - 2] == plan[sales - 1] { 0 } else { 1 }
@@ -132,8 +135,8 @@ pub spec fn nights(plan: [Day], sales: Int) -> Int {
   nights(plan, sales - 1) + if sold <= bought { bought - sold } else { sold - bought }
 }
 
-// Of two plans, the better has fewer gaps, then fewer loans, then fewer nights in its gaps, and then
-// the earlier date for the top sale, and so on down.
+// Of two plans, the better has fewer gaps, then fewer loans, then fewer nights in its gaps, and
+// then the earlier date for the top sale, and so on down.
 pub spec fn is_as_good(households: [Household], plan: [Day], other: [Day]) -> Bool {
   require plan.size == other.size
 
@@ -158,7 +161,9 @@ pub spec fn is_as_soon(plan: [Day], other: [Day]) -> Bool {
 // It's the best plan that works, or none if no plan does.
 pub spec fn is_best(chain: Chain, today: Day, found: List<Day>?) -> Bool {
   (if found is some(plan) { works(chain, today, plan) } else { true }) and every other: List<Day> {
-    if works(chain, today, other) { found is some(plan) and is_as_good(chain.households, plan, other) }
+    if works(chain, today, other) {
+      found is some(plan) and is_as_good(chain.households, plan, other)
+    }
   }
 }
 
@@ -190,7 +195,9 @@ pub spec fn is_one_day(plan: [Day]) -> Bool {
 pub spec fn is_waiting_for(chain: Chain, sale: Int, below: Int) -> Bool {
   require 0 <= below and sale + 1 < chain.households.size
 
-  every who in below + 1..=sale { not is_covered(chain.households[who], chain.households[who + 1]) }
+  every who in below + 1..=sale {
+    not is_covered(chain.households[who], chain.households[who + 1])
+  }
 }
 
 // The harm that the rules are there to prevent, from the side of one household that's buying.
@@ -200,7 +207,8 @@ pub proof fn nobody_is_harmed(chain: Chain, today: Day, plan: [Day], buyer: Size
   spec household = chain.households[buyer]
 
   // If they pay before they're paid, their own money and their agreed loan meet the whole price.
-  // What their sale leaves them, once what they owe is paid off, then repays all that they borrowed.
+  // What their sale leaves them, once what they owe is paid off, then repays all that they
+  // borrowed.
   claim if buyer > 0 and plan[buyer] < plan[buyer - 1] {
     chain.households[buyer + 1].price is some(price)
       and household.own_money is some(own_money)
@@ -232,6 +240,24 @@ pub proof fn nobody_is_harmed(chain: Chain, today: Day, plan: [Day], buyer: Size
   }
 
   if buyer > 0 { nobody_is_harmed(chain, today, plan, buyer - 1) }
+}
+
+// A chain without figures has no plan that it didn't have before anyone could buy first, and its
+// plans are ranked as they were: by the households that move twice, and then by the nights from the
+// first sale to the last.
+pub proof fn figures_are_needed_to_buy_first(chain: Chain, today: Day, plan: [Day], sales: Int) {
+  require works(chain, today, plan) and 1 <= sales <= plan.size
+  require every household in chain.households {
+    household.own_money is none or household.owed is none
+  }
+
+  claim every sale in 1..sales { plan[sale - 1] <= plan[sale] }
+  claim loans(chain.households, plan, sales) == 0
+  claim nights(plan, sales) == plan[sales - 1] - plan[0]
+
+  if sales > 1 {
+    figures_are_needed_to_buy_first(chain, today, plan, sales - 1)
+  }
 }
 
 // A plan never spends money, or counts notice, from something that may not have happened.

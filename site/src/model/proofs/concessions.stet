@@ -11,9 +11,10 @@ spec fn is_step_open(
 ) -> Bool {
   seller = chain.households.get(sale + 1) else return false
   sold = previous else day
-  (if goal is :one_day { sold == day } else { sold <= day })
-    and chain.exchange <= sold
-    and day <= chain.last_day()
+  is_in_order = sold <= day or concession_rules.could_buy_first(chain, sale)
+  (if goal is :one_day { sold == day } else { is_in_order })
+    and chain.exchange <= sold <= chain.last_day()
+    and chain.exchange <= day <= chain.last_day()
     and (day >= today or seller.pinned == day)
     and every ask: Ask {
       if asks.is_needed_for_sale(chain, sale, previous, day, ask) {
@@ -132,6 +133,7 @@ proof fn steps_add_up(
 }
 
 proof fn needs_go_by_sale(chain: Chain, plan: [Day]) {
+  require plan.size == chain.sale_count()
   claim every ask: Ask {
     asks.is_needed(chain, plan, ask) == any sale in 0..plan.size {
       asks.is_needed_for_sale(chain, sale, plan.get(sale - 1), plan[sale], ask)
@@ -171,12 +173,14 @@ proof fn granting_meets_goal(chain: Chain, today: Day, goal: Goal, wanted: [Ask]
 spec fn is_content(chain: Chain, plan: [Day], who: Int) -> Bool {
   household = chain.households.get(who) else return false
   (sells, buys) = (plan.get(who - 1), plan.get(who))
-  first = (sells else buys) else return false
-  last = buys else first
-  rules.suits(chain, household, first)
-    and rules.is_available(household, last)
-    and last - first <= household.max_nights
-    and (buys is none or rules.is_offer_valid(household, last))
+  sold = (sells else buys) else return false
+  bought = buys else sold
+  rules.suits(chain, household, sold)
+    and rules.suits(chain, household, bought)
+    and -household.max_overlap <= bought - sold <= household.max_nights
+    and (sold <= bought
+      or (chain.households.get(who + 1) is some(seller) and rules.is_covered(household, seller)))
+    and (buys is none or rules.is_offer_valid(household, bought))
     and (sells is none or household.pinned is none or household.pinned == sells)
 }
 
@@ -187,22 +191,37 @@ proof fn giving_is_enough(chain: Chain, plan: [Day], wanted: [Ask], eased: Chain
   require every day in plan { chain.exchange <= day <= chain.last_day() }
   require asks.are_needs_of(chain, plan, wanted)
   require asks.has_given(wanted, who, chain.households[who], eased.households[who])
+  require if 0 < who < plan.size and plan[who] < plan[who - 1] {
+    concession_rules.could_buy_first(chain, who)
+      and eased.households[who + 1].price == chain.households[who + 1].price
+  }
+
   claim is_content(eased, plan, who)
 
   // The prover only tries the asks that something mentions.
-  (first, last) = (plan[max(who - 1, 0)], plan[min(who, plan.size - 1)])
+  (sold, bought) = (plan[max(who - 1, 0)], plan[min(who, plan.size - 1)])
   prove is_asked_if_needed(chain, plan, wanted, Ask {
     who,
-    change: :cut_notice_to(first - chain.exchange),
+    change: :cut_notice_to(min(sold, bought) - chain.exchange),
   })
 
   prove is_asked_if_needed(chain, plan, wanted, Ask {
     who,
-    change: :rent_for(max(last - first, 0)),
+    change: :rent_for(max(bought - sold, 0)),
   })
 
-  prove is_asked_if_needed(chain, plan, wanted, Ask { who, change: :extend_offer_to(last) })
-  prove is_asked_if_needed(chain, plan, wanted, Ask { who, change: :move_pin_to(first) })
+  prove is_asked_if_needed(chain, plan, wanted, Ask {
+    who,
+    change: :own_both_for(max(sold - bought, 0)),
+  })
+
+  prove if bought < sold
+      and funds.loan_needed(chain.households[who], chain.households[who + 1]) is some(loan) {
+    is_asked_if_needed(chain, plan, wanted, Ask { who, change: :borrow(loan) })
+  }
+
+  prove is_asked_if_needed(chain, plan, wanted, Ask { who, change: :extend_offer_to(bought) })
+  prove is_asked_if_needed(chain, plan, wanted, Ask { who, change: :move_pin_to(sold) })
 }
 
 spec fn is_asked_if_needed(chain: Chain, plan: [Day], wanted: [Ask], ask: Ask) -> Bool {
