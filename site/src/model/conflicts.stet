@@ -24,8 +24,21 @@ pub fn of_sale(chain: Chain, today: Day, sale: Size) -> List<Conflict> {
     result.has(conflict) == is_real(chain, today, sale, conflict)
   }
 
+  day = chain.completed_on(sale, today) else return []
+  with_entries(chain, today, sale, day)
+    + with_gaps(chain, today, sale, day)
+    + with_earlier_sales(chain, today, sale, day)
+}
+
+fn with_entries(chain: Chain, today: Day, sale: Size, day: Day) -> List<Conflict> {
+  proved require sale < chain.sale_count() and chain.completed_on(sale, today) == day
+  claim every conflict: Conflict {
+    result.has(conflict)
+      == (conflict is not :nights(_) | :overlap(_) | :earlier_sale(_)
+        and is_real(chain, today, sale, conflict))
+  }
+
   var found = List<Conflict>()
-  day = chain.completed_on(sale, today) else return found
   if day < chain.exchange { found.push(:exchange) }
   if day > chain.last_day() { found.push(:weeks) }
   if not days.is_working_day(day) { found.push(:closed_day) }
@@ -35,15 +48,25 @@ pub fn of_sale(chain: Chain, today: Day, sale: Size) -> List<Conflict> {
     if household.notice_days > max(day - chain.exchange, 0) { found.push(:notice(who)) }
   }
 
-  buyer = chain.buyer(sale)
-  if buyer.mortgage_expiry is some(expiry) and day > expiry { found.push(:mortgage) }
+  if chain.buyer(sale).mortgage_expiry is some(expiry) and day > expiry { found.push(:mortgage) }
+  found
+}
+
+fn with_gaps(chain: Chain, today: Day, sale: Size, day: Day) -> List<Conflict> {
+  proved require sale < chain.sale_count() and chain.completed_on(sale, today) == day
+  claim every conflict: Conflict {
+    result.has(conflict)
+      == (conflict is :nights(_) | :overlap(_) and is_real(chain, today, sale, conflict))
+  }
+
+  var found = List<Conflict>()
+  (buyer, seller) = (chain.buyer(sale), chain.seller(sale))
   if sale > 0
       and chain.completed_on(sale - 1, today) is some(sold)
       and day - sold > buyer.max_nights {
     found.push(:nights(day - sold))
   }
 
-  seller = chain.seller(sale)
   if sale + 1 < chain.sale_count()
       and chain.completed_on(sale + 1, today) is some(bought)
       and funds.is_covered(seller, chain.seller(sale + 1))
@@ -51,8 +74,26 @@ pub fn of_sale(chain: Chain, today: Day, sale: Size) -> List<Conflict> {
     found.push(:overlap(day - bought))
   }
 
-  // One that's pinned in time but isn't confirmed may have completed, and she's asked about that.
+  found
+}
+
+// One that's pinned in time but isn't confirmed may have completed, and she's asked about that.
+fn with_earlier_sales(chain: Chain, today: Day, sale: Size, day: Day) -> List<Conflict> {
+  proved require sale < chain.sale_count() and chain.completed_on(sale, today) == day
+  claim every conflict: Conflict {
+    result.has(conflict) == (conflict is :earlier_sale(_) and is_real(chain, today, sale, conflict))
+  }
+
+  var found = List<Conflict>()
   for earlier in source_of_money(chain, sale)..sale {
+    // The list is right as far as this sale.
+    invariant every conflict: Conflict {
+      found.has(conflict)
+        == (conflict is :earlier_sale(below)
+          and below < earlier
+          and is_real(chain, today, sale, conflict))
+    }
+
     is_in_time = chain.seller(earlier).pinned is some(pinned) and pinned <= day
     if not is_in_time { found.push(:earlier_sale(earlier)) }
   }
