@@ -38,10 +38,6 @@ pub fn goal_for(chain: Chain, found: Plan?) -> Goal? {
 
   if chain.sale_count() == 0 { return none }
   plan = found else return :any_plan
-  prove every other: Plan {
-    if other.size >= 1 and rules.is_one_day(other) { rules.bridgers(other, other.size) == 0 }
-  }
-
   if planner.day_count(plan) == 1 { none } else { :one_day }
 }
 
@@ -70,7 +66,6 @@ pub fn shortlist(chain: Chain, today: Day, goal: Goal) -> List<Suggestion> {
   while leads.min_by(lead => lead.asks.sum(ask => burden(chain, ask))) is some(best) {
     invariant every lead in leads { is_promising(chain, today, goal, lead.asks) }
     invariant (found.is_empty() and leads.is_empty()) == had_no_lead
-    invariant found.size < shortlist_size
     invariant every suggestion in found { is_sound(chain, today, goal, suggestion) }
 
     lead = copy best

@@ -38,10 +38,13 @@ pub fn look_further(chain: Chain, today: Day, current: Plan?) -> LaterPlan? {
   if current is some(plan) and planner.gap_count(plan) <= planner.gap_count(later) { return none }
   last_move = later.max() else panic("a plan has at least one sale")
   weeks = (last_move - chain.exchange).ceil_div(7)
+
+  // If the better plan ended within this calendar, it would have been found already.
   prove if is_current { weeks > chain.weeks } by {
     longer_calendar_adds_later_plans(chain, today, chain.weeks)
   }
 
+  // The best of all the plans is also the best of those that end within its weeks.
   prove if is_current { is_best(Chain { ..chain, weeks }, today, later) } by {
     longer_calendar_adds_later_plans(chain, today, weeks)
   }

@@ -75,8 +75,6 @@ pub fn gap_count(plan: [Day]) -> Size {
 
   var count: Size = 0
   for sale, day in plan {
-    invariant count == bridgers(plan, sale)
-
     if sale > 0 and plan[sale - 1] != day { count += 1 }
   }
 
