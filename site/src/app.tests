@@ -3,8 +3,10 @@ import test_tabs { css, open_tab, wait }
 import ./model/cabinet { Cabinet }
 import ./model/chain { Chain, Household, max_households, max_weeks }
 import ./model/days
-import ./model/helpers { away_on, confirmed, due_to_complete, easy_chain, march, stuck_chain }
-import ./page_helpers { dates, headline, open_with, pins, saved_chain }
+import ./model/helpers {
+  already_bought, away_on, confirmed, due_to_complete, easy_chain, march, stuck_chain,
+}
+import ./page_helpers { dates, headline, open_with, payments, pins, saved_chain }
 
 with test_tabs
 
@@ -193,6 +195,30 @@ test "the longest chain on the longest calendar can be put right" {
   expect tab.count(css(".street button.tag")) == 14
 }
 
+test "in the longest chain, everyone in the middle can be asked for a loan to buy first" {
+  set_time_limit(2m)
+  var chain = Chain { name: "Long", exchange: march(1), weeks: max_weeks }
+  for n in 0..max_households {
+    chain.households.push(Household {
+      name: "H{n}",
+      price: 300_000,
+      own_money: 300_000 - n,
+      owed: 0,
+      notice_days: if n == 0 { 178 } else { 0 },
+      mortgage_expiry: march(1) + 178 - 7 * n,
+      max_overlap: 7,
+      refused: [:notice, :mortgage, :overlap],
+    })
+  }
+
+  tab = open_with(chain)
+  expect tab.count(css(".option:first-of-type .request")) == 13
+  tab.click("Agreed: option 1")
+  expect headline(tab) == "14 moving days, from Thursday 27 May to Thursday 26 August"
+  expect tab.count(css(".street .owning-both")) == 13
+  expect payments(tab)[0] == "1 Thu 27 May H13 H14 Home of H14 £300,000 £13 borrowed by H13 Nothing"
+}
+
 test "the longest chain can have every sale in conflict with all of those before it" {
   set_time_limit(2m)
   var chain = Chain { name: "Long", exchange: march(1) - 28, weeks: max_weeks }
@@ -217,6 +243,13 @@ test "random use of a chain that's under way never breaks the page" {
   chain.households[0].mortgage_expiry = chain.exchange
   chain = confirmed(chain, march(1))
   chain.pin(1, chain.exchange)
+  open_with(chain).run_random_steps(60)
+}
+
+test "random use of a chain in which someone has bought first never breaks the page" {
+  set_time_limit(2m)
+  var chain = already_bought()
+  chain.households[1].max_overlap = 2
   open_with(chain).run_random_steps(60)
 }
 

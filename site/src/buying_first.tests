@@ -38,6 +38,16 @@ test "the page says who would own both homes and who would rent, and tells them 
   expect longer.texts(css(".lane:has(.wait) strong")) == ["Cat"]
 }
 
+test "the loan is listed just while the plan needs one, as the figures are changed and undone" {
+  tab = open_with(buying_first())
+  enter(tab, "Bob", "#own-money", "400,000")
+  expect headline(tab) == two_days and not tab.has_text(css(".payments"), "loan")
+  tab.click("Undo")
+  expect tab.has_text(css(".payments"), "£150,000 borrowed by Bob")
+  enter(tab, "Bob", "#owed", "")
+  expect headline(tab) == "No plan works yet" and tab.count(css(".owning-both, .shortfall")) == 0
+}
+
 test "everyone who's short is named, in print too, and that doesn't stop the usual order" {
   var chain = buying_first()
   chain.households[1].owed = 150_001

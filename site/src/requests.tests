@@ -1,8 +1,9 @@
 import ./model/chain { Household, max_weeks }
 import ./model/concessions { Goal, shortlist }
 import ./model/days
-import ./model/helpers { confirmed }
+import ./model/helpers { buying_first, confirmed, march }
 import ./model/horizon
+import ./model/payments
 import ./model/planner
 
 // The proofs say nothing about a call that panics, so these tests look for one.
@@ -16,6 +17,8 @@ test "any chain that a file can hold is planned, and its requests name who gives
   chain = each(opened, confirmed(opened, today))
   plan = planner.best_plan(chain, today)
   _ = horizon.look_further(chain, today, plan)
+  _ = payments.in_order(chain, today, plan else [])
+  _ = wording.shortfalls(chain)
   goal = concessions.goal_for(chain, plan) else return
   for suggestion in shortlist(chain, today, goal) {
     text = message(chain, today, suggestion)
@@ -41,4 +44,12 @@ test "the furthest dates that a file can hold still lead to a request" {
     "Bob: Shorten notice to 182 days",
     "Ann and Bob: Move the sale of Home of Bob to Thu 1 Jul",
   ]
+}
+
+test "the largest loan that could be needed is asked for exactly" {
+  var chain = buying_first()
+  (chain.households[1].own_money, chain.households[1].owed) = (0, 0)
+  for who in 1..=2 { chain.households[who].price = Int.max_value() }
+  asked = shortlist(chain, march(1), :any_plan).flat_map(it => it.asks).map(ask => what(chain, ask))
+  expect asked.has("Get a bridging loan of £9,223,372,036,854,775,807")
 }
