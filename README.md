@@ -22,13 +22,16 @@ A household's listed days, an offer's last day and the exchange date show their 
 
 ## Buying before selling
 
-- **A household's four figures** are the price that it pays, its money without its sale, what it owes on its home, and its own sale price. A blank is unknown. A blank loan, or blank nights, are 0.
+- **A household's four figures** are the price that it pays, its money without its sale, what it owes on its home, and its own sale price. A blank is unknown. A blank loan, cost or nights are 0.
 - **A buyer is short** if the price that they pay, plus what they owe, is more than their own money plus their sale price. For the first household, only the price that they pay and their own money count. The page names everyone who's short, with or without a plan, unless a figure in their sum is unknown. That doesn't stop a plan in the usual order.
-- **The loan that they need** is the price that they pay less their own money, or none if that's enough. **Interest and extra tax aren't counted.**
-- **They're covered** if all four figures are known, they aren't short, and they need no more loan than is agreed. Only then can they buy before they sell, by no more than their nights with both homes. Their purchase is then their first move, so their notice has to have run by that day.
+- **Interest, the lender's fee and the extra tax on a second home belong in "Cost of buying first".** It's one fixed sum, however many nights they own both homes, and is due on the day of their purchase. A later refund of the tax isn't counted. Only a household that buys first pays it, so it never changes who's named as short, or by how much.
+- **The loan that they need** is the price that they pay, plus that cost, less their own money, or none if that's enough.
+- **They can afford to buy first** if all four figures are known, and their own money and sale price together meet the price that they pay, that cost and what they owe. So a cost can stop someone buying first who isn't short, whatever loan is agreed.
+- **They're covered** if they can afford it, and need no more loan than is agreed. Only then can they buy before they sell, by no more than their nights with both homes. Their purchase is then their first move, so their notice has to have run by that day.
 - **The best plan** has the fewest households with a gap, whether they rent or own both homes. Ties go to the fewest loans, then the fewest nights in all gaps together, then the earliest date for the top sale, and so on down. Looking further ahead is offered when it gives a plan, or fewer gaps.
 - **Payments** are listed by date, and within a day from the bottom up. Each waits for its payer's sale, unless the purchase comes first. Then it shows the loan that's needed, which may be less than is agreed, and the payment for their sale shows it being repaid.
-- **A concession** can ask for a larger loan, or for more nights with both homes, but only of a household whose four figures are known and who isn't short.
+- **A concession** can ask for a larger loan, or for more nights with both homes, but only of a household that can afford to buy first.
+- **Any cost is given** wherever the page says that someone "would own both homes": below the headline, in a concession's outcome, in a copied request, and in an offer to look further ahead. A payment's price is just the price.
 
 ## Dates that have passed
 
@@ -42,13 +45,14 @@ A household's listed days, an offer's last day and the exchange date show their 
 
 ## Questions that the brief leaves open
 
+- **What if the cost of buying first is more than a household has to spare?** Then it doesn't buy first, and isn't asked to, since its sale couldn't both pay off what it owes and repay the loan. That goes for someone who needs no loan too, if the cost would leave too little to pay off what they owe. They aren't named as short, and the page doesn't say that the cost is the reason.
 - **When does notice start?** At exchange of contracts, which is one date for the whole chain. It's counted in calendar days.
 - **Can an offer be used on the day that it expires?** Yes.
 - **Which days count?** Working days in England and Wales. The regular bank holidays are worked out, but one-off or moved ones aren't known, and a chain has no closed days of its own. If you mark one as unavailable, a concession may still ask for it. Today counts until midnight, with no bank cut-off.
 - **Does a pin override anyone's limits?** No. A pin that doesn't suit someone leads to a concession.
 - **How much does "Said no" cover?** That household and that subject, such as its dates or its notice, until you choose "Ask again".
 - **Are there always three concessions if three exist?** No. The first is always found, and the second and third are best effort.
-- **What about the ends of the chain?** The first household only buys and the last only sells. The page warns if the first has a home to sell or the last has a mortgage offer, but plans as if they hadn't. Neither has a gap, so their nights, loans and what they owe are ignored. Chains that branch aren't covered.
+- **What about the ends of the chain?** The first household only buys and the last only sells. The page warns if the first has a home to sell or the last has a mortgage offer, but plans as if they hadn't. Neither has a gap, so their nights, loans, costs of buying first and what they owe are ignored. Chains that branch aren't covered.
 
 A chain has up to 15 households, and its calendar up to 26 weeks. A payment shows the sale's price and any bridging loan, and not deposits, redemptions or fees.
 
