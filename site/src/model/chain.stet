@@ -36,6 +36,8 @@ pub data Household {
   // The bridging loan that they've agreed, and how long they'll own both homes if they buy first.
   max_loan: Pounds = 0,
   max_overlap: DayCount = 0,
+  // The extra tax, fee and interest, as one sum. It's due with their purchase if that comes first.
+  buying_first_cost: Pounds = 0,
   refused: List<Topic> = [],
 }
 

@@ -19,6 +19,7 @@ pub data Entry {
   owed: Text,
   max_loan: Text,
   max_overlap: DayCount?,
+  buying_first_cost: Text,
   availability: Availability,
   // Dates that have been typed, but not yet added to `availability`.
   from: Date? = none,
@@ -37,6 +38,7 @@ pub fn Entry.new(household: Household) -> Entry {
     owed: write_amount(household.owed),
     max_loan: write_amount(household.max_loan),
     max_overlap: household.max_overlap,
+    buying_first_cost: write_amount(household.buying_first_cost),
     availability: household.availability,
   }
 }
@@ -80,6 +82,7 @@ pub fn Entry.finish(take self, original: Household, others: [Household]) -> Hous
     owed: read_amount(@owed, "what’s owed"),
     max_loan: read_amount(@max_loan, "the bridging loan") else 0,
     max_overlap: @max_overlap else 0,
+    buying_first_cost: read_amount(@buying_first_cost, "the cost of buying first") else 0,
     availability: @availability,
   }
 }

@@ -21,6 +21,7 @@ test "an untouched form gives back the same household, with all that the form le
     owed: 0,
     max_loan: 150_000,
     max_overlap: 7,
+    buying_first_cost: 20_000,
     mortgage_expiry: march(9),
     pinned: march(8),
     confirmed_sale: march(8),
@@ -47,6 +48,13 @@ test "the other amounts are checked as a price is, and a blank loan is none at a
   expect complaint(it => it.own_money = wrong).starts_with("Enter the money without their sale in")
   expect complaint(it => it.owed = wrong).starts_with("Enter what’s owed in whole pounds")
   expect complaint(it => it.max_loan = wrong).starts_with("Enter the bridging loan in whole pounds")
+}
+
+test "the cost of buying first is checked as the other amounts are, and a blank is 0" {
+  expect finished(it => it.buying_first_cost = " £20,000 ").buying_first_cost == 20_000
+  expect finished(it => it.buying_first_cost = " ").buying_first_cost == 0
+  expect complaint(it => it.buying_first_cost = each("-5", "12.50"))
+    .starts_with("Enter the cost of buying first in whole pounds")
 }
 
 test "a household needs a name of its own" {
@@ -99,4 +107,10 @@ test "a file from before anyone could buy first opens with no figures" {
   text = `{"name":"Old","exchange":20864,"households":[{"name":"Ann","price":5,"max_nights":3}]}`
   ann = (read_file(text) else panic("it didn't open")).households[0]
   expect ann.own_money is none and ann.owed is none and ann.max_loan == 0 and ann.max_overlap == 0
+}
+
+test "a file from before buying first had a cost opens with a cost of 0" {
+  text = `{"name":"Old","exchange":20864,"households":[{"name":"Ann","own_money":5,"max_loan":3}]}`
+  ann = (read_file(text) else panic("it didn't open")).households[0]
+  expect ann == Household { name: "Ann", own_money: 5, max_loan: 3, buying_first_cost: 0 }
 }

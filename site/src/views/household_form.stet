@@ -143,7 +143,12 @@ view Figures(edit typed: Entry) {
     <label>
       "Bridging loan agreed"
       <input inputmode="numeric" id="loan" value={edit @typed.max_loan}/>
-      <small>"In pounds. Interest and extra tax aren’t counted."</small>
+      <small>"In pounds"</small>
+    </label>
+    <label>
+      "Cost of buying first"
+      <input inputmode="numeric" id="cost" value={edit @typed.buying_first_cost}/>
+      <small>"Interest, fees and extra tax belong here, in pounds"</small>
     </label>
     <label>
       "Nights they’ll own both homes"

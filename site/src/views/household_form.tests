@@ -71,10 +71,10 @@ test "a mistake keeps the form open, and Cancel keeps nothing" {
 test "a household's figures start blank or at 0, and are kept and undone like its other entries" {
   var chain = easy_chain()
   tab = open_with(chain)
-  fields = [css("#own-money"), css("#owed"), css("#loan"), css("#overlap")]
+  fields = [css("#own-money"), css("#owed"), css("#loan"), css("#overlap"), css("#cost")]
   tab.click("Edit Bob")
-  expect fields.map(it => tab.value(it)) == ["", "", "0", "0"]
-  for at, typed in ["250000", "£100,000", "150,000", "365"] { tab.type(fields[at], typed) }
+  expect fields.map(it => tab.value(it)) == ["", "", "0", "0", "0"]
+  for at, typed in ["250000", "£100,000", "150,000", "365", "20000"] { tab.type(fields[at], typed) }
   tab.click("Save")
   tab.click("Undo")
   expect saved_chain(tab) == chain
@@ -82,16 +82,17 @@ test "a household's figures start blank or at 0, and are kept and undone like it
   tab.click("Redo")
   edit bob = chain.households[1]
   (bob.own_money, bob.owed, bob.max_loan, bob.max_overlap) = (250_000, 100_000, 150_000, 365)
+  bob.buying_first_cost = 20_000
   expect saved_chain(tab) == chain
   tab.reload()
   tab.click("Edit Bob")
-  expect fields.map(it => tab.value(it)) == ["250,000", "100,000", "150,000", "365"]
+  expect fields.map(it => tab.value(it)) == ["250,000", "100,000", "150,000", "365", "20,000"]
 }
 
 test "amounts that aren't whole pounds are refused, and so are 366 nights with both homes" {
   tab = open_with(easy_chain())
   tab.click("Edit Bob")
-  for field in [css("#own-money"), css("#owed"), css("#loan")] {
+  for field in [css("#own-money"), css("#owed"), css("#loan"), css("#cost")] {
     for wrong in ["-5", "12.50"] {
       tab.type(field, wrong)
       tab.click("Save")
