@@ -56,7 +56,8 @@ fn answers_with_figures(chain: Chain, today: Day) -> Text {
 test "a chain with figures but no cost has the plan, payments and concessions that it had" {
   set_time_limit(2m)
   all = List.filled_by(5000, seed => {
-    (chain, today) = small_case(seed, has_figures: true)
+    var (chain, today) = small_case(seed, has_figures: true)
+    for edit household in chain.households { household.buying_first_cost = 0 }
     answers_with_figures(chain, today)
   })
 

@@ -106,6 +106,7 @@ pub spec fn has_given(asks: [Ask], who: Size, before: Household, after: Househol
     and after.price == before.price
     and after.own_money == before.own_money
     and after.owed == before.owed
+    and after.buying_first_cost == before.buying_first_cost
     and after.refused == before.refused
 }
 

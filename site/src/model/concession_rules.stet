@@ -43,7 +43,7 @@ pub spec fn may_be_asked(chain: Chain, today: Day, goal: Goal, ask: Ask) -> Bool
   }
 }
 
-// They're selling and buying, their four figures are known, and they aren't short.
+// They're selling and buying, and can afford to buy first.
 pub spec fn could_buy_first(chain: Chain, who: Int) -> Bool {
   0 < who < chain.households.size - 1
     and rules.can_afford(chain.households[who], chain.households[who + 1])
@@ -131,7 +131,7 @@ pub proof fn nobody_gives_more_than_asked(
     }
   }
 
-  // They only buy first if they aren't short, and they're asked for any loan that isn't agreed yet.
+  // They only buy first if they can afford to, and they're asked for any loan that isn't agreed.
   claim if sells is some(sold) and buys is some(bought) and bought < sold {
     seller = chain.households[who + 1]
     rules.can_afford(household, seller)

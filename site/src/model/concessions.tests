@@ -1,4 +1,6 @@
-import ./helpers { away_on, buying_first, confirmed, easy_chain, march, stuck_chain }
+import ./helpers {
+  away_on, buying_first, buying_first_at_a_cost, confirmed, easy_chain, march, stuck_chain,
+}
 import ./slow_model { conceivable_plans, loan, objections, open_days, small_case, working_plans }
 
 fn one(who: Size, change: asks.Change, dates: [Int]) -> Suggestion {
@@ -175,6 +177,15 @@ test "nobody is asked to buy first if they're short, or if one of their figures 
   chain.households[1].owed = each(some(150_001), none)
   expect shortlist(chain, march(1), :any_plan)
     == [one(0, :cut_notice_to(11), [12, 12]), one(1, :extend_offer_to(march(19)), [19, 19])]
+}
+
+test "nobody is asked for a loan that the cost of buying first would leave them unable to repay" {
+  var chain = buying_first_at_a_cost()
+  (chain.households[0].refused, chain.households[1].refused) = ([:notice], [:mortgage])
+  (chain.households[1].max_loan, chain.households[1].owed) = (150_000, 130_000)
+  expect shortlist(chain, march(1), :any_plan) == [one(1, :borrow(170_000), [19, 12])]
+  chain.households[1].owed = 130_001
+  expect shortlist(chain, march(1), :any_plan).is_empty()
 }
 
 test "agreed dates that work aren't reopened for the sake of a single day" {

@@ -1,4 +1,4 @@
-// Whether a buyer's money adds up. Interest and extra tax aren't counted.
+// Whether a buyer's money adds up. The cost of buying first counts in a loan, but not a shortfall.
 import ./chain { Chain, Household, Pounds }
 import ./rules
 
@@ -27,13 +27,14 @@ fn deficit(chain: Chain, who: Size) -> i128? {
 }
 
 // What the buyer would have to borrow to buy before selling, which may be 0. It's none if no loan
-// would do, because they're short or one of their four figures is unknown.
+// would do, because their sale would leave them in debt or one of their four figures is unknown.
 pub fn loan_needed(buyer: Household, seller: Household) -> Pounds? {
   claim never panics
   claim (result is not none) == rules.can_afford(buyer, seller)
   claim if result is some(loan) { loan == rules.loan_for(buyer, seller) }
 
-  to_find = (try seller.price) - (try buyer.own_money)
+  // No sale could repay a sum that's too large to hold.
+  to_find = try ((try seller.price) - (try buyer.own_money)).checked_add(buyer.buying_first_cost)
   equity = (try buyer.price) - (try buyer.owed)
   if to_find > equity { none } else { max(to_find, 0) }
 }

@@ -79,6 +79,13 @@ pub fn buying_first() -> Chain {
   }
 }
 
+// The same, but buying first costs him £20,000, and his loan is that much larger.
+pub fn buying_first_at_a_cost() -> Chain {
+  var chain = buying_first()
+  (chain.households[1].buying_first_cost, chain.households[1].max_loan) = (20_000, 170_000)
+  chain
+}
+
 // Bob bought from Cat on Friday 26 February, and Ann can buy from him at once.
 pub fn already_bought() -> Chain {
   var chain = Chain { ..buying_first(), exchange: february(15) }

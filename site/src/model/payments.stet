@@ -76,8 +76,8 @@ pub fn awaited(ordered: [Payment], payment: Payment) -> Size? {
 }
 
 // Anyone who is due money gets it earlier in the list than they pay, and on the same day or before.
-// The only exception is someone whose own money and agreed loan meet the price, and the payment for
-// their sale then repays that loan.
+// The only exception is someone whose own money and agreed loan meet the price and the cost of
+// buying first, and the payment for their sale then repays that loan.
 pub proof fn nobody_pays_without_the_money(chain: Chain, today: Day, plan: Plan) {
   require rules.works(chain, today, plan)
 
@@ -94,7 +94,7 @@ pub proof fn nobody_pays_without_the_money(chain: Chain, today: Day, plan: Plan)
                 and received.amount is some(proceeds)
                 and household.own_money is some(own_money)
                 and household.owed is some(owed)
-                and own_money + paid.loan >= price
+                and own_money + paid.loan >= price + household.buying_first_cost
                 and paid.loan <= household.max_loan
                 and (paid.loan == 0 or proceeds - owed >= paid.loan)
             }

@@ -1,4 +1,6 @@
-import ./helpers { away_on, buying_first, confirmed, easy_chain, march, only_on }
+import ./helpers {
+  away_on, buying_first, buying_first_at_a_cost, confirmed, easy_chain, march, only_on,
+}
 import ./slow_model { loan, small_case, working_plans }
 
 fn dates(chain: Chain, today: Int = 1) -> List<Int>? {
@@ -99,6 +101,15 @@ test "a week's renting beats a night's loan, but not a night with both homes and
   expect dates(chain) == [12, 19]
   chain.households[1].own_money = 400_000
   expect dates(chain) == [12, 11]
+}
+
+test "the cost of buying first has to be met by the agreed loan, and repaid by the sale" {
+  var chain = buying_first_at_a_cost()
+  chain.households[1].owed = 130_000
+  expect dates(chain) == [19, 12]
+  edit bob = chain.households[1]
+  if each(true, false) { bob.max_loan = 169_999 } else { bob.owed = 130_001 }
+  expect dates(chain) is none
 }
 
 test "notice runs to a purchase that comes first" {

@@ -68,19 +68,21 @@ pub spec fn is_covered(buyer: Household, seller: Household) -> Bool {
   can_afford(buyer, seller) and loan_for(buyer, seller) <= buyer.max_loan
 }
 
-// The buyer's four figures are known, and they aren't short.
+// The buyer's four figures are known, and they'd have enough even after the cost of buying first.
+// It isn't enough that they aren't short, since their sale has to repay a loan for that cost too.
 pub spec fn can_afford(buyer: Household, seller: Household) -> Bool {
   seller.price is some(price)
     and buyer.owed is some(owed)
     and buyer.own_money is some(own_money)
     and buyer.price is some(proceeds)
-    and price + owed <= own_money + proceeds
+    and price + buyer.buying_first_cost + owed <= own_money + proceeds
 }
 
 pub spec fn loan_for(buyer: Household, seller: Household) -> Int {
   price = seller.price else return 0
   own_money = buyer.own_money else return 0
-  if own_money >= price { 0 } else { price - own_money }
+  due = price + buyer.buying_first_cost
+  if own_money >= due { 0 } else { due - own_money }
 }
 
 // The loan that a household takes in this plan.
@@ -206,16 +208,16 @@ pub proof fn nobody_is_harmed(chain: Chain, today: Day, plan: [Day], buyer: Size
 
   spec household = chain.households[buyer]
 
-  // If they pay before they're paid, their own money and their agreed loan meet the whole price.
-  // What their sale leaves them, once what they owe is paid off, then repays all that they
-  // borrowed.
+  // If they pay before they're paid, their own money and their agreed loan meet the whole price and
+  // the cost of buying first. What their sale leaves them, once what they owe is paid off, then
+  // repays all that they borrowed.
   claim if buyer > 0 and plan[buyer] < plan[buyer - 1] {
     chain.households[buyer + 1].price is some(price)
       and household.own_money is some(own_money)
       and household.price is some(proceeds)
       and household.owed is some(owed)
-      and own_money + household.max_loan >= price
-      and proceeds - owed >= price - own_money
+      and own_money + household.max_loan >= price + household.buying_first_cost
+      and proceeds - owed >= price + household.buying_first_cost - own_money
   }
 
   // Otherwise they never have to pay while any money that theirs depends on is still to move.

@@ -52,7 +52,13 @@ pub fn small_case(seed: Int, has_figures: Bool = false) -> (Chain, Day) {
     chain.households[1].pinned = day
   }
 
-  if has_figures { add_figures(edit chain, today, rng.below(1_000_000)) }
+  if has_figures {
+    add_figures(edit chain, today, rng.below(1_000_000))
+    for edit household in chain.households {
+      if rng.below(3) == 0 { household.buying_first_cost = 1 + rng.below(2) }
+    }
+  }
+
   (confirmed(chain, today), today)
 }
 
@@ -139,12 +145,15 @@ pub fn conceivable_plans(chain: Chain, today: Day) -> List<List<Day>> {
   plans.filter(plan => objections(chain, plan, before: today).is_empty())
 }
 
-// What a household would borrow to buy first, if its four figures are known and it isn't short.
+// What a household would borrow to buy first, if its four figures are known and it would be out of
+// debt once it had sold.
 pub fn loan(chain: Chain, who: Size) -> Int? {
   household = chain.households[who]
   (price, own_money) = (try chain.households[who + 1].price, try household.own_money)
-  if price + (try household.owed) > own_money + (try household.price) { return none }
-  max(price - own_money, 0)
+  borrowed = max(price + household.buying_first_cost - own_money, 0)
+  after_buying = own_money + borrowed - price - household.buying_first_cost
+  after_selling = after_buying + (try household.price) - (try household.owed) - borrowed
+  if after_selling < 0 { none } else { borrowed }
 }
 
 // Who would object to this plan, and about what, counting only its days `before` that one. A
