@@ -2,17 +2,11 @@
 import test_tabs { BrowserTab, css, open_tab }
 import ./model/chain { Chain, Household }
 import ./model/helpers { buying_first }
-import ./page_helpers { choose, headline, open_with, saved_chain }
+import ./page_helpers { choose, enter, headline, open_with, saved_chain }
 
 with test_tabs
 
 fn shortfalls(tab: BrowserTab) -> List<Text> { tab.texts(css(".shortfall")) }
-
-fn enter(tab: BrowserTab, name: Str, field: Str, typed: Str) {
-  tab.click("Edit {name}")
-  tab.type(css(field), typed)
-  tab.click("Save")
-}
 
 const two_days = "Two moving days: Friday 12 March and Friday 19 March"
 

@@ -17,6 +17,12 @@ pub fn choose(tab: BrowserTab, item: Str) {
   tab.click(item)
 }
 
+pub fn enter(tab: BrowserTab, name: Str, field: Str, typed: Str) {
+  tab.click("Edit {name}")
+  tab.type(css(field), typed)
+  tab.click("Save")
+}
+
 pub fn saved_chain(tab: BrowserTab) -> Chain? {
   (try json.try_decode<Cabinet>(try tab.stored(:local, "chains"))).matters[0].chain
 }

@@ -97,7 +97,9 @@ fn gaps(chain: Chain, plan: Plan) -> Text? {
     }
 
     if count < 0 {
-      parts.push("{household.name} would own both homes for {nights(-count)}")
+      cost = household.buying_first_cost
+      at_a_cost: Text = if cost == 0 { "" } else { " at a cost of {pounds(cost)}" }
+      parts.push("{household.name} would own both homes for {nights(-count)}{at_a_cost}")
     }
   }
 

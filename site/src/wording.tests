@@ -24,6 +24,19 @@ test "the explanation names everyone who bridges" {
     .ends_with("Bob would own both homes for 1 night and Cat would rent for 4 nights.")
 }
 
+test "a cost is given for each household that buys first, and for nobody else" {
+  var chain = easy_chain()
+  for who, edit household in chain.households { household.buying_first_cost = 1000 * (who + 1) }
+  said =
+    [[9, 8, 5], [9, 8, 12], [9, 9, 8], [9, 9, 9]].map(plan => gaps(chain, plan.map(march)) else "")
+  expect said == [
+    "Bob would own both homes for 1 night at a cost of £2,000 and Cat would own both homes for 3 nights at a cost of £3,000.",
+    "Bob would own both homes for 1 night at a cost of £2,000 and Cat would rent for 4 nights.",
+    "Cat would own both homes for 1 night at a cost of £3,000.",
+    "",
+  ]
+}
+
 test "a calendar that has run out is given as the reason for having no plan" {
   expect explanation(easy_chain(), march(15), none)
     .starts_with("No set of dates up to Monday 15 March")
