@@ -262,6 +262,53 @@ pub proof fn figures_are_needed_to_buy_first(chain: Chain, today: Day, plan: [Da
   }
 }
 
+// The cost makes no difference to a household that sells first or moves in one day, or to the first
+// or the last. If theirs is changed, the plan works just if it did, and has the same loans.
+pub proof fn only_buying_first_is_charged(chain: Chain, changed: Chain, today: Day, plan: [Day]) {
+  require differs_only_in_costs(chain, changed)
+  require every who in 1..min(plan.size, chain.households.size) {
+    if plan[who] < plan[who - 1] {
+      changed.households[who].buying_first_cost == chain.households[who].buying_first_cost
+    }
+  }
+
+  claim works(changed, today, plan) == works(chain, today, plan)
+  claim every who: Int {
+    borrowed(changed.households, plan, who) == borrowed(chain.households, plan, who)
+  }
+}
+
+pub proof fn shortfalls_ignore_costs(chain: Chain, changed: Chain, who: Int, amount: Int) {
+  require differs_only_in_costs(chain, changed)
+  claim is_short_by(changed, who, amount) == is_short_by(chain, who, amount)
+}
+
+spec fn differs_only_in_costs(chain: Chain, changed: Chain) -> Bool {
+  identical(changed, Chain { ..chain, households: changed.households })
+    and changed.households.size == chain.households.size
+    and every who, after in changed.households {
+      identical(after, Household {
+        ..chain.households[who],
+        buying_first_cost: after.buying_first_cost,
+      })
+    }
+}
+
+// A household with no cost is judged as it was before there were any: it's covered just if it isn't
+// short and its agreed loan makes up the price, and it borrows only what the price needs.
+pub proof fn zero_cost_changes_nothing(buyer: Household, seller: Household) {
+  require buyer.buying_first_cost == 0
+  claim if seller.price is some(price)
+      and buyer.own_money is some(own_money)
+      and buyer.owed is some(owed)
+      and buyer.price is some(proceeds) {
+    can_afford(buyer, seller) == (price + owed <= own_money + proceeds)
+      and is_covered(buyer, seller)
+        == (can_afford(buyer, seller) and own_money + buyer.max_loan >= price)
+      and loan_for(buyer, seller) == max(price - own_money, 0)
+  }
+}
+
 // A plan never spends money, or counts notice, from something that may not have happened.
 pub proof fn nothing_is_taken_as_done(chain: Chain, today: Day, plan: [Day]) {
   require works(chain, today, plan)
