@@ -135,7 +135,7 @@ fn rank(chain: Chain, plan: [Day]) -> (Int, Int, Int, List<Day>) {
 test "the plan has the fewest gaps, then loans, then nights, and then the soonest top sale" {
   set_time_limit(2m)
   has_figures = each(false, true)
-  var split = 0, stuck = 0, under_way = 0, borrowing = 0
+  var split = 0, stuck = 0, under_way = 0, borrowing = 0, charged = 0
   for seed in 0..if has_figures { 6000 } else { 1200 } {
     (chain, today) = small_case(seed, has_figures: has_figures)
     found = best_plan(chain, today)
@@ -145,6 +145,11 @@ test "the plan has the fewest gaps, then loans, then nights, and then the soones
       if gaps > 0 { split += 1 }
       if loans > 0 { borrowing += 1 }
       if plan[0] < today { under_way += 1 }
+      for who in 1..plan.size {
+        if plan[who] < plan[who - 1] and chain.households[who].buying_first_cost > 0 {
+          charged += 1
+        }
+      }
     } else {
       stuck += 1
     }
@@ -152,5 +157,5 @@ test "the plan has the fewest gaps, then loans, then nights, and then the soones
 
   // The sample has to have every kind of chain in it.
   expect split >= 30 and stuck >= 200 and under_way >= 30
-  expect if has_figures { borrowing >= 30 } else { stuck <= 800 }
+  expect if has_figures { borrowing >= 30 and charged >= 10 } else { stuck <= 800 }
 }
