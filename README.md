@@ -62,7 +62,7 @@ A chain has up to 15 households, and its calendar up to 26 weeks. A payment show
 
 **Proved of the plan:**
 
-- Nobody buys before selling unless their own money and agreed loan pay the whole price, and their sale repays that loan once what they owe is paid off. No purchase comes after its buyer's mortgage offer expires.
+- Nobody buys before selling unless their own money and agreed loan pay the whole price and the cost of buying first, and their sale repays that loan once what they owe is paid off. No purchase comes after its buyer's mortgage offer expires.
 - Nobody is between homes, or owns both, for more nights than they've agreed to.
 - Each sale is on a working day in the calendar, when both sides are free and have had their notice.
 - Pinned dates are kept, and no other date is in the past.
@@ -70,8 +70,10 @@ A chain has up to 15 households, and its calendar up to 26 weeks. A payment show
 - The payments that are marked as paid are just those in the past, and you've confirmed each.
 - Once everything is confirmed, if any plan works within the calendar, one is found, and no other has fewer households with a gap. So the chain is only split if no single day there works. Ties go to the fewest loans, then to the fewest nights, and then to the earliest dates from the top sale down.
 - In a chain without the new figures, nobody buys first, and plans are ranked as they were before.
+- A household that sells first or moves in one day is never charged that cost, and nor is the first or the last. Whatever theirs is, the plan still works, with the same loans.
+- A household with no cost is covered just when it was before there were costs, and needs the same loan.
 - Every sale has one payment, and they're listed by date, and within a day from the bottom up. Anyone who is selling is paid before they pay, unless they're covered and buy first. Then their payment has just the loan that they need, and the payment for their sale repays the same amount.
-- Everyone who's short is listed, with the exact amount, and nobody else is.
+- Everyone who's short is listed, with the exact amount, and nobody else is. No cost of buying first changes that.
 - Looking further ahead is offered just when 26 weeks would give a stuck chain a plan, or a split one fewer gaps. The weeks that it offers give the very plan that it promises.
 
 **Proved of the concessions:**
@@ -80,9 +82,9 @@ A chain has up to 15 households, and its calendar up to 26 weeks. A payment show
 - Each names at least one household, only loosens limits that they really have, and asks for nothing that's been refused.
 - Each comes with the very plan that the planner gives once it's granted, which keeps the rules above. For a split chain, that plan has one day and moves no pin.
 - If that plan goes past a household's limit, the concession asks that household to go at least that far.
-- A loan, or nights with both homes, are only asked of a household whose four figures are known and who isn't short. The loan is just what they'd need to buy first.
+- A loan, or nights with both homes, are only asked of a household that can afford to buy first. The loan is just what they'd need for that, with its cost.
 - A completed sale stays where it is, and no other is moved into the past. No concession's plan depends on anyone giving way over a day that has passed, or on a new loan for a completed purchase. Nights with both homes can be asked for until the household's own sale completes.
-- Granting one gives just what was asked for. Everyone's other limits, pins and refusals stay as they were, whether they're named or not.
+- Granting one gives just what was asked for. Everyone's other limits, figures, pins and refusals stay as they were, whether they're named or not.
 - Once everything is confirmed, a stuck or split chain gets at least one whenever there's a way out in the calendar that keeps to all of this, even if a stuck chain's only way out is to move a pin. A chain that already fits one day gets none.
 
 **Proved of a completed sale's conflicts:**
@@ -108,10 +110,11 @@ A chain has up to 15 households, and its calendar up to 26 weeks. A payment show
 **Only tested:**
 
 - Against a slow calendar: every working day from 2000 to 2100. Six of those years are also checked against the published bank holidays.
-- Against a slow model that tries every plan: none of a concession's asks can be left out, and its nights with both homes are just what its plan needs; those that move the fewest pins come first, and then those with the fewest asks; none repeats an earlier one; the rings are on the right days, and a completed sale has none; and a conflict is listed just when the completed sales fit no plan, and then there's no concession. Its chains have up to five households and two weeks, with figures and without, some over Easter, Christmas or a leap day, and today is anywhere from before exchange to after the calendar's end.
+- Against a slow model that tries every plan: none of a concession's asks can be left out, and its nights with both homes are just what its plan needs; those that move the fewest pins come first, and then those with the fewest asks; none repeats an earlier one; the rings are on the right days, and a completed sale has none; and a conflict is listed just when the completed sales fit no plan, and then there's no concession. Its chains have up to five households and two weeks, with figures and costs and without, some over Easter, Christmas or a leap day, and today is anywhere from before exchange to after the calendar's end.
 - Against the build before anyone could buy first: 5,000 of the chains without figures have the same plans, payments and concessions, in the same order.
+- Against the build before buying first had a cost: 5,000 of the chains with figures but no cost have the same plans, payments, loans, shortfalls and concessions.
 - By examples: the rest of the concessions' order, which is a judgment, in `burden` in [concessions.stet](site/src/model/concessions.stet), and that a second and a third are found. The search for those two is limited, and can miss one.
-- Everything that the page shows and does, including the wording of each question, conflict and concession, the years in dates, what "Agreed" and "Said no" save, the forms, opening a file, adding and removing households, storage, undo and two tabs at once. The print styles have only been tried on a screen.
+- Everything that the page shows and does, including the wording of each question, conflict and concession, where a cost is mentioned, the years in dates, what "Agreed" and "Said no" save, the forms, opening a file, adding and removing households, storage, undo and two tabs at once. The print styles have only been tried on a screen.
 
 ## The code
 
