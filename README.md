@@ -58,54 +58,62 @@ A chain has up to 15 households, and its calendar up to 26 weeks. A payment show
 
 ## The rules that it keeps
 
-[rules.stet](site/src/model/rules.stet) says what it means for a plan to work, and [concession_rules.stet](site/src/model/concession_rules.stet) what may be asked of a household. They read a household's listed days and refusals for themselves, and not through the code that they judge.
+[rules.stet](site/src/model/rules.stet) says what it means for a plan to work, and [concession_rules.stet](site/src/model/concession_rules.stet) what may be asked of a household. Below, a "gap" is time spent renting or owning both homes, and a date that has passed is "confirmed" once you've said that it happened.
 
 **Proved of the plan:**
 
-- Nobody buys before selling unless their own money and agreed loan pay the whole price and the cost of buying first, and their sale repays that loan once what they owe is paid off. No purchase comes after its buyer's mortgage offer expires.
+- Nobody buys before they sell unless they're covered: their own money and agreed loan pay the price and the cost of buying first, and their sale price repays both that loan and what they owe.
+- No purchase comes after its buyer's mortgage offer expires.
 - Nobody is between homes, or owns both, for more nights than they've agreed to.
 - Each sale is on a working day in the calendar, when both sides are free and have had their notice.
 - Pinned dates are kept, and no other date is in the past.
-- There's no plan, ring or offer to look further ahead until the exchange date and every pin that has passed are confirmed for those very dates. You're asked about just the ones that aren't.
-- The payments that are marked as paid are just those in the past, and you've confirmed each.
-- Once everything is confirmed, if any plan works within the calendar, one is found, and no other has fewer households with a gap. So the chain is only split if no single day there works. Ties go to the fewest loans, then to the fewest nights, and then to the earliest dates from the top sale down.
-- In a chain without the new figures, nobody buys first, and plans are ranked as they were before.
-- A household that sells first or moves in one day is never charged that cost, and nor is the first or the last. Whatever theirs is, the plan still works, with the same loans.
-- A household with no cost is covered just when it was before there were costs, and needs the same loan.
-- Every sale has one payment, and they're listed by date, and within a day from the bottom up. Anyone who is selling is paid before they pay, unless they're covered and buy first. Then their payment has just the loan that they need, and the payment for their sale repays the same amount.
-- Everyone who's short is listed, with the exact amount, and nobody else is. No cost of buying first changes that.
-- Looking further ahead is offered just when 26 weeks would give a stuck chain a plan, or a split one fewer gaps. The weeks that it offers give the very plan that it promises.
+- There's no plan, ring, concession or offer to look further ahead until the exchange date and every pin that has passed are confirmed. You're asked about just the ones that aren't.
+- After that, if any plan works within the calendar, the best one is found. It has the fewest households with a gap, so the chain is only split if no single day works. Ties go to the fewest loans, then the fewest nights, then the earliest dates from the top sale down. The best plan needn't be the cheapest, since amounts aren't compared.
+- Looking further ahead is offered just when 26 weeks would give a stuck chain a plan, or a split one fewer gaps. The weeks that it offers give the plan that it promises.
+
+**Proved of the money:**
+
+- Every sale has one payment. They're listed by date, and within a day from the bottom up.
+- Anyone who is selling is paid before they pay, unless they buy first. Then they borrow just what they need, and repay the same amount from their sale.
+- A payment is marked as paid just when its date has passed and you've confirmed it.
+- A buyer whose figures are known is listed as short just when they are, with the exact amount. The cost of buying first isn't counted in that.
+- Only a household that buys first is charged that cost. Changing anyone else's leaves the plan working, with the same loans, though another plan may become the best.
+- With a cost of 0, the loan is just the part of the price that their own money doesn't meet.
+- If no household has both its own money and what it owes filled in, nobody buys first.
 
 **Proved of the concessions:**
 
-- There are none while a date that has passed is unconfirmed.
-- Each names at least one household, only loosens limits that they really have, and asks for nothing that's been refused.
-- Each comes with the very plan that the planner gives once it's granted, which keeps the rules above. For a split chain, that plan has one day and moves no pin.
-- If that plan goes past a household's limit, the concession asks that household to go at least that far.
-- A loan, or nights with both homes, are only asked of a household that can afford to buy first. The loan is just what they'd need for that, with its cost.
-- A completed sale stays where it is, and no other is moved into the past. No concession's plan depends on anyone giving way over a day that has passed, or on a new loan for a completed purchase. Nights with both homes can be asked for until the household's own sale completes.
-- Granting one gives just what was asked for. Everyone's other limits, figures, pins and refusals stay as they were, whether they're named or not.
-- Once everything is confirmed, a stuck or split chain gets at least one whenever there's a way out in the calendar that keeps to all of this, even if a stuck chain's only way out is to move a pin. A chain that already fits one day gets none.
+- Each names at least one household, only loosens limits that have been set, and asks for nothing that's been refused. That it asks for no more than it needs is only tested.
+- Each shows the plan that you'll get once it's agreed, and that plan keeps the rules above. For a split chain, it has one day and moves no pin.
+- Wherever that plan goes past a household's limit, the concession asks that household to go at least that far.
+- A loan, or nights with both homes, are only asked of a household that can afford to buy first. The loan is just what they'd need, including the cost.
+- A completed sale stays where it is, and no other is moved into the past. Nobody has to give way over a move that they've made, or borrow more for a completed purchase. They can still be asked to lengthen a gap that hasn't ended.
+- Agreeing to one changes just what it asked for. All other limits, figures, pins and refusals stay as they were.
+- Once everything is confirmed, a stuck or split chain gets at least one if the calendar has any way out that keeps these rules. For a stuck chain, that includes moving a pin. A chain that already fits one day gets none.
 
 **Proved of a completed sale's conflicts:**
 
-- An entry is listed just when the sale's date breaks the rule for it, and no plan works while any is listed.
-- If none is listed and everything is confirmed, that sale keeps every rule of a plan, apart from a covered buyer's nights with both homes. Those are kept too once the buyer's own sale has completed with none listed.
+- An entry is listed just when the sale's date breaks the rule for it, and no plan works while any is listed. Amounts are never listed: if a buyer who bought first isn't covered, the conflict names their own sale.
+- If none is listed and everything is confirmed, that sale keeps every rule of a plan. The exception is its buyer's nights with both homes, which are checked when their own sale completes.
 
 **Proved of changes to a chain:**
 
-- A yes records the date that was asked about, and changes nothing else. Setting the exchange date, pinning and reordering keep a confirmation just when its date stays. A concession that moves a pin drops its confirmation, and keeps the others.
+- Confirming a date records that date, and changes nothing else.
+- When you set the exchange date, pin, reorder or agree to move a pin, a confirmation is kept just if its date stays.
 - "Clear pins" removes every pin except those of completed sales.
-- Pinning a sale changes nobody's limits, and no other sale's pin. Reordering keeps a pin just when its sale keeps its buyer.
+- Pinning a sale changes nobody's limits, and no other sale's pin.
+- Reordering keeps a pin just when its sale keeps its buyer, even if that sale has completed.
 - Marking, listing or unlisting a household's days changes no other day.
-- Saving or deleting a chain leaves alone those with other ids. A save goes through just when the saved chain is still the one that you were looking at, and otherwise changes nothing.
+- Saving or deleting one chain leaves the others alone.
+- If another tab has changed or deleted a chain since you saw it, your change to it is refused, and otherwise it's accepted. Deleting a chain has no such check.
 
 **Where the proofs stop:**
 
-- They're about the functions in site/src/model. That the page passes them the right chain and day, and shows what they return, is only tested.
-- A weekend is proved never to be a working day. Which weekdays are working days is only tested, and the rules take that from the same code as the planner.
-- They cover the calls that return. The planner, the payments, the shortfalls, the shortlist and `granted` aren't proved never to panic, so tests look for that, with generated chains and extreme dates. Each concession is also checked on every call, and that check is proved to pass.
-- A pin's concession is recorded against its seller. That the page names the buyer too is only tested.
+- A plan that works isn't proof that everyone can pay. Someone who's short, or whose figures are unknown, is still planned to buy once they've sold. A loan's repayment also assumes that the borrower's own buyer pays.
+- The proofs are about the calculations in site/src/model. Reading what you type, passing on the right chain and day, showing the answers and storing them in the browser are only tested.
+- A weekend is proved never to be a working day. Bank holidays are only tested, and the rules take them from the same code as the planner.
+- They say that an answer is right, but not that the page never stops with an error before giving one. Tests look for that, with generated chains and extreme dates.
+- Moving a pin needs both sides of the sale. The proofs only cover asking the seller, and that the page names the buyer too is only tested.
 
 **Only tested:**
 
@@ -114,7 +122,7 @@ A chain has up to 15 households, and its calendar up to 26 weeks. A payment show
 - Against the build before anyone could buy first: 5,000 of the chains without figures have the same plans, payments and concessions, in the same order.
 - Against the build before buying first had a cost: 5,000 of the chains with figures but no cost have the same plans, payments, loans, shortfalls and concessions.
 - By examples: the rest of the concessions' order, which is a judgment, in `burden` in [concessions.stet](site/src/model/concessions.stet), and that a second and a third are found. The search for those two is limited, and can miss one.
-- Everything that the page shows and does, including the wording of each question, conflict and concession, where a cost is mentioned, the years in dates, what "Agreed" and "Said no" save, the forms, opening a file, adding and removing households, storage, undo and two tabs at once. The print styles have only been tried on a screen.
+- Everything that the page shows and does, including the wording of each question, conflict and concession, where a cost is mentioned, the years in dates, what "Agreed" and "Said no" save, the forms, opening a file, adding and removing households, storage, undo and two tabs at once. Printing has only been checked by eye, on a screen and as PDFs.
 
 ## The code
 
