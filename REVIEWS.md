@@ -24,3 +24,25 @@ Each of these was seen and could hurt a user, but breaks no stated rule. The wor
 7. **A day that's marked unavailable for a one-off bank holiday,** as the footer advises, can be asked for: "Be free to move on Wed 10 Mar".
 8. **A chain that exchanged over 26 weeks ago can't be planned,** as may happen with a new build. With exchange on 3 August 2026 and 26 weeks, the page says to look further ahead, which it can't, or to move the exchange date, which restarts everyone's notice.
 9. **Chains can be hard to tell apart or get back.** A file opened twice gives two menu entries with the same name, and so would a colleague's newer copy. Deleting can't be undone, and goes ahead even if another tab changed that chain while the question was showing. If the saved text is damaged, every chain goes, and so does the warning at the next change. The text is kept, but the page has no way to reach it.
+
+## 8 January 2027, at 5493405
+
+**No bug found.** This second review looked where the one above didn't, on the built page in Chromium. It didn't check the planner against another again.
+
+- **Out-of-date screens:** about 4,300 random clicks, drags, hovers and keys in two tabs, while switching, copying and deleting chains. Nothing raised an error, and at all 247 checks the page matched a freshly loaded one.
+- **Tabs that fall behind:** one that was frozen, one reached by Back, one left open on each of two earlier versions, and one whose storage was full. None saved over another tab's work.
+- **Storage and files:** 500 chains, blocked storage, a killed browser, chain names with slashes and other odd characters, and files in the old layout, with Windows line ends, or of 50 MB.
+- **Dates:** a plan over Christmas and New Year, today's date in summer time and in other zones, and a half-typed form left open over midnight.
+- **Input:** 17 odd ways to write a number, reordering by drag, quick taps on a phone's screen, and a double click or second Enter where another button takes the first one's place.
+- **Paper:** A4 with long names and the loan column. The payments run a little past their border, and none of their text is lost.
+
+### For the owner to decide
+
+These are besides the nine above. Each was seen and could hurt a user, but breaks no stated rule. The worst come first, and today and "case 1" are as above.
+
+1. **One click in the calendar forgets a completed sale.** Ann's purchase from Bob completed on 26 February, and he's renting. Click 2 March in that sale's row, which is just above his own days and has no ring. "Paid" goes without a question, and the page says "Everyone moves on Tuesday 2 March 2027", with Ann paying £300,000 again. Undo brings it back. Should a completed sale have to be unpinned first?
+2. **Changing "When they can move" turns days away into free days.** Click 1 March to rule it out for Bob. Later, in his form, choose "Only on the days listed below" and enter 12 March. Everyone is planned to move on 1 March, the day that he's away. The form does list that day, but nothing says that its meaning has been reversed.
+3. **A sale that can't pay off its mortgage isn't named.** Bob sells for £300,000 and owes £350,000. He has £450,000 without his sale, and buys for £400,000. He's planned to sell on 5 March and rent until the 12th, and isn't short. But the £50,000 is due on the 5th, and the page can't tell how much of his money is a new mortgage that only arrives on the 12th. Nor is Cat named, who is last in the chain and owes £450,000 on that £400,000 home. README.md says that her debt is ignored, but her form takes it without a word.
+4. **A browser that crashes loses the latest changes, and nothing says so.** In case 1, choose "Pin all dates", and kill Chromium 3 or 15 seconds later. The pins are gone when it's opened again. They're kept after 70 seconds, or if it's closed normally. This is the browser's own delay in writing, which README.md doesn't mention.
+5. **A blank figure silently rules out buying first.** In case 1, clear what Bob owes, with Ann's notice and Bob's offer refused. His loan and nights are still agreed, but the page says "There's nothing left to ask for", and suggests looking further ahead, removing a pin or asking again. It doesn't mention the one entry that would give a plan. This is like number 3 in the review above.
+6. **A copied request gives away a client's borrowing.** It's meant for the other conveyancers, and in the ticket's case 2 it tells them "A loan of £169,999 is agreed at present" for Bob. The ticket asks for his cost to be there, but not for that.
