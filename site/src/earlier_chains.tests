@@ -65,3 +65,16 @@ test "a chain with figures but no cost has the plan, payments and concessions th
   expect codec.hex(sha256.sha256(all.join("\n\n")))
     == "84c4eabf057e6425f0f044631cd7c11d4d1b5a0061de11d51d49b3eba3bf1bd8"
 }
+
+// This digest was taken before the page said why a household can't buy first.
+test "a chain with figures and costs has the plan, payments and concessions that it had" {
+  set_time_limit(2m)
+  all = List.filled_by(5000, seed => {
+    (chain, today) = small_case(seed, has_figures: true)
+    answers_with_figures(chain, today)
+  })
+
+  expect all.count(it => it.contains("at a cost of")) >= 100
+  expect codec.hex(sha256.sha256(all.join("\n\n")))
+    == "55c55850d2a72a85ffefc48f42089a634c290cef5070c1a6a63d2106dca75896"
+}
