@@ -56,6 +56,13 @@ pub fn due_to_complete() -> Chain {
   }
 }
 
+// That sale has completed, for £300,000. Bob is to pay £400,000 today.
+pub fn already_sold() -> Chain {
+  var chain = confirmed(due_to_complete(), march(1))
+  (chain.households[1].price, chain.households[2].price) = (300_000, 400_000)
+  chain
+}
+
 // Ann needs notice until the 19th, and Bob's offer runs out on the 12th. He's only just covered to
 // buy first.
 pub fn buying_first() -> Chain {
