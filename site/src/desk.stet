@@ -125,10 +125,7 @@ pub fn redo_change() {
   if @history.redo(edit changed) { save(changed) }
 }
 
-// Pins the sale to this day, or unpins it if it's pinned there already.
-pub fn toggle_pin(sale: Size, day: Day) {
-  change(it => it.pin(sale, if it.seller(sale).pinned == day { none } else { day }))
-}
+pub fn toggle_pin(sale: Size, day: Day) { change(it => it.toggle_pin(sale, day, @today)) }
 
 pub fn unpin(sale: Size) { change(it => it.pin(sale, none)) }
 

@@ -81,6 +81,26 @@ pub fn Chain.is_completed(self, sale: Size, today: Day) -> Bool {
   @completed_on(sale, today) is not none
 }
 
+// This mustn't call completed_on, or a slip there would change the rule with the code.
+pub spec fn has_sold(seller: Household, today: Day) -> Bool {
+  seller.pinned is some(day) and day < today and seller.confirmed_sale == day
+}
+
+// Every sale that had completed is still there, with the same buyer, seller and date.
+pub spec fn keeps_completed_sales(before: Chain, after: Chain, today: Day) -> Bool {
+  every sale in 0..before.households.size - 1 {
+    (buyer, seller) = (before.households[sale], before.households[sale + 1])
+    if has_sold(seller, today) {
+      any now in 0..after.households.size - 1 {
+        after.households[now].name == buyer.name
+          and after.households[now + 1].name == seller.name
+          and after.households[now + 1].pinned == seller.pinned
+          and has_sold(after.households[now + 1], today)
+      }
+    }
+  }
+}
+
 pub fn Chain.set_exchange(edit self, day: LikelyDay) {
   // Its confirmation goes just if the date changes.
   claim identical(self, Chain {
@@ -107,17 +127,27 @@ pub fn Chain.pin(edit self, sale: Size, day: Day?) {
   @households[sale + 1].pin(day)
 }
 
+// Pins the sale to this day, or unpins it if it's pinned there already.
+pub fn Chain.toggle_pin(edit self, sale: Size, day: Day, today: Day) {
+  require sale < @sale_count()
+  spec is_unpinning = (old @households)[sale + 1].pinned == day
+  claim is_unpinning or keeps_completed_sales(old self, self, today)
+
+  @pin(sale, if @seller(sale).pinned == day { none } else { day })
+}
+
 pub fn Chain.has_pins_to_clear(self, today: Day) -> Bool {
   @sales().any(sale => @seller(sale).pinned is not none and not @is_completed(sale, today))
 }
 
 pub fn Chain.clear_pins(edit self, today: Day) {
+  claim keeps_completed_sales(old self, self, today)
+
   // A completed sale stays as it is, and every other pin goes.
   claim identical(self, Chain { ..old self, households: @households })
   claim @households.size == (old @households).size
   claim every who, before in old @households {
-    has_completed = before.pinned is some(day) and day < today and before.confirmed_sale == day
-    is_kept = who == 0 or has_completed
+    is_kept = who == 0 or has_sold(before, today)
     is_repinned(before, @households[who], if is_kept { before.pinned } else { none })
   }
 
@@ -147,8 +177,9 @@ fn Household.pin(edit self, day: Day?) {
 
 // Keeps the households at these positions, in this order. A date is agreed between a buyer and a
 // seller, so its pin only stays if they're still dealing with each other.
-pub fn Chain.rearrange(edit self, positions: [Size]) {
+pub fn Chain.rearrange(edit self, positions: [Size], today: Day) {
   require every position in positions { position < @households.size }
+  claim keeps_completed_sales(old self, self, today)
   claim identical(self, Chain { ..old self, households: @households })
   claim @households.size == positions.size
   claim every place, position in positions {
@@ -163,15 +194,19 @@ pub fn Chain.rearrange(edit self, positions: [Size]) {
   }
 }
 
-pub fn Chain.remove(edit self, position: Size) {
-  @rearrange(@positions().filter(other => other != position))
+pub fn Chain.remove(edit self, position: Size, today: Day) {
+  claim keeps_completed_sales(old self, self, today)
+
+  @rearrange(@positions().filter(other => other != position), today)
 }
 
-pub fn Chain.insert(edit self, position: Size, take household: Household) {
+pub fn Chain.insert(edit self, position: Size, take household: Household, today: Day) {
+  claim keeps_completed_sales(old self, self, today)
+
   var order = @positions()
   order.insert(position, @households.size)
   @households.push(household)
-  @rearrange(order)
+  @rearrange(order, today)
 }
 
 pub fn Chain.positions(self) -> List<Size> {

@@ -1,4 +1,7 @@
-import ./helpers { easy_chain, march }
+import ./asks
+import ./concessions
+import ./helpers { confirmed, easy_chain, february, march }
+import ./planner
 
 fn pinned_chain() -> Chain {
   var chain = easy_chain()
@@ -14,22 +17,22 @@ fn outline(chain: Chain) -> Text {
 test "removing a household unpins only the sale that gets a new buyer" {
   for (position, expected) in [(0, "Bob Cat* Dev*"), (1, "Ann Cat Dev*"), (3, "Ann Bob* Cat*")] {
     var chain = pinned_chain()
-    chain.remove(position)
+    chain.remove(position, march(1))
     expect outline(chain) == expected
   }
 }
 
 test "adding a household unpins only the sale that it comes between" {
   var chain = pinned_chain()
-  chain.insert(2, Household { name: "Eve" })
-  chain.insert(0, Household { name: "Flo" })
-  chain.insert(6, Household { name: "Gus" })
+  chain.insert(2, Household { name: "Eve" }, march(1))
+  chain.insert(0, Household { name: "Flo" }, march(1))
+  chain.insert(6, Household { name: "Gus" }, march(1))
   expect outline(chain) == "Flo Ann Bob* Eve Cat Dev* Gus"
 }
 
 test "a pin moves with a buyer and a seller who stay together" {
   var chain = pinned_chain()
-  chain.rearrange([2, 3, 0, 1])
+  chain.rearrange([2, 3, 0, 1], march(1))
   expect outline(chain) == "Cat Dev* Ann Bob*"
 }
 
@@ -45,7 +48,7 @@ test "a refusal to move a date ends when another date is pinned" {
 test "a refusal to move a date isn't put down to a new buyer" {
   var chain = pinned_chain()
   chain.households[2].refused = [:pin]
-  chain.remove(1)
+  chain.remove(1, march(1))
   expect chain.seller(0).refused.is_empty()
 }
 
@@ -63,4 +66,67 @@ test "a confirmation doesn't come back when its date does" {
   chain.set_exchange(march(1))
   chain.pin(0, march(5))
   expect chain == pinned_chain()
+}
+
+// All that she can do to a chain's pins and its order, short of unpinning one sale.
+type Step =
+  | pin(sale: u8, day: u8)
+  | pin_plan
+  | clear_pins
+  | agree
+  | insert(u8)
+  | remove(u8)
+  | swap(u8, u8)
+
+fn carry_out(edit chain: Chain, step: Step, newcomer: Str) {
+  (today, size) = (march(1), chain.households.size)
+  match step {
+    :pin(pick, offset) => if size > 1 {
+      (sale, day) = (pick % (size - 1), february(24) + offset % 10)
+      if chain.seller(sale).pinned != day { chain.toggle_pin(sale, day, today) }
+    }
+    :pin_plan => for sale, day in planner.best_plan(chain, today) else [] { chain.pin(sale, day) }
+    :clear_pins => chain.clear_pins(today)
+    :agree => if concessions.shortlist(chain, today, :any_plan).first() is some(suggestion) {
+      chain = asks.granted(chain, suggestion.asks)
+    }
+    :insert(pick) => if size < max_households {
+      chain.insert(pick % (size + 1), Household { name: newcomer }, today)
+    }
+    :remove(pick) => if size > 0 { chain.remove(pick % size, today) }
+    :swap(one, other) => if size > 0 {
+      var order = chain.positions()
+      order.swap(one % size, other % size)
+      chain.rearrange(order, today)
+    }
+  }
+}
+
+fn completed_sales(chain: Chain) -> List<(Text, Text, Day)> {
+  chain.sales()
+    .filter_map(
+      sale => (
+        chain.buyer(sale).name,
+        chain.seller(sale).name,
+        try chain.completed_on(sale, march(1)),
+      )
+    )
+    .sorted()
+}
+
+test "nothing but unpinning changes a completed sale" (
+  sold: (Bool, Bool, Bool),
+  steps: List<Step>,
+) {
+  var chain = Chain { ..easy_chain(), exchange: february(15), weeks: 3 }
+  for sale, is_sold in [sold.0, sold.1, sold.2] {
+    if is_sold { chain.pin(sale, february(26)) }
+  }
+
+  chain = confirmed(chain, march(1))
+  expected = completed_sales(chain)
+  for at, step in steps {
+    carry_out(edit chain, step, "New {at}")
+    expect completed_sales(chain) == expected
+  }
 }

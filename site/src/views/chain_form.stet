@@ -27,7 +27,7 @@ pub view ChainForm(on.close) {
     changed.set_exchange(entry.read_day(@exchange
       else fail Mistake { message: "Enter the exchange date." }))
     changed.weeks = @weeks else fail Mistake { message: "Say how many weeks to look ahead." }
-    changed.rearrange(@links.map(link => link.position))
+    changed.rearrange(@links.map(link => link.position), desk.today)
     changed
   }
 

@@ -44,6 +44,6 @@ test "reordering keeps the pins that still apply, and warns of an offer that no 
 
 test "a first buyer who has a home to sell is warned about" {
   var chain = easy_chain()
-  chain.remove(0)
+  chain.remove(0, march(1))
   expect open_with(chain).has_text(css(".loose-end"), "Nobody here buys from Bob")
 }

@@ -32,7 +32,7 @@ pub view HouseholdForm(position: Size?, on.close) {
       var changed = copy @seen
       match position {
         some(at) => changed.households[at] = household
-        none => changed.insert(@place, household)
+        none => changed.insert(@place, household, desk.today)
       }
 
       desk.replace_chain(@seen, changed)
@@ -44,7 +44,7 @@ pub view HouseholdForm(position: Size?, on.close) {
 
   fn remove(at: Size) {
     var changed = copy @seen
-    changed.remove(at)
+    changed.remove(at, desk.today)
     desk.replace_chain(@seen, changed) catch mistake {
       @problem = mistake.message
       return
