@@ -37,7 +37,8 @@ A household's listed days, an offer's last day and the exchange date show their 
 
 - **A date before today only counts once you confirm it.** The page asks about the exchange date and each pin, in any chain that has a sale. "Not yet" opens Chain details for a new date, and "Didn't complete" unpins the sale.
 - **A confirmation belongs to its date.** It goes if the date changes or the pin goes, and doesn't come back with the date. It can be undone, and is kept when a chain is saved, copied or downloaded. A chain from an earlier version of the page has nothing confirmed.
-- **A completed sale** has its payment marked "Paid". It has no rings, and "Clear pins" leaves it. To correct a mistake, unpin it by itself.
+- **A completed sale** has its payment marked "Paid". It has no rings, and "Clear pins" leaves it. To correct a mistake, unpin it by itself, by clicking its date in the calendar or between the houses.
+- **It keeps its buyer, seller and date** until you unpin it, use Undo or Redo, or delete the chain. Another day for it is refused, and so is any adding, removing or reordering that would part its buyer and seller. Nothing changes, any form stays open, and the sale is named, or the lowest if there are several. Either side's name and other entries can still be corrected.
 - **Nobody is asked to move a completed sale, or to give way over it.** If it conflicts with an entry, the page names both, even while other questions are open, and there's no plan until one is corrected. The entry may be the exchange date, the weeks to look ahead, either side's days or notice, the buyer's mortgage offer or nights, or any earlier sale that hadn't completed by then. A sale on a day that isn't a working day is named too.
 - A sale before exchange also conflicts with the notice of either side that needs any. Nights are only counted between sales that you've confirmed.
 - **A covered household's completed purchase** doesn't conflict with its own sale's being later, or with any sale below that. Nor does a completed sale further up, since its money didn't have to come from below that household.

@@ -14,6 +14,7 @@ import ./model/entry { Mistake }
 import ./model/example
 import ./model/planner
 import ./model/questions { Question }
+import ./wording
 
 pub var today = current_day()
 
@@ -100,7 +101,7 @@ fn save(take changed: Chain) {
 }
 
 // Every change to the open chain goes through here, and is one step to undo.
-pub fn change(make_change: fn(edit Chain)) {
+pub fn change<E>(make_change: fn(edit Chain) fails E) {
   var changed = @chain
   @history.change(edit changed, make_change)
   save(changed)
@@ -125,7 +126,11 @@ pub fn redo_change() {
   if @history.redo(edit changed) { save(changed) }
 }
 
-pub fn toggle_pin(sale: Size, day: Day) { change(it => it.toggle_pin(sale, day, @today)) }
+pub fn toggle_pin(sale: Size, day: Day) {
+  change(it => it.toggle_pin(sale, day, @today)) catch refused {
+    toasts.show(wording.already_completed(@chain, @today, refused.sale), kind: :error, duration: 10s)
+  }
+}
 
 pub fn unpin(sale: Size) { change(it => it.pin(sale, none)) }
 

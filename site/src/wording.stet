@@ -35,6 +35,12 @@ pub fn home(seller: Household) -> Text {
   if seller.home.is_empty() { "Home of {seller.name}" } else { seller.home }
 }
 
+pub fn already_completed(chain: Chain, today: Day, sale: Size) -> Text {
+  seller = chain.seller(sale)
+  day = typed_date(seller.pinned else panic("there's no pin"), today)
+  "The sale of {home(seller)} completed on {day}, so its buyer, seller and date can’t change. Unpin it first if it’s wrong."
+}
+
 // How much room a household gives the chain, in a few words.
 pub fn terms(chain: Chain, position: Size) -> Text {
   if position == 0 { return "Only buying" }

@@ -53,6 +53,9 @@ pub data Chain {
 
 pub Chain is Json
 
+// A change was refused, since it would have given this sale another buyer, seller or date.
+pub data AlreadyCompleted { sale: Size }
+
 pub fn Chain.sale_count(self) -> Size { max(@households.size - 1, 0) }
 
 pub fn Chain.sales(self) -> List<Size> { List.filled_by(@sale_count(), sale => sale) }
@@ -132,8 +135,20 @@ pub fn Chain.toggle_pin(edit self, sale: Size, day: Day, today: Day) {
   require sale < @sale_count()
   spec is_unpinning = (old @households)[sale + 1].pinned == day
   claim is_unpinning or keeps_completed_sales(old self, self, today)
+  claim fails == (has_sold((old @households)[sale + 1], today) and not is_unpinning)
+  claim if fails {
+    identical(self, old self)
+  } else {
+    @households[sale + 1].pinned == if is_unpinning { none } else { day }
+  }
 
-  @pin(sale, if @seller(sale).pinned == day { none } else { day })
+  if @seller(sale).pinned == day {
+    @pin(sale, none)
+  } else if @is_completed(sale, today) {
+    fail AlreadyCompleted { sale }
+  } else {
+    @pin(sale, day)
+  }
 }
 
 pub fn Chain.has_pins_to_clear(self, today: Day) -> Bool {
@@ -180,33 +195,69 @@ fn Household.pin(edit self, day: Day?) {
 pub fn Chain.rearrange(edit self, positions: [Size], today: Day) {
   require every position in positions { position < @households.size }
   claim keeps_completed_sales(old self, self, today)
+  claim succeeds == every who in 1..(old @households).size {
+    if has_sold((old @households)[who], today) {
+      any place in 1..positions.size { positions[place] == who and positions[place - 1] == who - 1 }
+    }
+  }
+
+  claim if fails { identical(self, old self) }
   claim identical(self, Chain { ..old self, households: @households })
-  claim @households.size == positions.size
-  claim every place, position in positions {
-    before = (old @households)[position]
-    has_same_buyer = place > 0 and positions[place - 1] == position - 1
-    is_repinned(before, @households[place], if has_same_buyer { before.pinned } else { none })
+  claim if succeeds { @households.size == positions.size }
+  claim if succeeds {
+    every place, position in positions {
+      before = (old @households)[position]
+      has_same_buyer = place > 0 and positions[place - 1] == position - 1
+      is_repinned(before, @households[place], if has_same_buyer { before.pinned } else { none })
+    }
+  }
+
+  for sale in 0..@sale_count() {
+    if @is_completed(sale, today) and not are_together(positions, sale) {
+      fail AlreadyCompleted { sale }
+    }
   }
 
   @households = positions.map(position => @households[position])
   for place, edit household in @households {
     if place == 0 or positions[place - 1] + 1 != positions[place] { household.pin(none) }
   }
+
+  // A completed sale is now at whichever place its buyer has.
+  prove every place in 0..positions.size - 1 {
+    if positions[place + 1] == positions[place] + 1 {
+      (buyer, seller) =
+        ((old @households)[positions[place]], (old @households)[positions[place + 1]])
+      @households[place].name == buyer.name and identical(@households[place + 1], seller)
+    }
+  }
+}
+
+// Whether this sale's seller comes straight after its buyer.
+fn are_together(positions: [Size], sale: Size) -> Bool {
+  for place in 1..positions.size {
+    if positions[place - 1] == sale and positions[place] == sale + 1 { return true }
+  }
+
+  false
 }
 
 pub fn Chain.remove(edit self, position: Size, today: Day) {
   claim keeps_completed_sales(old self, self, today)
+  claim if fails { identical(self, old self) }
 
   @rearrange(@positions().filter(other => other != position), today)
 }
 
 pub fn Chain.insert(edit self, position: Size, take household: Household, today: Day) {
   claim keeps_completed_sales(old self, self, today)
+  claim if fails { identical(self, old self) }
 
-  var order = @positions()
+  var order = @positions(), longer = copy self
   order.insert(position, @households.size)
-  @households.push(household)
-  @rearrange(order, today)
+  longer.households.push(household)
+  longer.rearrange(order, today)
+  self = longer
 }
 
 pub fn Chain.positions(self) -> List<Size> {

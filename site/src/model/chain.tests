@@ -126,7 +126,53 @@ test "nothing but unpinning changes a completed sale" (
   chain = confirmed(chain, march(1))
   expected = completed_sales(chain)
   for at, step in steps {
-    carry_out(edit chain, step, "New {at}")
+    before = copy chain
+    carry_out(edit chain, step, "New {at}") catch _ { expect chain == before }
     expect completed_sales(chain) == expected
   }
+}
+
+// Of Ann, Bob, Cat and Dev, only Bob has bought.
+fn middle_sale_completed() -> Chain {
+  var chain = easy_chain()
+  chain.pin(1, february(26))
+  confirmed(chain, march(1))
+}
+
+test "just the buyer and the seller of a completed sale can't be removed" {
+  var chain = middle_sale_completed()
+  position = each(0..4)
+  if position is 1 | 2 {
+    expect chain.remove(position, march(1)) fails AlreadyCompleted { sale: 1 }
+  } else {
+    chain.remove(position, march(1))
+    expect chain.households.size == 3
+  }
+}
+
+test "a household can be added anywhere but between those two" {
+  var chain = middle_sale_completed()
+  (position, eve) = (each(0..=4), Household { name: "Eve" })
+  if position == 2 {
+    expect chain.insert(position, eve, march(1)) fails AlreadyCompleted { sale: 1 }
+  } else {
+    chain.insert(position, eve, march(1))
+    expect chain.households[position] == eve
+  }
+}
+
+test "those two can be moved together, but can't change places" {
+  var chain = middle_sale_completed()
+  expect chain.rearrange([0, 2, 1, 3], march(1)) fails AlreadyCompleted { sale: 1 }
+  chain.rearrange([3, 0, 1, 2], march(1))
+  expect outline(chain) == "Dev Ann Bob Cat*"
+}
+
+test "a date that has passed but isn't confirmed can still be moved, or lose its buyer" {
+  var chain = easy_chain()
+  chain.pin(0, february(26))
+  chain.toggle_pin(0, february(25), march(1))
+  expect chain.seller(0).pinned == february(25)
+  chain.remove(0, march(1))
+  expect outline(chain) == "Bob Cat Dev"
 }

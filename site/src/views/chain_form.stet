@@ -8,6 +8,7 @@ import ../desk
 import ../model/chain { Chain, Weeks }
 import ../model/days
 import ../model/entry { Mistake }
+import ../wording
 
 data Link { position: Size, name: Text }
 
@@ -27,7 +28,10 @@ pub view ChainForm(on.close) {
     changed.set_exchange(entry.read_day(@exchange
       else fail Mistake { message: "Enter the exchange date." }))
     changed.weeks = @weeks else fail Mistake { message: "Say how many weeks to look ahead." }
-    changed.rearrange(@links.map(link => link.position), desk.today)
+    changed.rearrange(@links.map(link => link.position), desk.today) catch refused {
+      fail Mistake { message: wording.already_completed(@seen, desk.today, refused.sale) }
+    }
+
     changed
   }
 
@@ -72,7 +76,7 @@ view Order(edit links: List<Link>) {
   <div>
     "Order of the chain"
     <p class="hint">
-      "Each household buys from the next. Drag to reorder. A sale that gets a new buyer loses its pin."
+      "Each household buys from the next. Drag to reorder. A sale that gets a new buyer loses its pin, and a completed sale has to keep its buyer."
     </p>
     <Sortable
       items={@links}

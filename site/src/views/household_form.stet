@@ -7,7 +7,7 @@ import widgets/toasts
 import ../desk
 import ../model/availability { Span }
 import ../model/chain { Chain, Household }
-import ../model/entry { Entry }
+import ../model/entry { Entry, Mistake }
 import ../wording { typed_date }
 
 // `position` is none for a new household. A click outside doesn't close this, and lose the typing.
@@ -32,7 +32,9 @@ pub view HouseholdForm(position: Size?, on.close) {
       var changed = copy @seen
       match position {
         some(at) => changed.households[at] = household
-        none => changed.insert(@place, household, desk.today)
+        none => changed.insert(@place, household, desk.today) catch refused {
+          fail Mistake { message: wording.already_completed(@seen, desk.today, refused.sale) }
+        }
       }
 
       desk.replace_chain(@seen, changed)
@@ -44,7 +46,11 @@ pub view HouseholdForm(position: Size?, on.close) {
 
   fn remove(at: Size) {
     var changed = copy @seen
-    changed.remove(at, desk.today)
+    changed.remove(at, desk.today) catch refused {
+      @problem = wording.already_completed(@seen, desk.today, refused.sale)
+      return
+    }
+
     desk.replace_chain(@seen, changed) catch mistake {
       @problem = mistake.message
       return

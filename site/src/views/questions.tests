@@ -129,7 +129,7 @@ test "nothing is offered while a question is open, on screen or in print" {
   expect offers.filter(it => tab.count(css(it)) == 0) == []
 }
 
-test "a completed sale outlasts Clear pins, a copy and a file, but not a new buyer" {
+test "a completed sale outlasts Clear pins, a copy and a file" {
   set_time_limit(2m)
   tab = open_with(due_to_complete())
   for label in ["Exchanged", "Completed: 1 Birch Row", "Pin all dates"] { tab.click(label) }
@@ -150,8 +150,8 @@ test "a completed sale outlasts Clear pins, a copy and a file, but not a new buy
   tab.type("Name", "Dev")
   tab.type("Place in the chain", "Selling to Ann")
   tab.click("Save")
-  expect pins(tab) == [] and not tab.has_text(css(".payments"), "Paid")
-  expect headline(tab) == "Everyone moves on Monday 1 March 2027"
+  expect tab.has_text(css("dialog .alert"), "The sale of 1 Birch Row completed on Fri 26 Feb")
+  expect pins(tab) == ["Fri 26 Feb"] and tab.has_text(css(".payments"), "Paid")
 }
 
 test "a completed sale can be unpinned by itself, and is asked about if it's pinned again" {
