@@ -57,6 +57,42 @@ test "the cost of buying first is checked as the other amounts are, and a blank 
     .starts_with("Enter the cost of buying first in whole pounds")
 }
 
+fn type_amount(edit entry: Entry, field: Int, typed: Str) {
+  match field {
+    0 => entry.price = typed
+    1 => entry.own_money = typed
+    2 => entry.owed = typed
+    3 => entry.max_loan = typed
+    else => entry.buying_first_cost = typed
+  }
+}
+
+fn amounts(household: Household) -> List<Pounds?> {
+  [
+    household.price,
+    household.own_money,
+    household.owed,
+    household.max_loan,
+    household.buying_first_cost,
+  ]
+}
+
+test "a stray comma or £ is refused in each of the five amounts" {
+  field = each(0..5)
+  typed = each("250,000,00", "20,00", "1250,000", ",250", "250,", "25£0")
+  expect complaint(it => type_amount(edit it, field, typed))
+    .ends_with("in whole pounds, such as 325,000.")
+}
+
+test "commas, a £ in front and spaces around an amount are optional" {
+  field = each(0..5)
+  for typed in ["250000", "£250,000", "£ 250,000", " 250,000 "] {
+    expect amounts(finished(it => type_amount(edit it, field, typed)))[field] == 250_000
+  }
+
+  expect amounts(finished(it => type_amount(edit it, field, "1,250,000")))[field] == 1_250_000
+}
+
 test "a household needs a name of its own" {
   expect complaint(it => it.name = "  ") == "Give the household a name."
   expect complaint(it => it.name = " cat").starts_with("Another household has that name.")

@@ -1,8 +1,8 @@
 import json
 import test_tabs { css, open_tab }
 import ../model/cabinet { Cabinet }
-import ../model/helpers { away_on, easy_chain, stuck_chain }
-import ../page_helpers { headline, names, open_with, saved_chain }
+import ../model/helpers { away_on, buying_first_at_a_cost, easy_chain, stuck_chain }
+import ../page_helpers { enter, headline, names, open_with, saved_chain }
 
 with test_tabs
 
@@ -105,6 +105,16 @@ test "amounts that aren't whole pounds are refused, and so are 366 nights with b
   tab.type(css("#overlap"), "366")
   tab.click("Save")
   expect tab.count(css("#overlap:invalid")) == 1 and saved_chain(tab) == easy_chain()
+}
+
+test "a stray comma doesn't give a household the money to buy first" {
+  var chain = buying_first_at_a_cost()
+  chain.households[1].max_loan = 0
+  tab = open_with(chain)
+  enter(tab, "Bob", "#own-money", "250,000,00")
+  expect headline(tab) == "No plan works yet" and saved_chain(tab) == chain
+  expect tab.texts(css("dialog .alert"))
+    == ["Enter the money without their sale in whole pounds, such as 325,000."]
 }
 
 test "a household can be removed, and brought back" {
