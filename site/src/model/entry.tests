@@ -93,6 +93,37 @@ test "commas, a £ in front and spaces around an amount are optional" {
   expect amounts(finished(it => type_amount(edit it, field, "1,250,000")))[field] == 1_250_000
 }
 
+fn price_saved(typed: Str) -> Pounds? {
+  finished(it => it.price = typed).price catch _ { none }
+}
+
+test "of all the ways to mix up to 8 digits, commas and £ signs, just the usual ones are saved" {
+  var usual = Map<Text, Pounds>(), amount = 0
+  for _ in 0..8 {
+    amount = amount * 10 + 7
+    for sign in ["", "£"] {
+      usual["{sign}{amount}"] = amount
+      usual["{sign}{amount.with_commas()}"] = amount
+    }
+  }
+
+  var mixes: List<Text> = [""]
+  for _ in 0..8 {
+    mixes = mixes.flat_map(mix => ["{mix}7", "{mix},", "{mix}£"])
+    for mix in mixes { expect (mix, price_saved(mix)) == (mix, usual.get(mix)) }
+  }
+}
+
+test "any amount is saved as it's written, but not with one more comma" (
+  amount: Pounds,
+  place: u8,
+) {
+  written = amount.with_commas()
+  expect price_saved(written) == amount and price_saved("£{amount}") == amount
+  at = place % (written.size + 1)
+  expect price_saved("{written[..at]},{written[at..]}") is none
+}
+
 test "a household needs a name of its own" {
   expect complaint(it => it.name = "  ") == "Give the household a name."
   expect complaint(it => it.name = " cat").starts_with("Another household has that name.")
