@@ -1,5 +1,5 @@
 import json
-import test_tabs { css, open_tab }
+import test_tabs { BrowserTab, css, open_tab }
 import ../model/cabinet { Cabinet }
 import ../model/helpers { away_on, buying_first_at_a_cost, easy_chain, stuck_chain }
 import ../page_helpers { enter, headline, names, open_with, saved_chain }
@@ -51,6 +51,59 @@ test "listed days can be the ones ruled out, or the only ones that suit" {
   tab.type("When they can move", "Only on the days listed below")
   tab.click("Save")
   expect headline(tab) == "Everyone moves on Thursday 11 March 2027"
+}
+
+const except_those = "Any working day, except those listed below"
+const only_those = "Only on the days listed below"
+
+fn listed(tab: BrowserTab) -> List<Text> { tab.texts(css(".spans button")) }
+
+fn open_with_bob_away_today() -> BrowserTab {
+  tab = open_with(Chain { ..easy_chain(), weeks: 6 })
+  tab.click("Bob, Mon 1 Mar: Free")
+  expect headline(tab) == "Everyone moves on Tuesday 2 March 2027"
+  tab.click("Edit Bob")
+  tab
+}
+
+test "changing what the listed days mean starts with none, either way" {
+  set_time_limit(2m)
+  tab = open_with_bob_away_today()
+  tab.type("When they can move", only_those)
+  tab.type("From", "2027-03-12")
+  tab.click("Save")
+  expect headline(tab) == "Everyone moves on Friday 12 March 2027"
+
+  tab.click("Edit Bob")
+  tab.type("When they can move", except_those)
+  expect listed(tab) == []
+  tab.click("Save")
+  expect headline(tab) == "Everyone moves on Monday 1 March 2027"
+  expect tab.is_visible("Bob, Fri 12 Mar: Free")
+}
+
+test "changing back restores the earlier list, and only the chosen one is saved" {
+  tab = open_with_bob_away_today()
+  before = saved_chain(tab)
+  tab.type("When they can move", only_those)
+  expect listed(tab) == [] and tab.is_visible("No days are listed.")
+  tab.type("From", "2027-03-12")
+  tab.click("Add these days")
+  tab.type("When they can move", except_those)
+  expect listed(tab) == ["Mon 1 Mar"]
+  tab.click("Save")
+  expect headline(tab) == "Everyone moves on Tuesday 2 March 2027" and saved_chain(tab) == before
+}
+
+test "dates that are typed but not added stay with the choice that they were typed for" {
+  tab = open_with_bob_away_today()
+  tab.type("From", "2027-03-02")
+  tab.type("To (optional)", "2027-03-03")
+  tab.type("When they can move", only_those)
+  expect tab.value("From") == "" and tab.value("To (optional)") == ""
+  tab.type("When they can move", except_those)
+  tab.click("Save")
+  expect headline(tab) == "Everyone moves on Thursday 4 March 2027"
 }
 
 test "a mistake keeps the form open, and Cancel keeps nothing" {
