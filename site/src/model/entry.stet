@@ -2,7 +2,7 @@
 import json
 import time { Date }
 import unicode
-import ./availability { Availability, Span }
+import ./availability { Availability, Basis, Span }
 import ./chain { Chain, DayCount, Household, Pounds }
 import ./days { LikelyDay }
 
@@ -42,6 +42,8 @@ pub fn Entry.new(household: Household) -> Entry {
     availability: household.availability,
   }
 }
+
+pub fn Entry.choose(edit self, basis: Basis) { @availability.basis = basis }
 
 pub fn Entry.add_dates(edit self) {
   from = @from else fail Mistake { message: "Choose the first of those days." }

@@ -139,6 +139,42 @@ test "dates that make no sense are explained" {
     == "Add up to a year at a time."
 }
 
+type Weekday = Int where 1 <= it <= 5
+type Step = choose(Basis) | enter(Weekday) | add | remove(Weekday)
+
+test "the days saved are just those that she gave for the choice that's saved" (
+  basis: Basis,
+  steps: List<Step>,
+) {
+  bob = Household { name: "Bob", availability: Availability { basis, listed: Set.of([march(1)]) } }
+  var entry = Entry(bob), chosen = basis
+  var listed = Set.of([(basis, 1)]), not_added = Map<Basis, Weekday>()
+  for step in steps {
+    match step {
+      :choose(other) => {
+        entry.choose(other)
+        chosen = other
+      }
+      :enter(day) => {
+        entry.from = days.date(march(day))
+        not_added[chosen] = day
+      }
+      :add => if not_added.swap_remove(chosen) is some(day) {
+        entry.add_dates()
+        listed.add((chosen, day))
+      }
+      :remove(day) => {
+        entry.availability.unlist(Span { first: march(day), last: march(day) })
+        listed.swap_remove((chosen, day))
+      }
+    }
+
+    given = [1, 2, 3, 4, 5].filter(day => listed.has((chosen, day)) or not_added.get(chosen) == day)
+    expect (copy entry).finish(bob, []).availability
+      == Availability { basis: chosen, listed: Set.of(given.map(march)) }
+  }
+}
+
 const spellings: List<Text> = ["", " ", "Ann", "ANN ", "Zoë", "ZOË"]
 
 test "a file opens just if the page could have made its chain" {
