@@ -18,6 +18,8 @@ It's written in Stet, whose pages are experimental, and has only been tried in C
 
 Changes to a chain can be undone until you reload or open another chain, or another tab changes that one. The browser asks before you leave the page with work unsaved, but Escape cancels a form without asking. A chain can be printed, copied, or downloaded for a colleague to open. A long calendar prints in one piece, so it's cramped beyond about six weeks, and at 26 its dates can't be read.
 
+A household's listed days are either those that it can't move on, or the only ones that it can. Changing that choice starts with no days listed, and changing back before you save restores the earlier list. Dates that are typed but not yet added go with their list, and only the chosen list is saved. The choice can't be changed while a field is half typed.
+
 An amount is in whole pounds, and may have a £ in front. Commas are optional, but if there are any, they have to mark off every three digits from the right.
 
 A household's listed days, an offer's last day and the exchange date show their year when it isn't this one.

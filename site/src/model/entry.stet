@@ -4,7 +4,7 @@ import time { Date }
 import unicode
 import ./availability { Availability, Basis, Span }
 import ./chain { Chain, DayCount, Household, Pounds }
-import ./days { LikelyDay }
+import ./days { Day, LikelyDay }
 
 pub data Mistake { message: Text }
 
@@ -24,7 +24,11 @@ pub data Entry {
   // Dates that have been typed, but not yet added to `availability`.
   from: Date? = none,
   to: Date? = none,
+  // What was entered for the other basis, in case she changes back. It's never saved.
+  set_aside: DaysEntered = DaysEntered {},
 }
+
+pub data DaysEntered { listed: Set<Day> = Set(), from: Date? = none, to: Date? = none }
 
 pub fn Entry.new(household: Household) -> Entry {
   Entry {
@@ -43,7 +47,23 @@ pub fn Entry.new(household: Household) -> Entry {
   }
 }
 
-pub fn Entry.choose(edit self, basis: Basis) { @availability.basis = basis }
+// A listed day means the opposite under the other basis, so each has its own days.
+pub fn Entry.choose(edit self, basis: Basis) {
+  claim @availability.basis == basis
+  claim every either: Basis {
+    identical(entered_for(self, either), entered_for(old self, either))
+  }
+
+  if basis == @availability.basis { return }
+  shown = DaysEntered { listed: @availability.listed, from: @from, to: @to }
+  DaysEntered { listed, from, to } = replace(edit @set_aside, shown)
+  (@availability, @from, @to) = (Availability { basis, listed }, from, to)
+}
+
+pub spec fn entered_for(entry: Entry, basis: Basis) -> DaysEntered {
+  if basis != entry.availability.basis { return entry.set_aside }
+  DaysEntered { listed: entry.availability.listed, from: entry.from, to: entry.to }
+}
 
 pub fn Entry.add_dates(edit self) {
   from = @from else fail Mistake { message: "Choose the first of those days." }

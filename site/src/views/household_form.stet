@@ -179,7 +179,10 @@ view AvailableDays(edit typed: Entry, edit problem: Text?) {
 
   <label>
     "When they can move"
-    <select value={@typed.availability.basis} on.change={@typed.choose(value)}>
+    <select
+      value={@typed.availability.basis}
+      on.change={if are_fields_readable() { @typed.choose(value) }}
+    >
       <option value="any_day_except">"Any working day, except those listed below"</option>
       <option value="only_on">"Only on the days listed below"</option>
     </select>

@@ -48,7 +48,9 @@ test "listed days can be the ones ruled out, or the only ones that suit" {
 
   tab.click("Edit Bob")
   tab.click("Remove Mon 1 Mar to Mon 8 Mar")
+  expect listed(tab) == ["Thu 11 Mar"]
   tab.type("When they can move", "Only on the days listed below")
+  tab.type("From", "2027-03-11")
   tab.click("Save")
   expect headline(tab) == "Everyone moves on Thursday 11 March 2027"
 }
@@ -234,6 +236,7 @@ test "an entry that can't be read is never taken as blank, whatever else is pres
 
   tab.click("When they can move")
   tab.type("When they can move", "Only on the days listed below")
+  expect tab.value("When they can move") == "any_day_except" and listed(tab) == ["Tue 2 Mar"]
   tab.click("Save")
   expect tab.count(css("dialog input:invalid")) == 1 and saved_chain(tab) == chain
   expect not tab.is_visible("Remove Wed 10 Mar")
