@@ -93,6 +93,13 @@ pub fn buying_first_at_a_cost() -> Chain {
   chain
 }
 
+// Ann won't shorten her notice, and Bob can't extend his offer, so he has to buy first.
+pub fn must_buy_first() -> Chain {
+  var chain = buying_first_at_a_cost()
+  (chain.households[0].refused, chain.households[1].refused) = ([:notice], [:mortgage])
+  chain
+}
+
 // Bob bought from Cat on Friday 26 February, and Ann can buy from him at once.
 pub fn already_bought() -> Chain {
   var chain = Chain { ..buying_first(), exchange: february(15) }
