@@ -32,6 +32,7 @@ A household's listed days, an offer's last day and the exchange date show their 
 - **The loan that they need** is the price that they pay, plus that cost, less their own money, or none if that's enough.
 - **They can afford to buy first** if all four figures are known, and their own money and sale price together meet the price that they pay, that cost and what they owe. So a cost can stop someone buying first who isn't short, whatever loan is agreed.
 - **They're covered** if they can afford it, and need no more loan than is agreed. Only then can they buy before they sell, by no more than their nights with both homes. Their purchase is then their first move, so their notice has to have run by that day.
+- **Whenever there's no plan, the page says why a household can't buy first,** if it isn't covered and either has nights with both homes agreed or has a completed purchase that conflicts with its own sale. It gives the first reason that applies: each of the four figures that's blank; how much they lack to afford it, cost included; or the loan that they need and the one that's agreed. That's shown in print too, and while a question is open, but never for the first or last household. Putting it right may not be enough to give a plan.
 - **The best plan** has the fewest households with a gap, whether they rent or own both homes. Ties go to the fewest loans, then the fewest nights in all gaps together, then the earliest date for the top sale, and so on down. Looking further ahead is offered when it gives a plan, or fewer gaps.
 - **Payments** are listed by date, and within a day from the bottom up. Each waits for its payer's sale, unless the purchase comes first. Then it shows the loan that's needed, which may be less than is agreed, and the payment for their sale shows it being repaid.
 - **A concession** can ask for a larger loan, or for more nights with both homes, but only of a household that can afford to buy first.
@@ -50,7 +51,7 @@ A household's listed days, an offer's last day and the exchange date show their 
 
 ## Questions that the brief leaves open
 
-- **What if the cost of buying first is more than a household has to spare?** Then it doesn't buy first, and isn't asked to, since its sale couldn't both pay off what it owes and repay the loan. That goes for someone who needs no loan too, if the cost would leave too little to pay off what they owe. They aren't named as short, and the page doesn't say that the cost is the reason.
+- **What if the cost of buying first is more than a household has to spare?** Then it doesn't buy first, and isn't asked to, since its sale couldn't both pay off what it owes and repay the loan. That goes for someone who needs no loan too, if the cost would leave too little to pay off what they owe. They aren't named as short. If there's no plan, the page can say how much they lack, as above.
 - **When does notice start?** At exchange of contracts, which is one date for the whole chain. It's counted in calendar days.
 - **Can an offer be used on the day that it expires?** Yes.
 - **Which days count?** Working days in England and Wales. The regular bank holidays are worked out, but one-off or moved ones aren't known, and a chain has no closed days of its own. If you mark one as unavailable, a concession may still ask for it. Today counts until midnight, with no bank cut-off.

@@ -42,6 +42,11 @@ view Page() {
       for sentence in wording.shortfalls(desk.chain) {
         <p class="alert danger shortfall">{sentence}</p>
       }
+      if desk.plan is none {
+        for sentence in wording.why_not_buying_first(desk.chain, desk.today) {
+          <p class="alert warning hindrance">{sentence}</p>
+        }
+      }
       for warning in wording.loose_ends(desk.chain) {
         <p class="alert warning loose-end">{warning}</p>
       }

@@ -3,6 +3,7 @@ import time
 import ./model/chain { Chain, Household }
 import ./model/days { Day }
 import ./model/funds
+import ./model/hindrances { Hindrance }
 import ./model/planner { Plan }
 
 const weekday_names = ["Monday", "Tuesday", "Wednesday", "Thursday", "Friday", "Saturday", "Sunday"]
@@ -115,6 +116,30 @@ fn gaps(chain: Chain, plan: Plan) -> Text? {
 pub fn shortfalls(chain: Chain) -> List<Text> {
   funds.shortfalls(chain)
     .map(it => "{chain.households[it.who].name} is short by {pounds(it.amount)}.")
+}
+
+pub fn why_not_buying_first(chain: Chain, today: Day) -> List<Text> {
+  chain.positions().filter_map(who => {
+    hindrance = try hindrances.of_household(chain, today, who)
+    "{chain.buyer(who).name} can’t buy first, because {obstacle(hindrance, chain.seller(who))}."
+  })
+}
+
+fn obstacle(hindrance: Hindrance, seller: Household) -> Text {
+  match hindrance {
+    :blank(figures) => {
+      named: List<Text> = figures.map(figure => match figure {
+        :own_money => "their money without their sale"
+        :owed => "what they owe on their home"
+        :own_price => "their own sale price"
+        :price_to_pay => "the sale price for {seller.name}"
+      })
+
+      "{series(named)} {if named.size == 1 { "is" } else { "are" }} blank"
+    }
+    :lacks(amount) => "they lack {pounds(amount)} to afford it, including any cost of buying first"
+    :loan(needed, agreed) => "they need a loan of {pounds(needed)} and have {pounds(agreed)} agreed"
+  }
 }
 
 // Signs that the real chain goes on past one of the ends of this one, where the plan can't see.

@@ -26,6 +26,11 @@ fn deficit(chain: Chain, who: Size) -> i128? {
   if who == 0 { to_find } else { to_find + (try buyer.owed) - (try buyer.price) }
 }
 
+// The same for someone who's selling too, with the cost of buying first.
+pub fn deficit_if_buying_first(chain: Chain, who: Size) -> i128? {
+  (try deficit(chain, who)) + chain.buyer(who).buying_first_cost
+}
+
 // What the buyer would have to borrow to buy before selling, which may be 0. It's none if no loan
 // would do, because their sale would leave them in debt or one of their four figures is unknown.
 pub fn loan_needed(buyer: Household, seller: Household) -> Pounds? {

@@ -2,6 +2,7 @@
 import ./chain { Chain, Household, Pounds }
 import ./conflicts
 import ./days { Day }
+import ./funds
 import ./rules
 
 // A buyer's four figures. The price that they pay is entered as their seller's sale price.
@@ -22,7 +23,24 @@ pub fn of_household(chain: Chain, today: Day, who: Size) -> Hindrance? {
     if result is not none and rules.works(chain, today, plan) { plan[who - 1] <= plan[who] }
   }
 
-  none
+  if who == 0 or who >= chain.sale_count() { return none }
+  if funds.is_covered(chain.buyer(who), chain.seller(who)) { return none }
+  is_willing = chain.buyer(who).max_overlap > 0
+  has_bought_first = conflicts.of_sale(chain, today, who).has(:earlier_sale(who - 1))
+  if is_willing or has_bought_first { first_reason(chain, who) } else { none }
+}
+
+// This is for a buyer who isn't covered. A sum can only be worked out if no figure is blank.
+fn first_reason(chain: Chain, who: Size) -> Hindrance {
+  (buyer, seller) = (chain.buyer(who), chain.seller(who))
+  if funds.loan_needed(buyer, seller) is some(needed) { return :loan(needed, buyer.max_loan) }
+  if funds.deficit_if_buying_first(chain, who) is some(amount) { return :lacks(amount) }
+  :blank(Figure.all.filter(figure => match figure {
+    :own_money => buyer.own_money is none
+    :owed => buyer.owed is none
+    :own_price => buyer.price is none
+    :price_to_pay => seller.price is none
+  }))
 }
 
 pub spec fn is_owed_a_reason(chain: Chain, today: Day, who: Size) -> Bool {
