@@ -91,6 +91,15 @@ pub fn explanation(chain: Chain, today: Day, found: Plan?) -> Text {
   "No single day {reason}, but the gap can be bridged. {who_bridges}"
 }
 
+// These two are for when there's no concession to ask for.
+pub fn advice_when_split(_chain: Chain, _today: Day) -> Text {
+  "The plan works as it stands. A single day would mean removing a pin or going back to someone who has said no."
+}
+
+pub fn advice_when_stuck(_chain: Chain, _today: Day) -> Text {
+  "There’s nothing left to ask for. Try looking further ahead, removing a pin, or going back to someone who has said no."
+}
+
 pub fn summary(chain: Chain, plan: Plan) -> Text {
   "{headline(chain, plan)}. {gaps(chain, plan) else ""}".trim()
 }

@@ -30,10 +30,10 @@ fn introduction() -> Text {
     (none, _) => "Nobody has to. One day already suits the whole chain."
     (some(:one_day), false) =>
       "The plan works as it stands. Any one of these would bring it down to a single day."
-    (some(:one_day), true) => "The plan works as it stands. A single day would mean removing a pin or going back to someone who has said no."
+    (some(:one_day), true) => wording.advice_when_split(desk.chain, desk.today)
     (some(:any_plan), false) => "Any one of these would get the chain moving."
     (some(:any_plan), true) if desk.sale_conflicts.any(it => not it.is_empty()) => "Nobody is asked to give way over a completed sale. Correct what’s named above, or unpin the sale if it’s wrong."
-    (some(:any_plan), true) => "There’s nothing left to ask for. Try looking further ahead, removing a pin, or going back to someone who has said no."
+    (some(:any_plan), true) => wording.advice_when_stuck(desk.chain, desk.today)
   }
 }
 
