@@ -49,6 +49,12 @@ A household's listed days, an offer's last day and the exchange date show their 
 - **A covered household's completed purchase** doesn't conflict with its own sale's being later, or with any sale below that. Nor does a completed sale further up, since its money didn't have to come from below that household.
 - Until that household's sale completes, it can be asked for more nights with both homes. After that, too many nights is a conflict, and is named under that sale. Nobody is asked for a loan on a completed purchase.
 
+## When there's nothing to ask for
+
+- **The page only advises what you could do:** looking further ahead if the calendar is under 26 weeks, removing a pin if a sale that hasn't completed has one, and going back to someone if anyone has said no. It doesn't check that these would help. An offer headed "Looking further ahead would help" has been checked.
+- **A split chain with a completed sale** says instead that a single day is no longer possible.
+- **Once 26 weeks from exchange have passed,** a chain with no plan says that this is the limit, and that moving the exchange date restarts everyone's notice. It isn't advised to look further ahead, however short its calendar is.
+
 ## Questions that the brief leaves open
 
 - **What if the cost of buying first is more than a household has to spare?** Then it doesn't buy first, and isn't asked to, since its sale couldn't both pay off what it owes and repay the loan. That goes for someone who needs no loan too, if the cost would leave too little to pay off what they owe. They aren't named as short. If there's no plan, the page can say how much they lack, as above.

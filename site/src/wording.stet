@@ -1,6 +1,6 @@
 // The sentences that the page says about dates, households and plans.
 import time
-import ./model/chain { Chain, Household }
+import ./model/chain { Chain, Household, max_weeks }
 import ./model/days { Day }
 import ./model/funds
 import ./model/hindrances { Hindrance }
@@ -58,6 +58,12 @@ pub fn series(items: [Text]) -> Text {
   "{items[..items.size - 1].join(", ")} and {items[items.size - 1]}"
 }
 
+// Such as "a or b", and "a, b, or c".
+fn any_of(items: [Text]) -> Text {
+  if items.size <= 2 { return items.join(" or ") }
+  "{items[..items.size - 1].join(", ")}, or {items[items.size - 1]}"
+}
+
 pub fn headline(chain: Chain, found: read Plan?) -> Text {
   if chain.sale_count() == 0 { return "Who’s in the chain?" }
   plan = found else return "No plan works yet"
@@ -80,7 +86,12 @@ pub fn explanation(chain: Chain, today: Day, found: Plan?) -> Text {
   }
 
   if found is none and chain.last_day() < today {
-    return "The calendar ended on {full_date(chain.last_day())}. Move the exchange date, or look further ahead."
+    ended = "The calendar ended on {full_date(chain.last_day())}."
+    if not chain.is_out_of_weeks(today) {
+      return "{ended} Move the exchange date, or look further ahead."
+    }
+
+    return "{ended} It can’t reach today, since {max_weeks} weeks from exchange is the limit. Moving the exchange date restarts everyone’s notice."
   }
 
   plan = found
@@ -92,12 +103,31 @@ pub fn explanation(chain: Chain, today: Day, found: Plan?) -> Text {
 }
 
 // These two are for when there's no concession to ask for.
-pub fn advice_when_split(_chain: Chain, _today: Day) -> Text {
-  "The plan works as it stands. A single day would mean removing a pin or going back to someone who has said no."
+pub fn advice_when_split(chain: Chain, today: Day) -> Text {
+  stands = "The plan works as it stands."
+  if chain.sales().any(sale => chain.is_completed(sale, today)) {
+    return "{stands} A single day is no longer possible, since a sale has completed."
+  }
+
+  remedies = ways_to_reopen(chain, today)
+  if remedies.is_empty() { stands } else { "{stands} A single day would mean {any_of(remedies)}." }
 }
 
-pub fn advice_when_stuck(_chain: Chain, _today: Day) -> Text {
-  "There’s nothing left to ask for. Try looking further ahead, removing a pin, or going back to someone who has said no."
+pub fn advice_when_stuck(chain: Chain, today: Day) -> Text {
+  var remedies = ways_to_reopen(chain, today)
+  if chain.weeks < max_weeks and not chain.is_out_of_weeks(today) {
+    remedies.insert(0, "looking further ahead")
+  }
+
+  stuck = "There’s nothing left to ask for."
+  if remedies.is_empty() { stuck } else { "{stuck} Try {any_of(remedies)}." }
+}
+
+fn ways_to_reopen(chain: Chain, today: Day) -> List<Text> {
+  var ways = List<Text>()
+  if chain.has_pins_to_clear(today) { ways.push("removing a pin") }
+  if chain.has_refusals() { ways.push("going back to someone who has said no") }
+  ways
 }
 
 pub fn summary(chain: Chain, plan: Plan) -> Text {

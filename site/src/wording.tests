@@ -70,3 +70,11 @@ test "each piece of advice is given just when she could follow it" {
     expect split.contains("going back") == (has_refusal and not has_completed_sale)
   }
 }
+
+test "a stuck chain can be given all three pieces of advice" {
+  var chain = easy_chain()
+  chain.pin(0, march(5))
+  chain.households[0].refused = [:dates]
+  expect advice_when_stuck(chain, march(1))
+    == "There’s nothing left to ask for. Try looking further ahead, removing a pin, or going back to someone who has said no."
+}

@@ -66,10 +66,15 @@ pub fn Chain.seller(self, sale: Size) -> read Household { @households[sale + 1] 
 
 pub fn Chain.last_day(self) -> Day { @exchange + 7 * @weeks }
 
+// Even the longest calendar would have ended by now.
+pub fn Chain.is_out_of_weeks(self, today: Day) -> Bool { @exchange + 7 * max_weeks < today }
+
 // The working days that the calendar covers.
 pub fn Chain.calendar(self) -> List<Day> { days.working_days(@exchange, @last_day()) }
 
 pub fn Chain.has_pins(self) -> Bool { @households.any(household => household.pinned is not none) }
+
+pub fn Chain.has_refusals(self) -> Bool { @households.any(it => not it.refused.is_empty()) }
 
 // A sale has completed once its pinned date has passed, and she has confirmed that very date.
 pub fn Chain.completed_on(self, sale: Size, today: Day) -> Day? {

@@ -17,7 +17,7 @@ pub view Shortlist() {
     <ol>
       for at, suggestion in desk.suggestions key at { <Option at={at} suggestion={suggestion}/> }
     </ol>
-    if desk.chain.households.any(it => not it.refused.is_empty()) { <Refusals/> }
+    if desk.chain.has_refusals() { <Refusals/> }
   </section>
 }
 
@@ -52,7 +52,7 @@ view WaitLonger() {
 
   if @found is some(later) {
     <div class="later">
-      <p><strong>"Nobody has to, if the chain can wait"</strong></p>
+      <p><strong>"Looking further ahead would help"</strong></p>
       <p>{wording.summary(desk.chain, later.plan)}</p>
       <button class="small screen-only" on.click={desk.change(it => it.weeks = later.weeks)}>
         "Look {later.weeks} weeks ahead"
