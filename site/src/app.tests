@@ -213,6 +213,7 @@ test "in the longest chain, everyone in the middle can be asked for a loan to bu
 
   tab = open_with(chain)
   expect tab.count(css(".option:first-of-type .request")) == 13
+  expect tab.count(css(".hindrance")) == 13
   tab.click("Agreed: option 1")
   expect headline(tab) == "14 moving days, from Thursday 27 May to Thursday 26 August"
   expect tab.count(css(".street .owning-both")) == 13
@@ -230,6 +231,10 @@ test "the longest chain can have every sale in conflict with all of those before
   tab.click("Exchanged")
   for n in 1..max_households { tab.click("Completed: Home of H{n}") }
   expect headline(tab) == "No plan works yet" and tab.count(css(".conflicts li")) == 13 * 14 / 2
+  expect tab.count(css(".hindrance")) == 13
+  tab.click("Edit H14")
+  tab.click("Remove")
+  expect tab.has_text(css("dialog .alert"), "The sale of Home of H14 completed on Tue 9 Feb")
 }
 
 test "random use never breaks the page" {
