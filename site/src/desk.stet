@@ -128,7 +128,11 @@ pub fn redo_change() {
 
 pub fn toggle_pin(sale: Size, day: Day) {
   change(it => it.toggle_pin(sale, day, @today)) catch refused {
-    toasts.show(wording.already_completed(@chain, @today, refused.sale), kind: :error, duration: 10s)
+    toasts.show(
+      wording.already_completed(@chain, @today, refused.sale),
+      kind: :error,
+      duration: 10s,
+    )
   }
 }
 

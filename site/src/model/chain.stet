@@ -250,17 +250,39 @@ fn are_together(positions: [Size], sale: Size) -> Bool {
 pub fn Chain.remove(edit self, position: Size, today: Day) {
   claim keeps_completed_sales(old self, self, today)
   claim if fails { identical(self, old self) }
+  claim fails == any who in 1..(old @households).size {
+    (who == position or who == position + 1) and has_sold((old @households)[who], today)
+  }
 
-  @rearrange(@positions().filter(other => other != position), today)
+  var order = @positions()
+  _ = order.remove(position)
+
+  // Any other buyer and seller stay together, a place lower if they were above this household.
+  prove every who in 1..@households.size {
+    place = if who < position { who } else { who - 1 }
+    who == position or who == position + 1 or (order[place] == who and order[place - 1] == who - 1)
+  }
+
+  @rearrange(order, today)
 }
 
 pub fn Chain.insert(edit self, position: Size, take household: Household, today: Day) {
+  require household.pinned is none
   claim keeps_completed_sales(old self, self, today)
   claim if fails { identical(self, old self) }
+  claim fails
+    == (0 < position < (old @households).size and has_sold((old @households)[position], today))
 
   var order = @positions(), longer = copy self
   order.insert(position, @households.size)
   longer.households.push(household)
+
+  // Any other buyer and seller stay together, a place higher if they're above the new household.
+  prove every who in 1..@households.size {
+    place = if who < position { who } else { who + 1 }
+    who == position or (order[place] == who and order[place - 1] == who - 1)
+  }
+
   longer.rearrange(order, today)
   self = longer
 }
