@@ -92,6 +92,7 @@ A chain has up to 15 households, and its calendar up to 26 weeks. A payment show
 - Only a household that buys first is charged that cost. Changing anyone else's leaves the plan working, with the same loans, though another plan may become the best.
 - With a cost of 0, the loan is just the part of the price that their own money doesn't meet.
 - If no household has both its own money and what it owes filled in, nobody buys first.
+- A reason why a household can't buy first is found for just the households described above. It's the first that applies, with every blank figure or the exact amounts, and no plan that works has that household buy first. That it's shown just when there's no plan is only tested.
 
 **Proved of the concessions:**
 
@@ -114,8 +115,11 @@ A chain has up to 15 households, and its calendar up to 26 weeks. A payment show
 - When you set the exchange date, pin, reorder or agree to move a pin, a confirmation is kept just if its date stays.
 - "Clear pins" removes every pin except those of completed sales.
 - Pinning a sale changes nobody's limits, and no other sale's pin.
-- Reordering keeps a pin just when its sale keeps its buyer, even if that sale has completed.
+- Choosing another day for a sale, clearing pins, and adding, removing or reordering households all leave each completed sale with its buyer, seller and date. Choosing its own day unpins it.
+- Another day is refused just if the sale has completed, and adding, removing or reordering just if it would part a completed sale's buyer and seller. A refused change leaves the chain as it was. Which sale is named is only tested.
+- Reordering that's accepted keeps a pin just when its sale keeps its buyer.
 - Marking, listing or unlisting a household's days changes no other day.
+- Changing what the listed days mean leaves each choice with the days that were entered for it. That the other choice starts with none, and that only the chosen days are saved, is only tested.
 - Saving or deleting one chain leaves the others alone.
 - If another tab has changed or deleted a chain since you saw it, your change to it is refused, and otherwise it's accepted. Deleting a chain has no such check.
 
@@ -133,8 +137,10 @@ A chain has up to 15 households, and its calendar up to 26 weeks. A payment show
 - Against a slow model that tries every plan: none of a concession's asks can be left out, and its nights with both homes are just what its plan needs; those that move the fewest pins come first, and then those with the fewest asks; none repeats an earlier one; the rings are on the right days, and a completed sale has none; and a conflict is listed just when the completed sales fit no plan, and then there's no concession. Its chains have up to five households and two weeks, with figures and costs and without, some over Easter, Christmas or a leap day, and today is anywhere from before exchange to after the calendar's end.
 - Against the build before anyone could buy first: 5,000 of the chains without figures have the same plans, payments and concessions, in the same order.
 - Against the build before buying first had a cost: 5,000 of the chains with figures but no cost have the same plans, payments, loans, shortfalls and concessions.
+- Against the build before the page said why someone can't buy first: 5,000 of the chains with figures and costs have the same plans, payments, loans, shortfalls and concessions.
+- By drawn cases: no run of changes to the pins and the order loses a completed sale, including "Pin all dates" and "Agreed"; an amount is saved just when its commas and £ are in place, for every mix of up to eight characters; and each piece of advice is given just when it applies.
 - By examples: the rest of the concessions' order, which is a judgment, in `burden` in [concessions.stet](site/src/model/concessions.stet), and that a second and a third are found. The search for those two is limited, and can miss one.
-- Everything that the page shows and does, including the wording of each question, conflict and concession, where a cost is mentioned, the years in dates, what "Agreed" and "Said no" save, the forms, opening a file, adding and removing households, storage, undo and two tabs at once. Printing has only been checked by eye, on a screen and as PDFs.
+- Everything that the page shows and does, including the wording of each question, conflict, reason, refusal and concession, where a cost is mentioned, the years in dates, what "Agreed" and "Said no" save, the forms, opening a file, where a household is added and which is removed, storage, undo and two tabs at once. The layout in print has only been checked by eye, on a screen and as PDFs.
 
 ## The code
 
