@@ -3,15 +3,13 @@ import test_tabs { BrowserTab, css }
 import ./model/chain { Chain }
 import ./model/days { Day }
 import ./model/helpers { already_sold, confirmed, easy_chain, march, must_buy_first }
-import ./page_helpers { headline, open_with }
+import ./page_helpers { explanation, headline, open_with }
 
 with test_tabs
 
 const nothing_left = "There’s nothing left to ask for."
 
 fn advice(tab: BrowserTab) -> Text { tab.texts(css(".shortlist .hint")).join("") }
-
-fn explanation(tab: BrowserTab) -> Text { tab.texts(css("hgroup p")).join("") }
 
 fn exchanged_on(exchange: Day, weeks: Int) -> Chain {
   confirmed(Chain { ..easy_chain(), exchange, weeks }, march(1))

@@ -6,7 +6,10 @@ import ./model/days
 import ./model/helpers {
   already_bought, away_on, confirmed, due_to_complete, easy_chain, march, stuck_chain,
 }
-import ./page_helpers { dates, headline, open_with, payments, pins, saved_chain }
+import ./page_helpers {
+  dates, headline, move_last_up, open_late_at_night, open_with, payments, pins, saved_chain,
+  wait_past_midnight,
+}
 
 with test_tabs
 
@@ -121,9 +124,9 @@ test "a tab that has missed another's change doesn't save over it" {
 }
 
 test "a page that's left open overnight stops proposing yesterday" {
-  tab = open_with(easy_chain(), zone: "Pacific/Kiritimati")  // It's 11 at night there.
+  tab = open_late_at_night(easy_chain())
   expect headline(tab) == "Everyone moves on Monday 1 March 2027"
-  wait(61m)
+  wait_past_midnight()
   tab.click("Exchanged")
   expect headline(tab) == "Everyone moves on Tuesday 2 March 2027"
 }
@@ -168,10 +171,7 @@ test "the browser asks before leaving just when some work isn't saved" {
     :household => tab.type(css("#notice"), "3")
     :listed_days => tab.click("Remove Tue 2 Mar")
     :details => tab.type(css("#weeks"), "3")
-    :order => {
-      tab.focus(css("dialog li:last-of-type button"))
-      for key in ["space", "up", "space"] { tab.press(key) }
-    }
+    :order => move_last_up(tab)
   }
 
   tab.reload()

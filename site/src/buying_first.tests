@@ -1,8 +1,10 @@
 // What the page shows when a household's figures are known.
-import test_tabs { BrowserTab, css, open_tab }
+import test_tabs { BrowserTab, css }
 import ./model/chain { Chain, Household }
-import ./model/helpers { buying_first }
-import ./page_helpers { choose, enter, headline, open_with, saved_chain }
+import ./model/helpers { buying_first, must_buy_first }
+import ./page_helpers {
+  downloaded, enter, explanation, headline, open_as_colleague, open_with, saved_chain,
+}
 
 with test_tabs
 
@@ -14,18 +16,15 @@ test "the page says who would own both homes and who would rent, and tells them 
   var chain = buying_first()
   tab = open_with(chain)
   expect headline(tab) == two_days and shortfalls(tab) == []
-  expect tab.texts(css("hgroup p")) == [
-    "No single day suits everyone, but the gap can be bridged. Bob would own both homes for 7 nights.",
-  ]
+  expect explanation(tab)
+    == "No single day suits everyone, but the gap can be bridged. Bob would own both homes for 7 nights."
 
   chain.households[2].max_nights = 7
   chain.households.push(Household { name: "Dev", price: 500_000, notice_days: 18 })
   longer = open_with(chain)
   expect headline(longer) == two_days
-  expect longer.has_text(
-    css("hgroup p"),
-    "Bob would own both homes for 7 nights and Cat would rent for 7 nights.",
-  )
+  expect explanation(longer)
+    .contains("Bob would own both homes for 7 nights and Cat would rent for 7 nights.")
   expect longer.texts(css(".plot:has(.owning-both)")) == ["Bob 1 Birch Row Both homes for 7 nights"]
   expect longer.texts(css(".plot:has(.bridging)")) == ["Cat 2 Cedar Way Renting for 7 nights"]
   expect longer.texts(css(".lane:has(.overlap) strong")) == ["Bob"]
@@ -66,16 +65,8 @@ test "the largest amounts that can be typed are added up exactly" {
 
 fn requests(tab: BrowserTab) -> List<Text> { tab.texts(css(".request p")) }
 
-// Ann has said no about her notice, and Bob about his offer.
-fn deadlocked() -> Chain {
-  var chain = buying_first()
-  chain.households[0].refused = [:notice]
-  chain.households[1].refused = [:mortgage]
-  chain
-}
-
 fn yet_to_agree() -> Chain {
-  var chain = deadlocked()
+  var chain = must_buy_first(cost: 0)
   (chain.households[1].max_loan, chain.households[1].max_overlap) = (0, 0)
   chain
 }
@@ -114,12 +105,9 @@ test "an agreed loan and nights are kept, and a higher price needs a larger loan
   tab = open_with(yet_to_agree())
   tab.click("Agreed: option 1")
   tab.reload()
-  expect headline(tab) == two_days and saved_chain(tab) == deadlocked()
+  expect headline(tab) == two_days and saved_chain(tab) == must_buy_first(cost: 0)
 
-  choose(tab, "Download as a file")
-  other = open_tab("/", browser: "colleague")
-  other.add_file("chain.json", "application/json", tab.downloads()[0].body)
-  other.type("Chain file", "chain.json")
+  other = open_as_colleague(downloaded(tab))
   expect headline(other) == two_days
 
   tab.click("Edit Cat")
@@ -131,7 +119,7 @@ test "an agreed loan and nights are kept, and a higher price needs a larger loan
 }
 
 test "someone who buys first is asked to shorten their notice to that purchase" {
-  var chain = deadlocked()
+  var chain = must_buy_first(cost: 0)
   chain.households[1].notice_days = 14
   tab = open_with(chain)
   expect headline(tab) == "No plan works yet"

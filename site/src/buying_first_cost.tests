@@ -1,16 +1,16 @@
 // What the page shows when buying first has a cost.
-import test_tabs { BrowserTab, css, open_tab }
+import test_tabs { BrowserTab, css }
 import ./model/chain { Chain, Household }
-import ./model/helpers { already_bought, buying_first_at_a_cost, only_on }
-import ./page_helpers { choose, enter, headline, open_with, payments }
+import ./model/helpers { already_bought, buying_first_at_a_cost, must_buy_first, only_on }
+import ./page_helpers {
+  downloaded, enter, explanation, headline, open_as_colleague, open_with, payments,
+}
 
 with test_tabs
 
 const two_days = "Two moving days: Friday 12 March and Friday 19 March"
 const bridged = "No single day suits everyone, but the gap can be bridged."
 const at_a_cost = "Bob would own both homes for 7 nights at a cost of £20,000."
-
-fn sentence(tab: BrowserTab) -> Text { tab.texts(css("hgroup p")).join("") }
 
 fn with_loan(amount: Str) -> List<Text> {
   [
@@ -20,7 +20,7 @@ fn with_loan(amount: Str) -> List<Text> {
 }
 
 fn expect_bob_buys_first(tab: BrowserTab) {
-  expect headline(tab) == two_days and sentence(tab) == "{bridged} {at_a_cost}"
+  expect headline(tab) == two_days and explanation(tab) == "{bridged} {at_a_cost}"
   expect payments(tab) == with_loan("£170,000")
 }
 
@@ -29,8 +29,7 @@ test "the cost is given below the headline, and is in the loan but not in the pr
 }
 
 test "a concession asks for a loan that meets the cost, and its outcome and request give the cost" {
-  var chain = buying_first_at_a_cost()
-  (chain.households[0].refused, chain.households[1].refused) = ([:notice], [:mortgage])
+  var chain = must_buy_first()
   chain.households[1].max_loan = 169_999
   tab = open_with(chain)
   expect headline(tab) == "No plan works yet"
@@ -55,7 +54,7 @@ test "their own money can meet the cost, and a pound less needs a loan of £1" {
   var chain = buying_first_at_a_cost()
   (chain.households[1].own_money, chain.households[1].max_loan) = (420_000, 0)
   tab = open_with(chain)
-  expect headline(tab) == two_days and sentence(tab) == "{bridged} {at_a_cost}"
+  expect headline(tab) == two_days and explanation(tab) == "{bridged} {at_a_cost}"
   expect payments(tab).size == 2 and not tab.has_text(css(".payments"), "loan")
   enter(tab, "Bob", "#own-money", "419,999")
   expect headline(tab) == "No plan works yet"
@@ -70,12 +69,12 @@ test "a household rents if it's only the cost that would need a loan" {
   edit bob = chain.households[1]
   (bob.own_money, bob.mortgage_expiry, bob.max_nights) = (400_000, none, 7)
   tab = open_with(chain)
-  expect headline(tab) == two_days and sentence(tab) == "{bridged} Bob would rent for 7 nights."
+  expect headline(tab) == two_days and explanation(tab) == "{bridged} Bob would rent for 7 nights."
   expect not tab.has_text(css("main"), "cost") and not tab.has_text(css(".payments"), "loan")
 
   enter(tab, "Bob", "#cost", "0")
   expect headline(tab) == "Two moving days: Thursday 11 March and Friday 12 March"
-  expect sentence(tab) == "{bridged} Bob would own both homes for 1 night."
+  expect explanation(tab) == "{bridged} Bob would own both homes for 1 night."
 }
 
 test "a household that moves in one day isn't charged, and its shortfall leaves out the cost" {
@@ -98,10 +97,7 @@ test "a reload or a downloaded copy keeps the cost" {
   tab.reload()
   expect_bob_buys_first(tab)
 
-  choose(tab, "Download as a file")
-  other = open_tab("/", browser: "colleague")
-  other.add_file("chain.json", "application/json", tab.downloads()[0].body)
-  other.type("Chain file", "chain.json")
+  other = open_as_colleague(downloaded(tab))
   expect_bob_buys_first(other)
 }
 
@@ -109,7 +105,7 @@ test "clearing the cost leaves the dates and shrinks the loan, until that's undo
   tab = open_with(buying_first_at_a_cost())
   enter(tab, "Bob", "#cost", "")
   expect headline(tab) == two_days and payments(tab) == with_loan("£150,000")
-  expect sentence(tab) == "{bridged} Bob would own both homes for 7 nights."
+  expect explanation(tab) == "{bridged} Bob would own both homes for 7 nights."
   tab.click("Undo")
   expect_bob_buys_first(tab)
 }

@@ -1,7 +1,7 @@
 // What may and may not be done to a chain in which a sale has completed.
 import test_tabs { BrowserTab, css }
 import ./model/helpers { already_sold }
-import ./page_helpers { headline, names, open_with, payments, pins, saved_chain }
+import ./page_helpers { headline, move_last_up, names, open_with, payments, pins, saved_chain }
 
 with test_tabs
 
@@ -31,12 +31,9 @@ fn remove(tab: BrowserTab, name: Str) {
   tab.click("Remove")
 }
 
-fn move_last_up(tab: BrowserTab, places: Int) {
+fn swap_last_two(tab: BrowserTab) {
   tab.click(css(".details"))
-  tab.focus(css("dialog li:last-of-type button"))
-  tab.press("space")
-  for _ in 0..places { tab.press("up") }
-  tab.press("space")
+  move_last_up(tab)
   tab.click("Save")
 }
 
@@ -64,7 +61,7 @@ test "neither side of a completed sale can be removed" {
 
 test "nobody is moved between a completed sale's buyer and seller" {
   tab = open_with(already_sold())
-  move_last_up(tab, 1)
+  swap_last_two(tab)
   expect_form_refused(tab)
 }
 
@@ -73,7 +70,7 @@ test "the rest of the chain can still be added to, reordered and removed" {
   tab = open_with(already_sold())
   add_dev(tab, "Selling to Cat")
   expect names(tab) == ["Ann", "Bob", "Cat", "Dev"] and payments(tab)[0] == paid
-  move_last_up(tab, 1)
+  swap_last_two(tab)
   remove(tab, "Cat")
   expect names(tab) == ["Ann", "Bob", "Dev"] and payments(tab)[0] == paid
 }

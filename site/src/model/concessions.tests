@@ -1,5 +1,5 @@
 import ./helpers {
-  away_on, buying_first, buying_first_at_a_cost, confirmed, easy_chain, march, stuck_chain,
+  away_on, buying_first, confirmed, easy_chain, march, must_buy_first, stuck_chain,
 }
 import ./slow_model { conceivable_plans, loan, objections, open_days, small_case, working_plans }
 
@@ -180,8 +180,7 @@ test "nobody is asked to buy first if they're short, or if one of their figures 
 }
 
 test "nobody is asked for a loan that the cost of buying first would leave them unable to repay" {
-  var chain = buying_first_at_a_cost()
-  (chain.households[0].refused, chain.households[1].refused) = ([:notice], [:mortgage])
+  var chain = must_buy_first()
   (chain.households[1].max_loan, chain.households[1].owed) = (150_000, 130_000)
   expect shortlist(chain, march(1), :any_plan) == [one(1, :borrow(170_000), [19, 12])]
   chain.households[1].owed = 130_001

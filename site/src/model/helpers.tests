@@ -1,5 +1,5 @@
 import ./availability { Availability }
-import ./chain { Chain, Household }
+import ./chain { Chain, Household, Pounds }
 import ./days { Day }
 
 // March 2027 begins on a Monday, and has Good Friday on the 26th and Easter Monday on the 29th.
@@ -86,16 +86,17 @@ pub fn buying_first() -> Chain {
   }
 }
 
-// The same, but buying first costs him £20,000, and his loan is that much larger.
-pub fn buying_first_at_a_cost() -> Chain {
+// The same, but buying first has a cost for him, and his loan is that much larger.
+pub fn buying_first_at_a_cost(cost: Pounds = 20_000) -> Chain {
   var chain = buying_first()
-  (chain.households[1].buying_first_cost, chain.households[1].max_loan) = (20_000, 170_000)
+  chain.households[1].buying_first_cost = cost
+  chain.households[1].max_loan += cost
   chain
 }
 
 // Ann won't shorten her notice, and Bob can't extend his offer, so he has to buy first.
-pub fn must_buy_first() -> Chain {
-  var chain = buying_first_at_a_cost()
+pub fn must_buy_first(cost: Pounds = 20_000) -> Chain {
+  var chain = buying_first_at_a_cost(cost: cost)
   (chain.households[0].refused, chain.households[1].refused) = ([:notice], [:mortgage])
   chain
 }

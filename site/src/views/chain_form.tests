@@ -1,6 +1,6 @@
 import test_tabs { css }
 import ../model/helpers { easy_chain, march }
-import ../page_helpers { headline, names, open_with, pins }
+import ../page_helpers { headline, move_last_up, names, open_with, pins }
 
 with test_tabs
 
@@ -35,8 +35,7 @@ test "reordering keeps the pins that still apply, and warns of an offer that no 
   tab.click("Pin all dates")
   expect tab.count(css(".loose-end")) == 0
   tab.click(css(".details"))
-  tab.focus(css("dialog li:last-of-type button"))
-  for key in ["space", "up", "space"] { tab.press(key) }
+  move_last_up(tab)
   tab.click("Save")
   expect names(tab) == ["Ann", "Bob", "Dev", "Cat"] and pins(tab).size == 1
   expect tab.has_text(css(".loose-end"), "The mortgage offer for Cat isn’t being checked")

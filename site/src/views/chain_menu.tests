@@ -1,7 +1,9 @@
 import json
 import test_tabs { css, open_tab, role }
 import ../model/helpers { easy_chain, stuck_chain }
-import ../page_helpers { choose, headline, names, open_with, pins }
+import ../page_helpers {
+  choose, choose_file, downloaded, headline, names, open_as_colleague, open_with, pins,
+}
 
 with test_tabs
 
@@ -56,14 +58,10 @@ test "deleting asks first, and deleting the only chain leaves a blank one" {
 }
 
 test "a downloaded chain opens in another browser, and any other file is refused" {
-  sender = open_with(stuck_chain())
-  choose(sender, "Download as a file")
-  tab = open_tab("/", browser: "colleague")
-  tab.add_file("chain.json", "application/json", sender.downloads()[0].body)
-  tab.add_file("other.json", "application/json", `{"name": "x", "exchange": 1}`.bytes)
-  tab.type("Chain file", "other.json")
+  sent = downloaded(open_with(stuck_chain()))
+  tab = open_as_colleague(`{"name": "x", "exchange": 1}`.bytes)
   expect tab.is_visible("That isn’t a chain that was downloaded from this page.")
-  tab.type("Chain file", "chain.json")
+  choose_file(tab, sent)
   expect names(tab) == ["Ann", "Bob", "Cat", "Dev"] and headline(tab) == "No plan works yet"
 }
 
@@ -71,8 +69,7 @@ test "a file can't lead to a concession that names nobody" {
   var chain = stuck_chain()
   chain.households[2].name = ""
   tab = open_with(easy_chain())
-  tab.add_file("chain.json", "application/json", json.encode(chain).bytes)
-  tab.type("Chain file", "chain.json")
+  choose_file(tab, json.encode(chain).bytes)
   expect tab.texts(css(".request p")) == []
   expect tab.is_visible("That isn’t a chain that was downloaded from this page.")
 }

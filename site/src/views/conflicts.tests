@@ -1,7 +1,9 @@
-import test_tabs { BrowserTab, css, wait }
+import test_tabs { BrowserTab, css }
 import ../model/chain { Chain }
 import ../model/helpers { already_bought, confirmed, due_to_complete, easy_chain, february, march }
-import ../page_helpers { headline, open_with, payments }
+import ../page_helpers {
+  explanation, headline, open_late_at_night, open_with, payments, wait_past_midnight,
+}
 
 with test_tabs
 
@@ -148,8 +150,7 @@ test "a conflict is named while another question is still open, and in print" {
 
 test "a covered household's completed purchase doesn't conflict with its sale's being later" {
   tab = open_with(already_bought())
-  expect named(tab) == []
-    and tab.has_text(css("hgroup p"), "Bob would own both homes for 3 nights.")
+  expect named(tab) == [] and explanation(tab).contains("Bob would own both homes for 3 nights.")
   expect payments(tab) == [
     "1 Fri 26 Feb Paid Bob Cat 2 Cedar Way £400,000 £150,000 borrowed by Bob Nothing",
     "2 Mon 1 Mar Ann Bob 1 Birch Row £300,000 £150,000 repaid by Bob Nothing",
@@ -159,13 +160,13 @@ test "a covered household's completed purchase doesn't conflict with its sale's 
 test "more nights with both homes are asked for until the sale completes, and then they're named" {
   var chain = already_bought()
   chain.households[1].max_overlap = 2
-  tab = open_with(chain, zone: "Pacific/Kiritimati")  // It's 11 at night there.
+  tab = open_late_at_night(chain)
   expect headline(tab) == "No plan works yet" and named(tab) == []
   expect tab.texts(css(".request p"))
     == ["Bob Own both homes for 3 nights The limit is 2 nights at present."]
 
   tab.click("1 Birch Row, Mon 1 Mar: Wouldn’t work")
-  wait(61m)
+  wait_past_midnight()
   tab.click("Completed: 1 Birch Row")
   expect tab.count(css(".option")) == 0
     and named(tab) == [

@@ -2,7 +2,7 @@ import json
 import test_tabs { BrowserTab, css, open_tab }
 import ../model/cabinet { Cabinet }
 import ../model/helpers { away_on, buying_first_at_a_cost, easy_chain, stuck_chain }
-import ../page_helpers { enter, headline, names, open_with, saved_chain }
+import ../page_helpers { enter, headline, names, open_with, payments, saved_chain }
 
 with test_tabs
 
@@ -30,7 +30,7 @@ test "a chain is entered from nothing, and every field counts" {
   tab.click("Save")
   expect names(tab) == ["Ann", "Bob", "Cat"]
   expect headline(tab) == "Two moving days: Friday 5 March and Tuesday 9 March"
-  expect tab.texts(css(".payments tbody tr:has(td + td)")) == [
+  expect payments(tab) == [
     "1 Fri 5 Mar Ann Bob 1 Birch Row £200,000 Nothing",
     "2 Tue 9 Mar Bob Cat Home of Cat — No. 1, held 4 nights",
   ]

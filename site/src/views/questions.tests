@@ -1,8 +1,11 @@
 import json
-import test_tabs { BrowserTab, css, open_tab, wait }
+import test_tabs { BrowserTab, css, open_tab }
 import ../model/cabinet { Cabinet }
 import ../model/helpers { away_on, confirmed, due_to_complete, due_to_exchange, february, march }
-import ../page_helpers { choose, dates, headline, open_with, payments, pins, saved_chain }
+import ../page_helpers {
+  choose, choose_file, dates, downloaded, headline, open_late_at_night, open_with, payments, pins,
+  saved_chain, wait_past_midnight,
+}
 
 with test_tabs
 
@@ -90,9 +93,9 @@ test "today's dates are asked about tomorrow, and there's no plan until both are
   chain.households[0].notice_days = 0
   chain.set_exchange(march(1))
   chain.pin(0, march(1))
-  tab = open_with(chain, zone: "Pacific/Kiritimati")  // It's 11 at night there.
+  tab = open_late_at_night(chain)
   expect asked(tab) == [] and payments(tab) == ["1 Mon 1 Mar Ann Bob 1 Birch Row — Nothing"]
-  wait(61m)
+  wait_past_midnight()
   expect asked(tab) == [
     "Were contracts exchanged on Monday 1 March 2027?",
     "Did the sale of 1 Birch Row complete on Monday 1 March 2027?",
@@ -138,11 +141,10 @@ test "a completed sale outlasts Clear pins, a copy and a file" {
   expect pins(tab) == ["Fri 26 Feb"] and not tab.is_visible("Clear pins")
 
   choose(tab, "Make a copy to try things on")
-  choose(tab, "Download as a file")
-  tab.add_file("chain.json", "application/json", tab.downloads()[0].body)
+  file = downloaded(tab)
   choose(tab, "Start a new chain")
   tab.click("Cancel")
-  tab.type("Chain file", "chain.json")
+  choose_file(tab, file)
   expect asked(tab) == []
   expect payments(tab)[0] == "1 Fri 26 Feb Paid Ann Bob 1 Birch Row — Nothing"
 

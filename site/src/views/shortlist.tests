@@ -1,7 +1,9 @@
-import test_tabs { css, wait }
+import test_tabs { css }
 import ../model/chain { Chain }
 import ../model/helpers { away_on, confirmed, easy_chain, march, stuck_chain }
-import ../page_helpers { dates, headline, open_with, pins, saved_chain }
+import ../page_helpers {
+  dates, headline, open_late_at_night, open_with, pins, saved_chain, wait_past_midnight,
+}
 
 with test_tabs
 
@@ -134,10 +136,10 @@ test "a page that's left open overnight stops offering to move a sale that has c
   chain.pin(0, march(1))
   chain.households[2].notice_days = 2
   chain.households[2].refused = [:notice]
-  tab = open_with(chain, zone: "Pacific/Kiritimati")  // It's 11 at night there.
+  tab = open_late_at_night(chain)
   expect tab.texts(css(".request span"))
     == ["Rent for 2 nights between homes", "Move the sale of 1 Birch Row to Wed 3 Mar"]
-  wait(61m)
+  wait_past_midnight()
   for answer in ["Exchanged", "Completed: 1 Birch Row"] { tab.click(answer) }
   expect tab.texts(css(".request span")) == ["Rent for 2 nights between homes"]
   tab.click("Agreed: option 1")
