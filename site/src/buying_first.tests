@@ -1,16 +1,42 @@
-// What the page shows when a household's figures are known.
+// What the page shows of a household that buys before it sells. The tests are grouped by rule: who
+// may buy first, what it costs, why someone can't, and what they can be asked for. The rows of
+// payments and the calendar's line are tested beside their views.
 import test_tabs { BrowserTab, css }
 import ./model/chain { Chain, Household }
-import ./model/helpers { buying_first, must_buy_first }
+import ./model/helpers {
+  already_bought, buying_first, buying_first_at_a_cost, must_buy_first, only_on,
+}
 import ./page_helpers {
-  downloaded, enter, explanation, headline, open_as_colleague, open_with, saved_chain,
+  asks_shown, downloaded, enter, explanation, headline, open_as_colleague, open_with, payments,
+  reasons, saved_chain, shortfalls,
 }
 
 with test_tabs
 
-fn shortfalls(tab: BrowserTab) -> List<Text> { tab.texts(css(".shortfall")) }
-
 const two_days = "Two moving days: Friday 12 March and Friday 19 March"
+const bridged = "No single day suits everyone, but the gap can be bridged."
+const at_a_cost = "Bob would own both homes for 7 nights at a cost of £20,000."
+
+fn with_loan(amount: Str) -> List<Text> {
+  [
+    "1 Fri 12 Mar Bob Cat 2 Cedar Way £400,000 {amount} borrowed by Bob Nothing",
+    "2 Fri 19 Mar Ann Bob 1 Birch Row £300,000 {amount} repaid by Bob Nothing",
+  ]
+}
+
+fn expect_bob_buys_first(tab: BrowserTab) {
+  expect headline(tab) == two_days and explanation(tab) == "{bridged} {at_a_cost}"
+  expect payments(tab) == with_loan("£170,000")
+}
+
+// Bob has already bought, and has a loan of £170,000 agreed.
+fn bought_at_a_cost(cost: Int) -> Chain {
+  var chain = already_bought()
+  (chain.households[1].buying_first_cost, chain.households[1].max_loan) = (cost, 170_000)
+  chain
+}
+
+// Who may buy first, and the loan that they need.
 
 test "the page says who would own both homes and who would rent, and tells them apart" {
   var chain = buying_first()
@@ -41,30 +67,179 @@ test "the loan is listed just while the plan needs one, as the figures are chang
   expect headline(tab) == "No plan works yet" and tab.count(css(".owning-both, .shortfall")) == 0
 }
 
-test "everyone who's short is named, in print too, and that doesn't stop the usual order" {
-  var chain = buying_first()
-  chain.households[1].owed = 150_001
+test "their own money can meet the cost, and a pound less needs a loan of £1" {
+  set_time_limit(2m)
+  var chain = buying_first_at_a_cost()
+  (chain.households[1].own_money, chain.households[1].max_loan) = (420_000, 0)
   tab = open_with(chain)
-  expect headline(tab) == "No plan works yet" and shortfalls(tab) == ["Bob is short by £1."]
-
-  enter(tab, "Ann", "#notice", "0")
-  enter(tab, "Ann", "#own-money", "290,000")
-  expect headline(tab) == "Everyone moves on Monday 1 March 2027"
-  tab.set_printing(true)
-  expect shortfalls(tab) == ["Ann is short by £10,000.", "Bob is short by £1."]
-  expect tab.is_visible("Ann is short by £10,000.")
+  expect headline(tab) == two_days and explanation(tab) == "{bridged} {at_a_cost}"
+  expect payments(tab).size == 2 and not tab.has_text(css(".payments"), "loan")
+  enter(tab, "Bob", "#own-money", "419,999")
+  expect headline(tab) == "No plan works yet"
+  enter(tab, "Bob", "#loan", "1")
+  expect headline(tab) == two_days and payments(tab) == with_loan("£1")
 }
 
-test "the largest amounts that can be typed are added up exactly" {
-  var chain = buying_first()
+test "someone whose sale couldn't repay the larger loan doesn't buy first, and isn't called short" {
+  var chain = buying_first_at_a_cost()
+  chain.households[1].owed = 140_000
+  tab = open_with(chain)
+  expect headline(tab) == "No plan works yet" and shortfalls(tab) == []
+  expect tab.texts(css(".request p span"))
+    == ["Shorten notice to 11 days", "Get the mortgage offer extended to Fri 19 Mar"]
+}
+
+test "a household rents if it's only the cost that would need a loan" {
+  var chain = buying_first_at_a_cost()
+  chain.households[0] = Household { name: "Ann", availability: only_on([12]) }
+  chain.households[2].availability = only_on([11, 19])
   edit bob = chain.households[1]
-  (bob.own_money, bob.price, bob.owed) = (0, 0, Int.max_value())
-  chain.households[2].price = Int.max_value()
-  expect shortfalls(open_with(chain)) == ["Bob is short by £18,446,744,073,709,551,614."]
+  (bob.own_money, bob.mortgage_expiry, bob.max_nights) = (400_000, none, 7)
+  tab = open_with(chain)
+  expect headline(tab) == two_days and explanation(tab) == "{bridged} Bob would rent for 7 nights."
+  expect not tab.has_text(css("main"), "cost") and not tab.has_text(css(".payments"), "loan")
+
+  enter(tab, "Bob", "#cost", "0")
+  expect headline(tab) == "Two moving days: Thursday 11 March and Friday 12 March"
+  expect explanation(tab) == "{bridged} Bob would own both homes for 1 night."
 }
 
-fn requests(tab: BrowserTab) -> List<Text> { tab.texts(css(".request p")) }
+// What buying first costs.
 
+test "the cost is given below the headline, and is in the loan but not in the price" {
+  expect_bob_buys_first(open_with(buying_first_at_a_cost()))
+}
+
+test "an offer to look further ahead gives the cost of the plan that it promises" {
+  tab = open_with(Chain { ..buying_first_at_a_cost(), weeks: 2 })
+  expect tab.has_text(css(".later"), "{two_days}. {at_a_cost}")
+}
+
+test "a completed purchase shows the loan that met its cost" {
+  tab = open_with(bought_at_a_cost(20_000))
+  expect tab.count(css(".conflicts")) == 0
+  expect payments(tab) == [
+    "1 Fri 26 Feb Paid Bob Cat 2 Cedar Way £400,000 £170,000 borrowed by Bob Nothing",
+    "2 Mon 1 Mar Ann Bob 1 Birch Row £300,000 £170,000 repaid by Bob Nothing",
+  ]
+}
+
+test "a cost for the first or the last household changes nothing" {
+  var chain = buying_first_at_a_cost()
+  chain.households[each(0, 2)].buying_first_cost = 5000
+  expect_bob_buys_first(open_with(chain))
+}
+
+test "clearing the cost leaves the dates and shrinks the loan, until that's undone" {
+  tab = open_with(buying_first_at_a_cost())
+  enter(tab, "Bob", "#cost", "")
+  expect headline(tab) == two_days and payments(tab) == with_loan("£150,000")
+  expect explanation(tab) == "{bridged} Bob would own both homes for 7 nights."
+  tab.click("Undo")
+  expect_bob_buys_first(tab)
+}
+
+test "a reload or a downloaded copy keeps the cost" {
+  set_time_limit(2m)
+  var chain = buying_first_at_a_cost()
+  chain.households[1].buying_first_cost = 0
+  tab = open_with(chain)
+  enter(tab, "Bob", "#cost", "20,000")
+  tab.reload()
+  expect_bob_buys_first(tab)
+
+  other = open_as_colleague(downloaded(tab))
+  expect_bob_buys_first(other)
+}
+
+// Why a household can't buy first.
+
+fn because(reason: Str) -> List<Text> { ["Bob can’t buy first, because {reason}."] }
+
+fn lacks(amount: Str) -> List<Text> {
+  because("they lack {amount} to afford it, including any cost of buying first")
+}
+
+test "each blank figure is named" {
+  set_time_limit(2m)
+  tab = open_with(must_buy_first())
+  enter(tab, "Bob", "#owed", "")
+  expect headline(tab) == "No plan works yet"
+  expect reasons(tab) == because("what they owe on their home is blank")
+  tab.click("Edit Cat")
+  tab.type("Sale price (£)", "")
+  tab.click("Save")
+  expect reasons(tab) == because("what they owe on their home and the sale price for Cat are blank")
+}
+
+test "their own money and their own sale price are named too" {
+  var chain = must_buy_first()
+  (chain.households[1].own_money, chain.households[1].price) = (none, none)
+  expect reasons(open_with(chain))
+    == because("their money without their sale and their own sale price are blank")
+}
+
+test "someone who can't afford the cost is told how much they lack, and isn't called short" {
+  var chain = must_buy_first()
+  chain.households[1].owed = 140_000
+  tab = open_with(chain)
+  expect reasons(tab) == lacks("£10,000") and shortfalls(tab) == []
+  tab.set_printing(true)
+  expect tab.is_visible(lacks("£10,000")[0])
+}
+
+test "someone who's short is named as short, and what they lack includes the cost" {
+  var chain = bought_at_a_cost(20_000)
+  chain.households[1].price = 249_000
+  tab = open_with(chain)
+  expect reasons(tab) == lacks("£21,000")
+  expect shortfalls(tab) == ["Bob is short by £1,000."]
+}
+
+test "a loan that's too small is given with the one that's needed, which is still asked for" {
+  var chain = must_buy_first()
+  chain.households[1].max_loan = 169_999
+  tab = open_with(chain)
+  expect reasons(tab) == because("they need a loan of £170,000 and have £169,999 agreed")
+  expect tab.texts(css(".request span")) == ["Get a bridging loan of £170,000"]
+}
+
+test "a completed purchase that isn't covered is explained, whatever nights are agreed" {
+  var chain = bought_at_a_cost(20_001)
+  chain.households[1].max_overlap = each(7, 0)
+  tab = open_with(chain)
+  expect reasons(tab) == because("they need a loan of £170,001 and have £170,000 agreed")
+  expect tab.texts(css(".conflicts li"))
+    == ["The sale of 1 Birch Row, which had to complete first."]
+}
+
+test "a reason is given while a question is open, as a conflict is" {
+  tab = open_with(Chain { ..bought_at_a_cost(20_001), confirmed_exchange: none })
+  expect headline(tab) == "Confirm what has happened"
+  expect reasons(tab) == because("they need a loan of £170,001 and have £170,000 agreed")
+}
+
+test "no reason is given when there's a plan, even if it's one in which they can't buy first" {
+  var chain = must_buy_first()
+  chain.households[1].owed = 130_000
+  if each(false, true) {
+    (chain.households[0].notice_days, chain.households[1].owed) = (0, 140_000)
+  }
+
+  tab = open_with(chain)
+  expect headline(tab) != "No plan works yet" and reasons(tab) == []
+}
+
+test "no reason is given for someone who has no nights with both homes agreed" {
+  var chain = must_buy_first()
+  (chain.households[1].owed, chain.households[1].max_overlap) = (140_000, 0)
+  tab = open_with(chain)
+  expect headline(tab) == "No plan works yet" and reasons(tab) == []
+}
+
+// What a household can be asked for, so that it can buy first.
+
+// Bob has to buy first, and has agreed no loan and no nights with both homes.
 fn yet_to_agree() -> Chain {
   var chain = must_buy_first(cost: 0)
   (chain.households[1].max_loan, chain.households[1].max_overlap) = (0, 0)
@@ -90,11 +265,32 @@ test "a request for a loan and for nights with both homes is previewed and copie
     """
 }
 
+test "a concession asks for a loan that meets the cost, and its outcome and request give the cost" {
+  var chain = must_buy_first()
+  chain.households[1].max_loan = 169_999
+  tab = open_with(chain)
+  expect headline(tab) == "No plan works yet"
+  expect asks_shown(tab)
+    == ["Bob Get a bridging loan of £170,000 A loan of £169,999 is agreed at present."]
+  expect tab.texts(css(".outcome")) == ["{two_days}. {at_a_cost}"]
+  tab.click("Copy request: option 1")
+  expect tab.copied() == """
+    Could the following be agreed?
+
+    - Bob: Get a bridging loan of £170,000. A loan of £169,999 is agreed at present.
+
+    If so: {two_days}. {at_a_cost}
+    """
+
+  tab.click("Agreed: option 1")
+  expect_bob_buys_first(tab)
+}
+
 test "a no to the loan or to the nights is saved by itself, and leaves nothing to ask" {
   tab = open_with(yet_to_agree())
   for at, refusal in ["Bob won’t borrow", "Bob won’t own both homes"] {
     tab.click(css(".request:nth-of-type({at + 1}) button"))
-    expect requests(tab) == []
+    expect asks_shown(tab) == []
     tab.click("Ask again: {refusal} beyond what’s agreed")
     expect saved_chain(tab) == yet_to_agree()
   }
@@ -114,7 +310,7 @@ test "an agreed loan and nights are kept, and a higher price needs a larger loan
   tab.type("Sale price (£)", "410,000")
   tab.click("Save")
   expect headline(tab) == "No plan works yet"
-  expect requests(tab)
+  expect asks_shown(tab)
     == ["Bob Get a bridging loan of £160,000 A loan of £150,000 is agreed at present."]
 }
 
@@ -123,7 +319,7 @@ test "someone who buys first is asked to shorten their notice to that purchase" 
   chain.households[1].notice_days = 14
   tab = open_with(chain)
   expect headline(tab) == "No plan works yet"
-  expect requests(tab) == ["Bob Shorten notice to 11 days It’s 14 days at present."]
+  expect asks_shown(tab) == ["Bob Shorten notice to 11 days It’s 14 days at present."]
   tab.click("Agreed: option 1")
   expect headline(tab) == two_days
 }

@@ -71,3 +71,9 @@ pub fn pins(tab: BrowserTab) -> List<Text> { tab.texts(css(".street [aria-presse
 pub fn names(tab: BrowserTab) -> List<Text> { tab.texts(css(".street strong")) }
 
 pub fn payments(tab: BrowserTab) -> List<Text> { tab.texts(css(".payments tbody tr:has(td + td)")) }
+
+pub fn shortfalls(tab: BrowserTab) -> List<Text> { tab.texts(css(".shortfall")) }
+
+pub fn reasons(tab: BrowserTab) -> List<Text> { tab.texts(css(".hindrance")) }
+
+pub fn asks_shown(tab: BrowserTab) -> List<Text> { tab.texts(css(".request p")) }

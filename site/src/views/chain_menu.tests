@@ -2,7 +2,7 @@ import json
 import test_tabs { css, open_tab, role }
 import ../model/helpers { easy_chain, stuck_chain }
 import ../page_helpers {
-  choose, choose_file, downloaded, headline, names, open_as_colleague, open_with, pins,
+  asks_shown, choose, choose_file, downloaded, headline, names, open_as_colleague, open_with, pins,
 }
 
 with test_tabs
@@ -70,6 +70,6 @@ test "a file can't lead to a concession that names nobody" {
   chain.households[2].name = ""
   tab = open_with(easy_chain())
   choose_file(tab, json.encode(chain).bytes)
-  expect tab.texts(css(".request p")) == []
+  expect asks_shown(tab) == []
   expect tab.is_visible("That isn’t a chain that was downloaded from this page.")
 }

@@ -2,7 +2,7 @@ import test_tabs { BrowserTab, css }
 import ../model/chain { Chain }
 import ../model/helpers { already_bought, confirmed, due_to_complete, easy_chain, february, march }
 import ../page_helpers {
-  explanation, headline, open_late_at_night, open_with, payments, wait_past_midnight,
+  asks_shown, explanation, headline, open_late_at_night, open_with, payments, wait_past_midnight,
 }
 
 with test_tabs
@@ -162,8 +162,7 @@ test "more nights with both homes are asked for until the sale completes, and th
   chain.households[1].max_overlap = 2
   tab = open_late_at_night(chain)
   expect headline(tab) == "No plan works yet" and named(tab) == []
-  expect tab.texts(css(".request p"))
-    == ["Bob Own both homes for 3 nights The limit is 2 nights at present."]
+  expect asks_shown(tab) == ["Bob Own both homes for 3 nights The limit is 2 nights at present."]
 
   tab.click("1 Birch Row, Mon 1 Mar: Wouldn’t work")
   wait_past_midnight()

@@ -2,7 +2,7 @@ import test_tabs { css }
 import ../model/chain { Chain }
 import ../model/helpers { away_on, confirmed, easy_chain, march, stuck_chain }
 import ../page_helpers {
-  dates, headline, open_late_at_night, open_with, pins, saved_chain, wait_past_midnight,
+  asks_shown, dates, headline, open_late_at_night, open_with, pins, saved_chain, wait_past_midnight,
 }
 
 with test_tabs
@@ -10,7 +10,7 @@ with test_tabs
 test "each option says who gives way, by how much, and what follows" {
   tab = open_with(stuck_chain())
   expect headline(tab) == "No plan works yet"
-  expect tab.texts(css(".request p")) == [
+  expect asks_shown(tab) == [
     "Cat Rent for 4 nights between homes The limit is 2 nights at present.",
     "Dev Shorten notice to 4 days It’s 8 days at present.",
     "Ann Get the mortgage offer extended to Mon 8 Mar Its last day is Fri 5 Mar.",
@@ -53,7 +53,7 @@ test "moving an agreed date names both sides" {
   chain.pin(1, march(2))
   chain.households[2].availability = away_on([1, 2])
   tab = open_with(chain)
-  expect tab.texts(css(".request p")) == [
+  expect asks_shown(tab) == [
     "Cat Be free to move on Tue 2 Mar That day is ruled out at present.",
     "Bob and Cat Move the sale of 2 Cedar Way to Wed 3 Mar It’s pinned to Tue 2 Mar.",
   ]
