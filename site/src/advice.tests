@@ -8,6 +8,7 @@ import ./page_helpers { explanation, headline, open_with }
 with test_tabs
 
 const nothing_left = "There’s nothing left to ask for."
+const at_the_limit = "It can’t reach today, since 26 weeks from exchange is the limit. Moving the exchange date restarts everyone’s notice."
 
 fn advice(tab: BrowserTab) -> Text { tab.texts(css(".shortlist .hint")).join("") }
 
@@ -42,9 +43,21 @@ test "a stuck chain is only advised to look further ahead below 26 weeks" {
 test "once 26 weeks from exchange have passed, she's told that it's the limit" {
   (weeks, end) = each((26, "Monday 1 February 2027"), (6, "Monday 14 September 2026"))
   tab = open_with(exchanged_on(days.of(2026, 8, 3), weeks))
-  expect explanation(tab)
-    == "The calendar ended on {end}. It can’t reach today, since 26 weeks from exchange is the limit. Moving the exchange date restarts everyone’s notice."
+  expect explanation(tab) == "The calendar ended on {end}. {at_the_limit}"
   expect advice(tab) == nothing_left and not tab.has_text(css("main"), "further ahead")
+}
+
+test "she's offered 26 weeks on the last day that they reach today, and not a day later" {
+  tab = open_with(exchanged_on(days.of(2026, 8, 31), 6))
+  expect explanation(tab)
+    == "The calendar ended on Monday 12 October 2026. Move the exchange date, or look further ahead."
+  tab.click("Look 26 weeks ahead")
+  expect headline(tab) == "Everyone moves on Monday 1 March 2027"
+
+  too_late = open_with(exchanged_on(days.of(2026, 8, 30), 6))
+  expect explanation(too_late) == "The calendar ended on Sunday 11 October 2026. {at_the_limit}"
+  expect too_late.count(css(".later")) == 0
+  expect too_late.texts(css(".shortlist p")) == [nothing_left]
 }
 
 test "the offer of more weeks doesn't say that a plan for today means waiting" {

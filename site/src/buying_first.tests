@@ -4,7 +4,7 @@
 import test_tabs { BrowserTab, css }
 import ./model/chain { Chain, Household }
 import ./model/helpers {
-  already_bought, buying_first, buying_first_at_a_cost, must_buy_first, only_on,
+  already_bought, away_on, buying_first, buying_first_at_a_cost, march, must_buy_first, only_on,
 }
 import ./page_helpers {
   asks_shown, downloaded, enter, explanation, headline, open_as_colleague, open_with, payments,
@@ -179,6 +179,24 @@ test "their own money and their own sale price are named too" {
     == because("their money without their sale and their own sale price are blank")
 }
 
+test "each household has its own reason, from the bottom of the chain up" {
+  tab = open_with(Chain {
+    ..buying_first(),
+    households: [
+      Household { name: "Ann", notice_days: 18 },
+      Household { name: "Bob", mortgage_expiry: march(12), max_overlap: 7 },
+      Household { name: "Cat", own_money: 100_000, owed: 0, max_overlap: 7 },
+      Household { name: "Dev", price: 500_000 },
+    ],
+  })
+
+  expect headline(tab) == "No plan works yet"
+  expect reasons(tab) == [
+    "Bob can’t buy first, because their money without their sale, what they owe on their home, their own sale price and the sale price for Cat are blank.",
+    "Cat can’t buy first, because their own sale price is blank.",
+  ]
+}
+
 test "someone who can't afford the cost is told how much they lack, and isn't called short" {
   var chain = must_buy_first()
   chain.households[1].owed = 140_000
@@ -322,4 +340,29 @@ test "someone who buys first is asked to shorten their notice to that purchase" 
   expect asks_shown(tab) == ["Bob Shorten notice to 11 days It’s 14 days at present."]
   tab.click("Agreed: option 1")
   expect headline(tab) == two_days
+}
+
+test "a household's asks go from its sale to its notice to its purchase, in a copied request too" {
+  var chain = buying_first_at_a_cost()
+  chain.households[0] = Household { name: "Ann", availability: only_on([19]), refused: [:dates] }
+  (chain.households[2].availability, chain.households[2].refused) = (only_on([12]), [:dates])
+  edit bob = chain.households[1]
+  (bob.availability, bob.notice_days, bob.mortgage_expiry) = (away_on([12, 19]), 14, march(10))
+  (bob.max_loan, bob.max_overlap) = (0, 0)
+  tab = open_with(chain)
+  expect tab.count(css(".option")) == 1
+  expected = [
+    ("Be free to move on Fri 19 Mar", "That day is ruled out at present."),
+    ("Shorten notice to 11 days", "It’s 14 days at present."),
+    ("Be free to move on Fri 12 Mar", "That day is ruled out at present."),
+    ("Get a bridging loan of £170,000", "No loan is agreed at present."),
+    ("Own both homes for 7 nights", "No nights with both homes are agreed at present."),
+    ("Get the mortgage offer extended to Fri 12 Mar", "Its last day is Wed 10 Mar."),
+  ]
+
+  expect asks_shown(tab) == expected.map(((what, at_present)) => "Bob {what} {at_present}")
+  tab.click("Copy request: option 1")
+  lines = expected.map(((what, at_present)) => "- Bob: {what}. {at_present}").join("\n")
+  expect tab.copied()
+    == "Could the following be agreed?\n\n{lines}\n\nIf so: {two_days}. {at_a_cost}"
 }

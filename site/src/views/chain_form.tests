@@ -1,6 +1,6 @@
-import test_tabs { css }
-import ../model/helpers { easy_chain, march }
-import ../page_helpers { headline, move_last_up, names, open_with, pins }
+import test_tabs { css, open_tab }
+import ../model/helpers { already_sold, easy_chain, march }
+import ../page_helpers { headline, move_last_up, names, open_with, pins, saved_chain }
 
 with test_tabs
 
@@ -26,6 +26,17 @@ test "a half-filled form isn't saved" {
   tab.type(css("#exchange"), "")
   tab.click("Save")
   expect tab.texts(css("dialog .alert")) == ["Enter the exchange date."]
+}
+
+test "the details aren't saved over another tab's change" {
+  (first, second) = (open_with(already_sold()), open_tab("/"))
+  first.click(css(".details"))
+  second.click("Pin all dates")
+  first.type(css("#weeks"), "8")
+  first.click("Save")
+  expect first.texts(css("dialog .alert"))
+    == ["This chain has been changed in another tab. Cancel, and try again."]
+  expect saved_chain(first)?.weeks == 6 and pins(second) == ["Fri 26 Feb", "Mon 1 Mar"]
 }
 
 test "reordering keeps the pins that still apply, and warns of an offer that no longer does" {

@@ -1,8 +1,8 @@
 import json
 import test_tabs { BrowserTab, css, open_tab }
 import ../model/cabinet { Cabinet }
-import ../model/helpers { away_on, buying_first_at_a_cost, easy_chain, stuck_chain }
-import ../page_helpers { enter, headline, names, open_with, payments, saved_chain }
+import ../model/helpers { already_sold, away_on, buying_first_at_a_cost, easy_chain, stuck_chain }
+import ../page_helpers { enter, headline, names, open_with, payments, pins, saved_chain }
 
 with test_tabs
 
@@ -189,6 +189,18 @@ test "a form doesn't save over another tab's change" {
   first.click("Save")
   expect first.has_text(css("dialog .alert"), "changed in another tab")
   expect names(second) == ["Bob", "Cat", "Dev"]
+}
+
+test "a household isn't removed over another tab's change" {
+  (first, second) = (open_with(already_sold()), open_tab("/"))
+  first.click("Edit Cat")
+  second.click("Pin all dates")
+  first.click("Remove")
+  expect first.texts(css("dialog .alert"))
+    == ["This chain has been changed in another tab. Cancel, and try again."]
+  for tab in [first, second] {
+    expect names(tab) == ["Ann", "Bob", "Cat"] and pins(tab) == ["Fri 26 Feb", "Mon 1 Mar"]
+  }
 }
 
 test "a form stays open if its save meets a change that this tab had missed" {
