@@ -2,8 +2,8 @@
 import time
 import ./model/chain { Chain, Household, max_weeks }
 import ./model/days { Day }
-import ./model/funds
-import ./model/hindrances { Hindrance }
+import ./model/funds { Hindrance }
+import ./model/hindrances
 import ./model/planner { Plan }
 
 const weekday_names = ["Monday", "Tuesday", "Wednesday", "Thursday", "Friday", "Saturday", "Sunday"]

@@ -221,8 +221,8 @@ pub fn for_sale(chain: Chain, sale: Size, previous: Day?, day: Day) -> List<Ask>
   }
 
   if previous is some(sold) and day < sold {
-    if funds.loan_needed(buyer, chain.seller(sale)) is some(loan) and loan > buyer.max_loan {
-      asks.push(Ask { who: sale, change: :borrow(loan) })
+    if funds.standing(buyer, chain.seller(sale)) is :hindered(:loan(needed, _)) {
+      asks.push(Ask { who: sale, change: :borrow(needed) })
     }
 
     if sold - day > buyer.max_overlap {

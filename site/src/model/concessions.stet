@@ -3,7 +3,7 @@ import ./asks { Ask }
 import ./chain { Chain, Topic }
 import ./concession_rules { is_met, is_sound, is_way_out, may_be_asked }
 import ./days { Day }
-import ./funds
+import ./funds { Standing, are_standings }
 import ./planner { Plan }
 import ./questions
 import ./rules
@@ -125,13 +125,13 @@ fn gentlest(chain: Chain, today: Day, goal: Goal, take spared: List<(Size, Topic
   }
 
   if not questions.open(chain, today).is_empty() { return none }
-  calendar = chain.calendar()
+  (calendar, standings) = (chain.calendar(), funds.standings(chain))
   prove every plan: Plan {
     if plan.size == chain.sale_count() and plan.size > 0 {
-      is_priced_fairly(chain, today, goal, spared, calendar, plan)
+      is_priced_fairly(chain, standings, today, goal, spared, calendar, plan)
     }
   } by {
-    pricing_is_fair(chain, today, goal, spared, calendar, plan)
+    pricing_is_fair(chain, standings, today, goal, spared, calendar, plan)
   }
 
   prove every plan: Plan {
@@ -145,7 +145,7 @@ fn gentlest(chain: Chain, today: Day, goal: Goal, take spared: List<(Size, Topic
   plan = try search.cheapest(
     chain.sale_count(),
     calendar,
-    (sale, previous, day) => cost(chain, today, goal, spared, sale, previous, day),
+    (sale, previous, day) => cost(chain, standings, today, goal, spared, sale, previous, day),
   )
 
   wanted = asks.for_plan(chain, plan)
@@ -160,6 +160,7 @@ fn gentlest(chain: Chain, today: Day, goal: Goal, take spared: List<(Size, Topic
 
 fn cost(
   chain: Chain,
+  standings: [Standing],
   today: Day,
   goal: Goal,
   spared: [(Size, Topic)],
@@ -168,8 +169,16 @@ fn cost(
   day: Day,
 ) -> Cost? {
   claim never panics
-  claim if result is not none { is_step_open(chain, today, goal, sale, previous, day) }
-  claim if spared.is_empty() and is_step_open(chain, today, goal, sale, previous, day) {
+
+  // A pricing mustn't panic for any arguments, so this is a condition and not a `require`.
+  spec is_informed = are_standings(chain, standings)
+  claim if is_informed and result is not none {
+    is_step_open(chain, today, goal, sale, previous, day)
+  }
+
+  claim if is_informed
+      and spared.is_empty()
+      and is_step_open(chain, today, goal, sale, previous, day) {
     result is not none
   }
 
@@ -177,7 +186,7 @@ fn cost(
     if is_step_free(chain, sale, previous, day) { total <= 1 } else { total >= cost_of_asking }
   }
 
-  if not is_negotiable(chain, today, goal, sale, previous, day) { return none }
+  if not is_negotiable(chain, standings, today, goal, sale, previous, day) { return none }
 
   // Where the asks are equally hard, those that leave fewer households with a gap win.
   var total: Cost = if (previous else day) == day { 0 } else { 1 }
@@ -205,6 +214,7 @@ fn is_too_late(chain: Chain, today: Day, day: Day, ask: Ask) -> Bool {
 // date is only reopened when there's otherwise no plan at all.
 fn is_negotiable(
   chain: Chain,
+  standings: [Standing],
   today: Day,
   goal: Goal,
   sale: Size,
@@ -214,7 +224,7 @@ fn is_negotiable(
   if sale >= chain.sale_count() { return false }
   sold = previous else day
   if goal is :one_day and day != sold { return false }
-  if day < sold and not funds.could_buy_first(chain, sale) { return false }
+  if day < sold and (sale == 0 or standings.get(sale)?.can_afford() != true) { return false }
   last_day = chain.last_day()
   if not (chain.exchange <= sold <= last_day and chain.exchange <= day <= last_day) { return false }
   pinned = chain.seller(sale).pinned else return day >= today

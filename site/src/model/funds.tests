@@ -41,27 +41,31 @@ test "the cost of buying first doesn't change who's short, or by how much" {
   expect shortfalls(chain) == [Shortfall { who: 1, amount: 1 }]
 }
 
-// What Bob would borrow to pay £400,000 and a cost of £20,000. His home sells for £300,000.
-fn bobs_loan(own_money: Pounds, owed: Pounds) -> Pounds? {
+// Bob has to pay £400,000 and a cost of £20,000. His home sells for £300,000, and a loan of
+// £170,000 is agreed.
+fn bobs_standing(own_money: Pounds, owed: Pounds) -> Standing {
   chain = buying_first_at_a_cost()
-  loan_needed(Household { ..chain.households[1], own_money, owed }, chain.households[2])
+  standing(Household { ..chain.households[1], own_money, owed }, chain.households[2])
 }
 
 test "the loan is the price and the cost, less their own money" {
-  expect bobs_loan(250_000, 100_000) == 170_000
-  expect bobs_loan(419_999, 100_000) == 1
-  expect bobs_loan(each(420_000, 420_001), 100_000) == 0
+  expect bobs_standing(250_000, 100_000) == :covered(170_000)
+  expect bobs_standing(419_999, 100_000) == :covered(1)
+  expect bobs_standing(each(420_000, 420_001), 100_000) == :covered(0)
 }
 
 test "no loan will do if the cost would leave them in debt after their sale" {
-  expect bobs_loan(250_000, 130_000) == 170_000 and bobs_loan(250_000, 130_001) is none
-  expect bobs_loan(430_000, 310_000) == 0 and bobs_loan(430_000, 310_001) is none
+  expect bobs_standing(250_000, 130_000) == :covered(170_000)
+    and bobs_standing(250_000, 130_001) == :hindered(:lacks(1))
+  expect bobs_standing(430_000, 310_000) == :covered(0)
+    and bobs_standing(430_000, 310_001) == :hindered(:lacks(1))
 }
 
 test "the largest price and the largest cost are added up exactly" {
   most = Int.max_value()
   seller = Household { name: "Cat", price: most }
   buyer = Household { name: "Bob", price: most, owed: 0, own_money: most, buying_first_cost: most }
-  expect loan_needed(buyer, seller) == most
-  expect loan_needed(Household { ..buyer, own_money: each(0, most - 1) }, seller) is none
+  expect standing(buyer, seller) == :hindered(:loan(most, 0))
+  own_money = each(0, most - 1)
+  expect standing(Household { ..buyer, own_money }, seller) == :hindered(:lacks(most - own_money))
 }

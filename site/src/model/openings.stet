@@ -1,6 +1,7 @@
 // What the calendar shows about each day: what stops a household, and where a sale could be pinned.
 import ./chain { Chain }
 import ./days { Day }
+import ./funds { Standing }
 import ./planner { fits }
 import ./questions
 import ./rules
@@ -36,16 +37,18 @@ pub fn pinnable_days(chain: Chain, today: Day) -> List<List<Day>> {
   }
 
   if not questions.open(chain, today).is_empty() { return List.filled(chain.sale_count(), []) }
-  calendar = chain.calendar()
+  (calendar, standings) = (chain.calendar(), funds.standings(chain))
   var pinnable = List<List<Day>>()
   var reached: List<Day?> = [none]
-  for sale, onward in onward_days(chain, today, calendar) {
+  for sale, onward in onward_days(chain, standings, today, calendar) {
     var loose = copy chain
     loose.pin(sale, none)
     choices = if chain.is_completed(sale, today) { [] } else { onward }
-    pinnable.push(choices.filter(day => reached.any(sold => fits(loose, today, sale, sold, day))))
+    pinnable.push(
+      choices.filter(day => reached.any(sold => fits(loose, standings, today, sale, sold, day)))
+    )
     reached = calendar
-      .filter(day => reached.any(sold => fits(chain, today, sale, sold, day)))
+      .filter(day => reached.any(sold => fits(chain, standings, today, sale, sold, day)))
       .map(day => some(day))
   }
 
@@ -53,11 +56,17 @@ pub fn pinnable_days(chain: Chain, today: Day) -> List<List<Day>> {
 }
 
 // For each sale, the days that leave a way to complete all the sales above it.
-fn onward_days(chain: Chain, today: Day, calendar: List<Day>) -> List<List<Day>> {
+fn onward_days(
+  chain: Chain,
+  standings: [Standing],
+  today: Day,
+  calendar: List<Day>,
+) -> List<List<Day>> {
   var onward = List.filled(chain.sale_count(), calendar)
   for sale in reverse 1..onward.size {
-    onward[sale - 1] =
-      calendar.filter(sold => onward[sale].any(day => fits(chain, today, sale, sold, day)))
+    onward[sale - 1] = calendar.filter(
+      sold => onward[sale].any(day => fits(chain, standings, today, sale, sold, day))
+    )
   }
 
   onward

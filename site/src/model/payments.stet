@@ -61,7 +61,10 @@ pub fn in_order(chain: Chain, today: Day, plan: Plan) -> List<Payment> {
 
 fn loan_of(chain: Chain, plan: Plan, who: Size) -> Pounds {
   if planner.nights_between(plan, who) >= 0 { return 0 }
-  funds.loan_needed(chain.buyer(who), chain.seller(who)) else panic("they can't buy first")
+  match funds.standing(chain.buyer(who), chain.seller(who)) {
+    :covered(loan) | :hindered(:loan(loan, _)) => loan
+    :hindered(_) => panic("they can't buy first")
+  }
 }
 
 // Where the payer's sale is in the list. It's none if they have no sale, or are buying first.

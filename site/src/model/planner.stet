@@ -1,7 +1,7 @@
 // Proposes a completion day for each sale.
 import ./chain { Chain, Household }
 import ./days { Day }
-import ./funds
+import ./funds { Standing, are_standings }
 import ./questions
 import ./rules { bridgers, is_one_day, works }
 import ./search { Cost }
@@ -38,17 +38,19 @@ pub fn best_plan(chain: Chain, today: Day) -> Plan? {
   claim rules.is_best(chain, today, result)
 
   if chain.sale_count() == 0 or not questions.open(chain, today).is_empty() { return none }
-  calendar = chain.calendar()
+  (calendar, standings) = (chain.calendar(), funds.standings(chain))
   prove every plan: Plan {
-    if plan.size == chain.sale_count() { is_priced_fairly(chain, today, calendar, plan, plan.size) }
+    if plan.size == chain.sale_count() {
+      is_priced_fairly(chain, standings, today, calendar, plan, plan.size)
+    }
   } by {
-    pricing_is_fair(chain, today, calendar, plan, plan.size)
+    pricing_is_fair(chain, standings, today, calendar, plan, plan.size)
   }
 
   search.cheapest(
     chain.sale_count(),
     calendar,
-    (sale, previous, day) => cost(chain, today, sale, previous, day),
+    (sale, previous, day) => cost(chain, standings, today, sale, previous, day),
   )
 }
 
@@ -87,22 +89,36 @@ pub fn nights_between(plan: [Day], position: Size) -> Int {
   if 0 < position < plan.size { plan[position] - plan[position - 1] } else { 0 }
 }
 
-fn cost(chain: Chain, today: Day, sale: Size, previous: Day?, day: Day) -> Cost? {
-  if not fits(chain, today, sale, previous, day) { return none }
+fn cost(
+  chain: Chain,
+  standings: [Standing],
+  today: Day,
+  sale: Size,
+  previous: Day?,
+  day: Day,
+) -> Cost? {
+  if not fits(chain, standings, today, sale, previous, day) { return none }
   nights = day - (previous else day)
   if nights == 0 { return 0 }
-  is_borrowing = nights < 0 and funds.loan_needed(chain.buyer(sale), chain.seller(sale)) != 0
+  is_borrowing = nights < 0 and standings.get(sale) is some(:covered(loan)) and loan > 0
   cost_of_a_gap + (if is_borrowing { cost_of_a_loan } else { 0 }) + nights.abs()
 }
 
 // Whether a sale can complete on this day of the calendar, if its buyer sells on `previous`.
-pub fn fits(chain: Chain, today: Day, sale: Size, previous: Day?, day: Day) -> Bool {
+pub fn fits(
+  chain: Chain,
+  standings: [Standing],
+  today: Day,
+  sale: Size,
+  previous: Day?,
+  day: Day,
+) -> Bool {
   if sale >= chain.sale_count() { return false }
   buyer = chain.buyer(sale)
   seller = chain.seller(sale)
   if previous is some(sold) {
     if not (-buyer.max_overlap <= day - sold <= buyer.max_nights) { return false }
-    if day < sold and not funds.is_covered(buyer, seller) { return false }
+    if day < sold and standings.get(sale) is not some(:covered(_)) { return false }
   }
 
   if buyer.mortgage_expiry is some(expiry) and day > expiry { return false }

@@ -55,6 +55,7 @@ spec fn is_promising(chain: Chain, today: Day, goal: Goal, wanted: [Ask]) -> Boo
 
 spec fn price(
   chain: Chain,
+  standings: [Standing],
   today: Day,
   goal: Goal,
   spared: [(Size, Topic)],
@@ -64,7 +65,7 @@ spec fn price(
   search.total(
     plan,
     calendar,
-    (sale, previous, day) => cost(chain, today, goal, spared, sale, previous, day),
+    (sale, previous, day) => cost(chain, standings, today, goal, spared, sale, previous, day),
   )
 }
 
@@ -72,13 +73,14 @@ spec fn price(
 // costs less than any that does.
 spec fn is_priced_fairly(
   chain: Chain,
+  standings: [Standing],
   today: Day,
   goal: Goal,
   spared: [(Size, Topic)],
   calendar: [Day],
   plan: [Day],
 ) -> Bool {
-  match price(chain, today, goal, spared, calendar, plan) {
+  match price(chain, standings, today, goal, spared, calendar, plan) {
     none => not (spared.is_empty() and is_way_out(chain, today, goal, plan))
     some(total) => is_way_out(chain, today, goal, plan)
       and (total < cost_of_asking) == needs_nothing(chain, plan)
@@ -87,23 +89,26 @@ spec fn is_priced_fairly(
 
 proof fn pricing_is_fair(
   chain: Chain,
+  standings: [Standing],
   today: Day,
   goal: Goal,
   spared: [(Size, Topic)],
   calendar: [Day],
   plan: [Day],
 ) {
+  require are_standings(chain, standings)
   require plan.size == chain.sale_count() and plan.size > 0
   require rules.is_past_confirmed(chain, today)
   require every day: Day { calendar.has(day) == rules.is_in_calendar(chain, day) }
-  claim is_priced_fairly(chain, today, goal, spared, calendar, plan)
+  claim is_priced_fairly(chain, standings, today, goal, spared, calendar, plan)
 
-  steps_add_up(chain, today, goal, spared, calendar, plan, plan.size)
+  steps_add_up(chain, standings, today, goal, spared, calendar, plan, plan.size)
   needs_go_by_sale(chain, plan)
 }
 
 proof fn steps_add_up(
   chain: Chain,
+  standings: [Standing],
   today: Day,
   goal: Goal,
   spared: [(Size, Topic)],
@@ -111,9 +116,10 @@ proof fn steps_add_up(
   plan: [Day],
   sales: Int,
 ) {
+  require are_standings(chain, standings)
   require 0 <= sales <= plan.size
   require every day: Day { calendar.has(day) == rules.is_in_calendar(chain, day) }
-  claim match price(chain, today, goal, spared, calendar, plan[..sales]) {
+  claim match price(chain, standings, today, goal, spared, calendar, plan[..sales]) {
     none => not (spared.is_empty() and is_open_up_to(chain, today, goal, plan, sales))
     some(total) => is_open_up_to(chain, today, goal, plan, sales)
       and if is_free_up_to(chain, plan, sales) {
@@ -128,7 +134,7 @@ proof fn steps_add_up(
   }
 
   if sales > 0 {
-    steps_add_up(chain, today, goal, spared, calendar, plan, sales - 1)
+    steps_add_up(chain, standings, today, goal, spared, calendar, plan, sales - 1)
   }
 }
 
@@ -216,7 +222,8 @@ proof fn giving_is_enough(chain: Chain, plan: [Day], wanted: [Ask], eased: Chain
   })
 
   prove if bought < sold
-      and funds.loan_needed(chain.households[who], chain.households[who + 1]) is some(loan) {
+      and funds.standing(chain.households[who], chain.households[who + 1])
+        is :hindered(:loan(loan, _)) {
     is_asked_if_needed(chain, plan, wanted, Ask { who, change: :borrow(loan) })
   }
 

@@ -4,6 +4,7 @@ part of planner
 // for each gap, each loan and each night.
 spec fn is_priced_fairly(
   chain: Chain,
+  standings: [Standing],
   today: Day,
   calendar: [Day],
   plan: [Day],
@@ -17,7 +18,7 @@ spec fn is_priced_fairly(
   match search.total(
     plan[..sales],
     calendar,
-    (sale, previous, day) => cost(chain, today, sale, previous, day),
+    (sale, previous, day) => cost(chain, standings, today, sale, previous, day),
   ) {
     none => not keeps_rules
     some(total) => keeps_rules
@@ -27,12 +28,22 @@ spec fn is_priced_fairly(
   }
 }
 
-proof fn pricing_is_fair(chain: Chain, today: Day, calendar: [Day], plan: [Day], sales: Int) {
+proof fn pricing_is_fair(
+  chain: Chain,
+  standings: [Standing],
+  today: Day,
+  calendar: [Day],
+  plan: [Day],
+  sales: Int,
+) {
   require 1 <= sales <= plan.size and plan.size < chain.households.size
+  require are_standings(chain, standings)
   require every day: Day { calendar.has(day) == rules.is_in_calendar(chain, day) }
-  claim is_priced_fairly(chain, today, calendar, plan, sales)
+  claim is_priced_fairly(chain, standings, today, calendar, plan, sales)
 
-  if sales > 1 { pricing_is_fair(chain, today, calendar, plan, sales - 1) }
+  if sales > 1 {
+    pricing_is_fair(chain, standings, today, calendar, plan, sales - 1)
+  }
 }
 
 proof fn each_bridger_adds_a_day(plan: [Day], distinct: [Day], sales: Int) {
