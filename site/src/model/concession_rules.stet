@@ -21,14 +21,16 @@ pub spec fn is_sound(chain: Chain, today: Day, goal: Goal, suggestion: Suggestio
 // move that's still to come.
 pub spec fn may_be_asked(chain: Chain, today: Day, goal: Goal, ask: Ask) -> Bool {
   household = chain.households.get(ask.who) else return false
-  has_bought = chain.households.get(ask.who + 1)?.pinned is some(bought) and bought < today
-  has_sold = household.pinned is some(sold) and sold < today
+
+  // A pin that has passed is enough here, whether or not she has confirmed it yet.
+  is_purchase_past = chain.households.get(ask.who + 1)?.pinned is some(bought) and bought < today
+  is_sale_past = household.pinned is some(sold) and sold < today
   not asks.has_said_no(household, ask.change) and match ask.change {
     :move_on(day) => not rules.is_available(household, day) and day >= today
     :cut_notice_to(count) => count < household.notice_days and chain.exchange + count >= today
-    :rent_for(nights) => nights > household.max_nights and not has_bought
+    :rent_for(nights) => nights > household.max_nights and not is_purchase_past
     :extend_offer_to(day) =>
-      household.mortgage_expiry is some(expiry) and day > expiry and day >= today and not has_bought
+      household.mortgage_expiry is some(expiry) and day > expiry and day >= today and not is_purchase_past
     // The rules let a pin be in the past, so it's only this that stops one moving to or from there.
     :move_pin_to(day) => goal is :any_plan
       and household.pinned is some(pinned)
@@ -37,9 +39,9 @@ pub spec fn may_be_asked(chain: Chain, today: Day, goal: Goal, ask: Ask) -> Bool
       and day >= today
     :borrow(amount) => could_buy_first(chain, ask.who)
       and asks.is_loan_needed(chain, ask.who, amount)
-      and not has_bought
+      and not is_purchase_past
     :own_both_for(nights) =>
-      could_buy_first(chain, ask.who) and nights > household.max_overlap and not has_sold
+      could_buy_first(chain, ask.who) and nights > household.max_overlap and not is_sale_past
   }
 }
 
@@ -80,7 +82,7 @@ pub proof fn nobody_gives_more_than_asked(
   who: Size,
 ) {
   require is_sound(chain, today, goal, suggestion) and who < chain.households.size
-  require asks.granted(chain, suggestion.asks) returns _  // It did in `concessions.confirm`.
+  require asks.granted(chain, suggestion.asks) returns _  // It did in `suggestion_for`.
 
   spec household = chain.households[who]
   spec sells = suggestion.plan.get(who - 1)

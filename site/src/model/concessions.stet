@@ -69,7 +69,7 @@ pub fn shortlist(chain: Chain, today: Day, goal: Goal) -> List<Suggestion> {
     invariant every suggestion in found { is_sound(chain, today, goal, suggestion) }
 
     lead = copy best
-    found.push(confirm(chain, today, goal, lead.asks) else panic("these asks don't lead to a plan"))
+    found.push(suggestion_for(chain, today, goal, lead.asks))
     if found.size == shortlist_size { break }
     leads.append(alternatives(chain, today, goal, lead))
     leads.retain(other => not found.any(suggestion => is_repeated_by(suggestion.asks, other.asks)))
@@ -78,18 +78,17 @@ pub fn shortlist(chain: Chain, today: Day, goal: Goal) -> List<Suggestion> {
   found
 }
 
-// A suggestion's plan comes from the planner, once its asks are granted. What the search proposes
-// always passes these checks.
-fn confirm(chain: Chain, today: Day, goal: Goal, wanted: List<Ask>) -> Suggestion? {
+// The plan comes from the planner and not from the search, so it's the one that she'll be shown
+// once the asks are granted.
+fn suggestion_for(chain: Chain, today: Day, goal: Goal, wanted: List<Ask>) -> Suggestion {
   proved require is_promising(chain, today, goal, wanted) and not is_met(chain, today, goal)
-  claim result is some(suggestion) and is_sound(chain, today, goal, suggestion)
+  claim is_sound(chain, today, goal, result)
 
-  if wanted.is_empty() or wanted.any(ask => ask.is_refused(chain)) { return none }
   eased = asks.granted(chain, wanted)
   proof granting_meets_goal(chain, today, goal, wanted, eased)
-  plan = try planner.best_plan(eased, today)
-  if goal is :one_day and plan.any(day => day != plan[0]) { return none }
-  Suggestion { asks: wanted, plan }
+  plan = planner.best_plan(eased, today)
+  prove plan is not none  // So the `never` below is never reached.
+  Suggestion { asks: wanted, plan: plan else never }
 }
 
 fn alternatives(chain: Chain, today: Day, goal: Goal, lead: Lead) -> List<Lead> {

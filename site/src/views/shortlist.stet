@@ -1,4 +1,4 @@
-// The concessions to ask for, and a record of those that have been turned down.
+// The concessions to ask for, and a record of those that have been refused.
 import icons { Icon }
 import widgets/toasts
 import ../desk
