@@ -285,7 +285,10 @@ pub fn for_plan(chain: Chain, plan: planner.Plan) -> List<Ask> {
   asks.sorted_by(ask => (ask.who, place(plan, ask)))
 }
 
-// A household's asks begin with the day of its sale, or of its only move, and then its notice.
+// A household's asks are read together, so they go from its sale, or its only move, to its notice,
+// and then to the rest in the order that `for_sale` found them. Notice needs a place of its own
+// because it's only found with the purchase, once both days are known, though it bears on either.
+// This order also breaks ties in `concessions.alternatives`, so changing it can change a shortlist.
 fn place(plan: [Day], ask: Ask) -> Int {
   match ask.change {
     :move_on(day) if day == plan[max(ask.who - 1, 0)] => 0

@@ -29,8 +29,10 @@ pub spec fn may_be_asked(chain: Chain, today: Day, goal: Goal, ask: Ask) -> Bool
     :move_on(day) => not rules.is_available(household, day) and day >= today
     :cut_notice_to(count) => count < household.notice_days and chain.exchange + count >= today
     :rent_for(nights) => nights > household.max_nights and not is_purchase_past
-    :extend_offer_to(day) =>
-      household.mortgage_expiry is some(expiry) and day > expiry and day >= today and not is_purchase_past
+    :extend_offer_to(day) => household.mortgage_expiry is some(expiry)
+      and day > expiry
+      and day >= today
+      and not is_purchase_past
     // The rules let a pin be in the past, so it's only this that stops one moving to or from there.
     :move_pin_to(day) => goal is :any_plan
       and household.pinned is some(pinned)

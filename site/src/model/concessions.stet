@@ -16,8 +16,12 @@ pub const shortlist_size = 3
 // Each suggestion leads to a new search for each of its asks, up to this many.
 const max_branches = 3
 
-// Each ask costs at least this, so that fewer asks beat more.
+// The search takes the way out that costs least. These costs are far enough apart that it goes by
+// the pins moved, then the number of asks, then their points of hardship, and then the gaps.
+const cost_of_moving_a_pin = 2_000_000_000  // More than all else that 15 households could be asked.
 const cost_of_asking = 1_000_000
+const cost_of_a_point = 20  // More than the 13 gaps that the longest chain could have.
+const cost_of_a_gap = 1
 
 pub type Goal = any_plan | one_day
 
@@ -188,7 +192,7 @@ fn cost(
   if not is_negotiable(chain, standings, today, goal, sale, previous, day) { return none }
 
   // Where the asks are equally hard, those that leave fewer households with a gap win.
-  var total: Cost = if (previous else day) == day { 0 } else { 1 }
+  var total: Cost = if (previous else day) == day { 0 } else { cost_of_a_gap }
   for ask in asks.for_sale(chain, sale, previous, day) {
     if is_too_late(chain, today, day, ask) { return none }
     if ask.is_refused(chain) or spared.has((ask.who, ask.topic())) { return none }
@@ -230,21 +234,23 @@ fn is_negotiable(
   day == pinned or (goal is :any_plan and min(day, pinned) >= today)
 }
 
-// How hard something is to ask. Moving an agreed date is the last resort. Short of that, fewer asks
-// beat more, and then it's a judgment: rearranging a day is easier than going back to a lender.
+// How hard something is to ask. Each day or night that's given up is a point, and each kind of ask
+// starts with some. Those are a judgment: rearranging a day is easier than going back to a lender,
+// and more of what's agreed already is easier than something new.
 fn burden(chain: Chain, ask: Ask) -> Int {
   household = chain.households[ask.who]
-  (weight, days_given_up) = match ask.change {
+  (points, days_given_up) = match ask.change {
     :move_on(_) => (20, 0)
     :cut_notice_to(count) => (15, household.notice_days - count)
     :rent_for(nights) =>
       (if household.max_nights == 0 { 40 } else { 15 }, nights - household.max_nights)
     :extend_offer_to(day) => (30, day - (household.mortgage_expiry else day))
-    :move_pin_to(day) => (100_000_000, (day - (household.pinned else day)).abs())
+    :move_pin_to(day) => (0, (day - (household.pinned else day)).abs())
     :borrow(_) => (if household.max_loan == 0 { 60 } else { 30 }, 0)
     :own_both_for(nights) =>
       (if household.max_overlap == 0 { 40 } else { 15 }, nights - household.max_overlap)
   }
 
-  cost_of_asking + 20 * (weight + days_given_up)
+  for_the_pin = if ask.change is :move_pin_to(_) { cost_of_moving_a_pin } else { 0 }
+  for_the_pin + cost_of_asking + cost_of_a_point * (points + days_given_up)
 }

@@ -16,25 +16,8 @@ pub type Plan = List<Day>
 const cost_of_a_loan = 10_000
 const cost_of_a_gap = 1_000_000
 
-// The plan that leaves the fewest households with a gap.
+// The best of the plans that work, or none if no plan does.
 pub fn best_plan(chain: Chain, today: Day) -> Plan? {
-  claim if result is some(plan) { works(chain, today, plan) }
-
-  // If any plan works then one is found, and no other has fewer households with a gap.
-  claim every other: Plan {
-    if works(chain, today, other) {
-      result is some(plan) and bridgers(plan, plan.size) <= bridgers(other, other.size)
-    }
-  }
-
-  // The chain is only split when no single day suits everyone.
-  claim every other: Plan {
-    if works(chain, today, other) and is_one_day(other) {
-      result is some(plan) and is_one_day(plan)
-    }
-  }
-
-  // Ties go to the fewest loans, then to the fewest nights, and then to the soonest top sale.
   claim rules.is_best(chain, today, result)
 
   if chain.sale_count() == 0 or not questions.open(chain, today).is_empty() { return none }

@@ -169,7 +169,24 @@ pub spec fn is_best(chain: Chain, today: Day, found: List<Day>?) -> Bool {
   }
 }
 
-// So a plan that's promised as the best is the one that the planner will give.
+// What follows from being the best. The plan works, and if any plan does then one is found. No
+// other has fewer households with a gap, so the chain is only split when no single day suits
+// everyone.
+pub proof fn best_has_fewest_gaps(chain: Chain, today: Day, found: List<Day>?) {
+  require is_best(chain, today, found)
+  claim if found is some(plan) { works(chain, today, plan) }
+  claim every other: List<Day> {
+    if works(chain, today, other) {
+      found is some(plan) and bridgers(plan, plan.size) <= bridgers(other, other.size)
+    }
+  }
+
+  claim every other: List<Day> {
+    if works(chain, today, other) and is_one_day(other) { found is some(plan) and is_one_day(plan) }
+  }
+}
+
+// A plan that's promised as the best is the one that the planner will give.
 pub proof fn only_one_is_best(chain: Chain, today: Day, plan: List<Day>) {
   require is_best(chain, today, plan)
   claim not is_best(chain, today, none)
@@ -244,8 +261,8 @@ pub proof fn nobody_is_harmed(chain: Chain, today: Day, plan: [Day], buyer: Size
   if buyer > 0 { nobody_is_harmed(chain, today, plan, buyer - 1) }
 }
 
-// A chain without figures has no plan that it didn't have before anyone could buy first, and its
-// plans are ranked as they were: by the households that move twice, and then by the nights from the
+// If no household has both its own money and what it owes filled in, everyone sells before they buy
+// or on the same day, and nobody borrows. The nights in all the gaps are then just those from the
 // first sale to the last.
 pub proof fn figures_are_needed_to_buy_first(chain: Chain, today: Day, plan: [Day], sales: Int) {
   require works(chain, today, plan) and 1 <= sales <= plan.size
@@ -294,8 +311,8 @@ spec fn differs_only_in_costs(chain: Chain, changed: Chain) -> Bool {
     }
 }
 
-// A household with no cost is judged as it was before there were any: it's covered just if it isn't
-// short and its agreed loan makes up the price, and it borrows only what the price needs.
+// A household whose figures are known, and whose cost is 0, is covered just if it isn't short and
+// its agreed loan makes up the price. It borrows only what the price needs.
 pub proof fn zero_cost_changes_nothing(buyer: Household, seller: Household) {
   require buyer.buying_first_cost == 0
   claim if seller.price is some(price)
