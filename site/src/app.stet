@@ -11,7 +11,8 @@ import ./views/payment_table { PaymentTable }
 import ./views/shortlist { Shortlist }
 import ./views/top_bar { TopBar }
 import ./views/verdict { Verdict }
-import ./wording
+import ./wording/reasons
+import ./wording/warnings
 
 type Shortcut = undo | redo
 
@@ -39,15 +40,15 @@ view Page() {
         </p>
       }
       <Verdict/>
-      for sentence in wording.shortfalls(desk.chain) {
+      for sentence in warnings.shortfalls(desk.chain) {
         <p class="alert danger shortfall">{sentence}</p>
       }
       if desk.plan is none {
-        for sentence in wording.why_not_buying_first(desk.chain, desk.today) {
+        for sentence in reasons.why_not_buying_first(desk.chain, desk.today) {
           <p class="alert warning hindrance">{sentence}</p>
         }
       }
-      for warning in wording.loose_ends(desk.chain) {
+      for warning in warnings.loose_ends(desk.chain) {
         <p class="alert warning loose-end">{warning}</p>
       }
       if desk.chain.sale_count() > 0 {

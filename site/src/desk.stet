@@ -14,7 +14,7 @@ import ./model/entry { Mistake }
 import ./model/example
 import ./model/planner
 import ./model/questions { Question }
-import ./wording
+import ./wording/rejections
 
 pub var today = current_day()
 
@@ -129,7 +129,7 @@ pub fn redo_change() {
 pub fn toggle_pin(sale: Size, day: Day) {
   change(it => it.toggle_pin(sale, day, @today)) catch refused {
     toasts.show(
-      wording.already_completed(@chain, @today, refused.sale),
+      rejections.already_completed(@chain, @today, refused.sale),
       kind: :error,
       duration: 10s,
     )

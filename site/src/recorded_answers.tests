@@ -11,8 +11,9 @@ import ./model/horizon
 import ./model/payments
 import ./model/planner
 import ./model/slow_model { small_case }
-import ./requests
-import ./wording
+import ./wording/plans
+import ./wording/requests
+import ./wording/warnings
 
 // Each sample uses more of the rules than the one before, so the first digest that changes shows
 // which were touched. `phrase` has to be in at least `least` of its answers, or it would be missing
@@ -45,13 +46,13 @@ fn answers(sample: Sample, seed: Int) -> Text {
 // A chain's plan, payments, offer to look further and concessions, in the order that they're shown.
 fn proposals(chain: Chain, today: Day) -> Text {
   plan = planner.best_plan(chain, today)
-  var lines: List<Text> = [wording.headline(chain, plan), wording.explanation(chain, today, plan)]
+  var lines: List<Text> = [plans.headline(chain, plan), plans.explanation(chain, today, plan)]
   for it in payments.in_order(chain, today, plan else []) {
     lines.push("{it.day} {it.payer} {it.payee} {it.is_paid}")
   }
 
   if horizon.look_further(chain, today, plan) is some(later) {
-    lines.push("{later.weeks} {wording.summary(chain, later.plan)}")
+    lines.push("{later.weeks} {plans.summary(chain, later.plan)}")
   }
 
   for suggestion in Goal.all.flat_map(goal => concessions.shortlist(chain, today, goal)) {
@@ -67,5 +68,5 @@ fn amounts_and_conflicts(chain: Chain, today: Day) -> Text {
   amounts =
     payments.in_order(chain, today, plan).map(it => "{it.amount else -1} {it.loan} {it.repayment}")
   clashes = chain.sales().map(sale => "{conflicts.of_sale(chain, today, sale).size}")
-  (amounts + wording.shortfalls(chain) + clashes).join("\n")
+  (amounts + warnings.shortfalls(chain) + clashes).join("\n")
 }

@@ -4,7 +4,7 @@ import page
 import ../desk
 import ../model/days { Day }
 import ../model/openings { Obstacle }
-import ../wording
+import ../wording/dates
 import ./brush
 import ./cursor
 import ./calendar_rows { HouseholdRow, SaleRow, starts_week }
@@ -71,12 +71,12 @@ view Dates(calendar: List<Day>) {
         class.past={day < desk.today}
         class.moving={desk.shown_plan.has(day)}
         role="columnheader"
-        aria-label={wording.long_date(day)}
+        aria-label={dates.long_date(day)}
       >
         if is_new_month or starts_week(calendar, column) {
-          <span class="month">{wording.month(day)[..3]}</span>
+          <span class="month">{dates.month(day)[..3]}</span>
         }
-        <small>{wording.weekday(day)[..1]}</small>
+        <small>{dates.weekday(day)[..1]}</small>
         <b>"{days.date(day).day}"</b>
       </div>
     }

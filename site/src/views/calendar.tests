@@ -8,7 +8,7 @@ with test_tabs
 // The days of March on which the cell in this row matches the selector.
 fn marked(tab: BrowserTab, row: Str, selector: Str) -> List<Int> {
   [1, 2, 3, 4, 5, 8, 9, 10, 11, 12, 15, 16, 17, 18, 19, 22, 23].filter(day => {
-    tab.count(css("[aria-label^='{row}, {wording.short_date(march(day))}:']{selector}")) > 0
+    tab.count(css("[aria-label^='{row}, {dates.short_date(march(day))}:']{selector}")) > 0
   })
 }
 

@@ -3,7 +3,8 @@ import ../desk
 import ../model/days { Day }
 import ../model/openings
 import ../model/planner
-import ../wording { short_date }
+import ../wording/dates { short_date }
+import ../wording/phrases
 import ./brush
 import ./clicks { is_first_click }
 import ./cursor
@@ -21,9 +22,9 @@ pub view HouseholdRow(position: Size, calendar: List<Day>) {
     <div class="label" role="rowheader">
       <strong>{household.name}</strong>
       if nights < 0 {
-        <small class="owning-both">{wording.both_homes(-nights)}</small>
+        <small class="owning-both">{phrases.both_homes(-nights)}</small>
       } else {
-        <small>{wording.terms(desk.chain, position)}</small>
+        <small>{phrases.terms(desk.chain, position)}</small>
       }
     </div>
     for column, day in calendar key day {
@@ -70,7 +71,7 @@ pub view SaleRow(sale: Size, calendar: List<Day>, pinnable: List<Day>) {
   seller = desk.chain.households.get(sale + 1) else return
 
   <div class="lane completion" role="row">
-    <div class="label" role="rowheader"><small>"↓ {wording.home(seller)}"</small></div>
+    <div class="label" role="rowheader"><small>"↓ {phrases.home(seller)}"</small></div>
     for column, day in calendar key day {
       is_planned = desk.shown_plan.get(sale) == day
       state = sale_state(
@@ -85,7 +86,7 @@ pub view SaleRow(sale: Size, calendar: List<Day>, pinnable: List<Day>) {
         column={column}
         day={day}
         class.new-week={starts_week(calendar, column)}
-        aria-label="{wording.home(seller)}, {short_date(day)}: {state}"
+        aria-label="{phrases.home(seller)}, {short_date(day)}: {state}"
         on.click={if is_first_click(event) { desk.toggle_pin(sale, day) }}
       >
         if seller.pinned == day {

@@ -8,7 +8,7 @@ import ../desk
 import ../model/chain { Chain, Weeks }
 import ../model/days
 import ../model/entry { Mistake }
-import ../wording
+import ../wording/rejections
 
 data Link { position: Size, name: Text }
 
@@ -29,7 +29,7 @@ pub view ChainForm(on.close) {
       else fail Mistake { message: "Enter the exchange date." }))
     changed.weeks = @weeks else fail Mistake { message: "Say how many weeks to look ahead." }
     changed.rearrange(@links.map(link => link.position), desk.today) catch refused {
-      fail Mistake { message: wording.already_completed(@seen, desk.today, refused.sale) }
+      fail Mistake { message: rejections.already_completed(@seen, desk.today, refused.sale) }
     }
 
     changed

@@ -8,7 +8,8 @@ import ../desk
 import ../model/availability { Span }
 import ../model/chain { Chain, Household }
 import ../model/entry { Entry, Mistake }
-import ../wording { typed_date }
+import ../wording/dates { typed_date }
+import ../wording/rejections
 
 // `position` is none for a new household. A click outside doesn't close this, and lose the typing.
 pub view HouseholdForm(position: Size?, on.close) {
@@ -33,7 +34,7 @@ pub view HouseholdForm(position: Size?, on.close) {
       match position {
         some(at) => changed.households[at] = household
         none => changed.insert(@place, household, desk.today) catch refused {
-          fail Mistake { message: wording.already_completed(@seen, desk.today, refused.sale) }
+          fail Mistake { message: rejections.already_completed(@seen, desk.today, refused.sale) }
         }
       }
 
@@ -47,7 +48,7 @@ pub view HouseholdForm(position: Size?, on.close) {
   fn remove(at: Size) {
     var changed = copy @seen
     changed.remove(at, desk.today) catch refused {
-      @problem = wording.already_completed(@seen, desk.today, refused.sale)
+      @problem = rejections.already_completed(@seen, desk.today, refused.sale)
       return
     }
 

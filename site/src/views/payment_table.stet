@@ -5,7 +5,8 @@ import ../model/chain { Chain }
 import ../model/days { Day }
 import ../model/payments { Payment }
 import ../model/planner { Plan }
-import ../wording
+import ../wording/dates
+import ../wording/phrases
 
 data Line {
   number: Text,
@@ -39,11 +40,11 @@ fn lines(chain: Chain, today: Day, plan: Plan) -> List<Line> {
   for at, payment in ordered {
     found.push(Line {
       number: "{at + 1}",
-      date: wording.short_date(payment.day),
+      date: dates.short_date(payment.day),
       from: chain.households[payment.payer].name,
       to: chain.households[payment.payee].name,
-      home: wording.home(chain.households[payment.payee]),
-      amount: payment.amount.map(it => wording.pounds(it)) else "—",
+      home: phrases.home(chain.households[payment.payee]),
+      amount: payment.amount.map(it => phrases.pounds(it)) else "—",
       loan: loans(chain, payment),
       after: waits_for(ordered, payment),
       is_paid: payment.is_paid,
@@ -57,21 +58,21 @@ fn loans(chain: Chain, payment: Payment) -> Text {
   (payer, payee) = (chain.households[payment.payer].name, chain.households[payment.payee].name)
   var parts = List<Text>()
   if payment.loan > 0 {
-    parts.push("{wording.pounds(payment.loan)} borrowed by {payer}")
+    parts.push("{phrases.pounds(payment.loan)} borrowed by {payer}")
   }
 
   if payment.repayment > 0 {
-    parts.push("{wording.pounds(payment.repayment)} repaid by {payee}")
+    parts.push("{phrases.pounds(payment.repayment)} repaid by {payee}")
   }
 
-  wording.series(parts)
+  phrases.series(parts)
 }
 
 fn waits_for(ordered: [Payment], payment: Payment) -> Text {
   at = payments.awaited(ordered, payment) else return "Nothing"
   nights_held = payment.day - ordered[at].day
   if nights_held == 0 { return "No. {at + 1}" }
-  "No. {at + 1}, held {wording.nights(nights_held)}"
+  "No. {at + 1}, held {phrases.nights(nights_held)}"
 }
 
 pub view PaymentTable() {

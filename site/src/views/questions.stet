@@ -2,7 +2,8 @@
 import icons { Icon }
 import ../desk
 import ../model/questions { Question }
-import ../wording { full_date }
+import ../wording/dates { full_date }
+import ../wording/phrases
 import ./clicks { is_first_click }
 import ./forms
 
@@ -18,7 +19,7 @@ pub view Questions() {
           on.no={forms.open(:chain)}
         />
         :sale(sale, day) => {
-          home = wording.home(desk.chain.households.get(sale + 1) else continue)
+          home = phrases.home(desk.chain.households.get(sale + 1) else continue)
           <Row
             question={question}
             text="Did the sale of {home} complete on {full_date(day)}?"

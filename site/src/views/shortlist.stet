@@ -5,36 +5,23 @@ import ../desk
 import ../model/asks { Ask }
 import ../model/concessions { Suggestion }
 import ../model/horizon
-import ../requests
-import ../wording
+import ../wording/advice
+import ../wording/plans
+import ../wording/requests
 import ./clicks { is_first_click }
 
 pub view Shortlist() {
   <section class="panel shortlist" tabindex="-1">
     <h2>"Who could give way"</h2>
-    <p class="hint">{introduction()}</p>
+    <p class="hint">
+      {advice.for_shortlist(desk.chain, desk.today, desk.goal, not desk.suggestions.is_empty())}
+    </p>
     <WaitLonger/>
     <ol>
       for at, suggestion in desk.suggestions key at { <Option at={at} suggestion={suggestion}/> }
     </ol>
     if desk.chain.has_refusals() { <Refusals/> }
   </section>
-}
-
-fn introduction() -> Text {
-  if not desk.open_questions.is_empty() {
-    return "Nobody is asked until you’ve confirmed what has happened."
-  }
-
-  match (desk.goal, desk.suggestions.is_empty()) {
-    (none, _) => "Nobody has to. One day already suits the whole chain."
-    (some(:one_day), false) =>
-      "The plan works as it stands. Any one of these would bring it down to a single day."
-    (some(:one_day), true) => wording.advice_when_split(desk.chain, desk.today)
-    (some(:any_plan), false) => "Any one of these would get the chain moving."
-    (some(:any_plan), true) if desk.sale_conflicts.any(it => not it.is_empty()) => "Nobody is asked to give way over a completed sale. Correct what’s named above, or unpin the sale if it’s wrong."
-    (some(:any_plan), true) => wording.advice_when_stuck(desk.chain, desk.today)
-  }
 }
 
 action copy_message(text: Text) {
@@ -53,7 +40,7 @@ view WaitLonger() {
   if @found is some(later) {
     <div class="later">
       <p><strong>"Looking further ahead would help"</strong></p>
-      <p>{wording.summary(desk.chain, later.plan)}</p>
+      <p>{plans.summary(desk.chain, later.plan)}</p>
       <button class="small screen-only" on.click={desk.change(it => it.weeks = later.weeks)}>
         "Look {later.weeks} weeks ahead"
       </button>
@@ -71,7 +58,7 @@ view Option(at: Size, suggestion: Suggestion) {
   >
     for i, ask in suggestion.asks key i { <Request ask={ask} option={at + 1}/> }
     <p class="outcome">
-      <Icon name={icons.corner_down_right}/>{wording.summary(desk.chain, suggestion.plan)}
+      <Icon name={icons.corner_down_right}/>{plans.summary(desk.chain, suggestion.plan)}
     </p>
     <div class="row screen-only">
       <button

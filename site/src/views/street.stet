@@ -3,7 +3,8 @@ import icons { Icon }
 import ../desk
 import ../model/chain { Household }
 import ../model/planner
-import ../wording
+import ../wording/dates
+import ../wording/phrases
 import ./clicks { is_first_click }
 import ./forms
 import ./house { House }
@@ -37,11 +38,11 @@ view Plot(position: Size, household: Household) {
     </small>
     if @nights > 0 {
       <span class="bridging">
-        <Icon name={icons.luggage}/>"Renting for {wording.nights(@nights)}"
+        <Icon name={icons.luggage}/>"Renting for {phrases.nights(@nights)}"
       </span>
     }
     if @nights < 0 {
-      <span class="owning-both"><Icon name={icons.house_plus}/>{wording.both_homes(-@nights)}</span>
+      <span class="owning-both"><Icon name={icons.house_plus}/>{phrases.both_homes(-@nights)}</span>
     }
   </button>
 }
@@ -53,12 +54,12 @@ view SaleTag(sale: Size, seller: Household) {
     if @day is some(day) {
       <button
         class="plain tag"
-        aria-label="Pin {wording.short_date(day)} for {wording.home(seller)}"
+        aria-label="Pin {dates.short_date(day)} for {phrases.home(seller)}"
         aria-pressed={seller.pinned is not none}
         data-tip={if seller.pinned is none { "Pin this date once it’s agreed" } else { "Unpin" }}
         on.click={if is_first_click(event) { desk.toggle_pin(sale, day) }}
       >
-        <Icon name={icons.pin}/>{wording.short_date(day)}
+        <Icon name={icons.pin}/>{dates.short_date(day)}
       </button>
     } else {
       <span class="tag unknown">"No date"</span>

@@ -1,6 +1,6 @@
 import icons { Icon }
 import ../desk
-import ../wording
+import ../wording/dates
 import ./chain_menu { ChainMenu }
 import ./forms
 
@@ -17,7 +17,7 @@ pub view TopBar() {
     >
       <Icon name={icons.calendar_cog}/>
       <span>
-        "Exchange {wording.typed_date(desk.chain.exchange, desk.today)} · {desk.chain.weeks.with_noun("week", "weeks")}"
+        "Exchange {dates.typed_date(desk.chain.exchange, desk.today)} · {desk.chain.weeks.with_noun("week", "weeks")}"
       </span>
     </button>
     <div class="tools screen-only">

@@ -2,7 +2,7 @@
 import icons { Icon }
 import ../desk
 import ../model/chain { max_households }
-import ../wording
+import ../wording/plans
 import ./conflicts { Conflicts }
 import ./forms
 import ./questions { Questions }
@@ -23,8 +23,8 @@ pub view Verdict() {
           <h1>"Confirm what has happened"</h1>
           <p>"Dates can slip, so nothing is planned until each one that has passed is answered."</p>
         } else {
-          <h1>{wording.headline(desk.chain, desk.plan)}</h1>
-          <p>{wording.explanation(desk.chain, desk.today, desk.plan)}</p>
+          <h1>{plans.headline(desk.chain, desk.plan)}</h1>
+          <p>{plans.explanation(desk.chain, desk.today, desk.plan)}</p>
         }
       </hgroup>
       <Buttons/>

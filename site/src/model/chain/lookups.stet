@@ -15,8 +15,10 @@ pub fn Chain.seller(self, sale: Size) -> read Household { @households[sale + 1] 
 
 pub fn Chain.last_day(self) -> Day { @exchange + 7 * @weeks }
 
-// Even the longest calendar would have ended by now.
-pub fn Chain.is_out_of_weeks(self, today: Day) -> Bool { @exchange + 7 * max_weeks < today }
+// The calendar could be made longer, and the longest wouldn't have ended by now.
+pub fn Chain.can_look_further(self, today: Day) -> Bool {
+  @weeks < max_weeks and @exchange + 7 * max_weeks >= today
+}
 
 // The working days that the calendar covers.
 pub fn Chain.calendar(self) -> List<Day> { days.working_days(@exchange, @last_day()) }

@@ -1,10 +1,11 @@
-import ./model/chain { Household, max_weeks }
-import ./model/concessions { Goal, shortlist }
-import ./model/days
-import ./model/helpers { buying_first, confirmed, march }
-import ./model/horizon
-import ./model/payments
-import ./model/planner
+import ../model/chain { Household, max_weeks }
+import ../model/concessions { Goal, shortlist }
+import ../model/days
+import ../model/helpers { buying_first, confirmed, march }
+import ../model/horizon
+import ../model/payments
+import ../model/planner
+import ./warnings
 
 // The proofs say nothing about a call that panics, so these tests look for one.
 
@@ -18,7 +19,7 @@ test "any chain that a file can hold is planned, and its requests name who gives
   plan = planner.best_plan(chain, today)
   _ = horizon.look_further(chain, today, plan)
   _ = payments.in_order(chain, today, plan else [])
-  _ = wording.shortfalls(chain)
+  _ = warnings.shortfalls(chain)
   goal = concessions.goal_for(chain, plan) else return
   for suggestion in shortlist(chain, today, goal) {
     text = message(chain, today, suggestion)

@@ -1,9 +1,11 @@
 // Puts a concession into words.
-import ./model/asks { Ask }
-import ./model/chain { Chain, Topic }
-import ./model/concessions { Suggestion }
-import ./model/days { Day }
-import ./wording { nights, pounds, short_date, typed_date }
+import ../model/asks { Ask }
+import ../model/chain { Chain, Topic }
+import ../model/concessions { Suggestion }
+import ../model/days { Day }
+import ./dates { short_date, typed_date }
+import ./phrases { home, nights, pounds }
+import ./plans
 
 pub fn who(chain: Chain, ask: Ask) -> Text { parties(chain, ask.who, ask.topic()) }
 
@@ -24,8 +26,7 @@ pub fn what(chain: Chain, ask: Ask) -> Text {
     :cut_notice_to(count) => "Shorten notice to {count.with_noun("day", "days")}"
     :rent_for(count) => "Rent for {nights(count)} between homes"
     :extend_offer_to(day) => "Get the mortgage offer extended to {short_date(day)}"
-    :move_pin_to(day) =>
-      "Move the sale of {wording.home(chain.households[ask.who])} to {short_date(day)}"
+    :move_pin_to(day) => "Move the sale of {home(chain.households[ask.who])} to {short_date(day)}"
     :borrow(amount) => "Get a bridging loan of {pounds(amount)}"
     :own_both_for(count) => "Own both homes for {nights(count)}"
   }
@@ -53,7 +54,7 @@ pub fn message(chain: Chain, today: Day, suggestion: Suggestion) -> Text {
   lines = suggestion.asks.map(
     ask => "- {who(chain, ask)}: {what(chain, ask)}. {at_present(chain, today, ask)}"
   )
-  outcome = wording.summary(chain, suggestion.plan)
+  outcome = plans.summary(chain, suggestion.plan)
   "Could the following be agreed?\n\n{lines.join("\n")}\n\nIf so: {outcome}"
 }
 
