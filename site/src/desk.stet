@@ -10,10 +10,10 @@ import ./model/chain { Chain, Topic }
 import ./model/concessions { Suggestion }
 import ./model/conflicts
 import ./model/days { Day }
-import ./model/entry { Mistake }
 import ./model/example
 import ./model/planner
 import ./model/questions { Question }
+import ./model/typing { Mistake }
 import ./wording/rejections
 
 pub var today = current_day()

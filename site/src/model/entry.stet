@@ -1,12 +1,10 @@
-// A household as it's typed into its form, and the checks on what's typed or opened from a file.
-import json
+// A household as it's typed into its form.
 import time { Date }
 import unicode
 import ./availability { Availability, Basis, Span }
-import ./chain { Chain, DayCount, Household, Pounds }
-import ./days { Day, LikelyDay }
-
-pub data Mistake { message: Text }
+import ./chain { DayCount, Household }
+import ./days { Day }
+import ./typing { Mistake, read_amount, read_day, write_amount }
 
 pub data Entry {
   name: Text,
@@ -107,39 +105,4 @@ pub fn Entry.finish(take self, original: Household, others: [Household]) -> Hous
     buying_first_cost: read_amount(@buying_first_cost, "the cost of buying first") else 0,
     availability: @availability,
   }
-}
-
-// A file may have been edited by hand, so its names have to pass the form's checks.
-pub fn read_file(text: Str) -> Chain? {
-  opened = try json.try_decode<Chain>(text)
-  names = opened.households.map(it => unicode.name_key(it.name))
-  if opened.households.any(it => unicode.trim(it.name).is_empty()) { return none }
-  if Set.of(names).size < names.size { return none }
-  if opened.households.first()?.pinned is not none { return none }  // They have no sale to pin.
-  opened
-}
-
-pub fn read_day(date: Date) -> LikelyDay {
-  LikelyDay.of(date.day_number()) else fail Mistake { message: "Check the year {date.year}." }
-}
-
-fn write_amount(amount: Pounds?) -> Text { amount.map(it => it.with_commas()) else "" }
-
-fn read_amount(typed: Str, subject: Str) -> Pounds? {
-  if typed.is_blank() { return none }
-  trimmed = typed.trim()
-  number = (trimmed.strip_prefix("£") else trimmed).trim()
-  if are_commas_in_place(number)
-      and number.replace(",", "").to_int() is some(amount)
-      and amount >= 0 {
-    return amount
-  }
-
-  fail Mistake { message: "Enter {subject} in whole pounds, such as 325,000." }
-}
-
-// Either there are none, or they mark off every three digits from the right.
-fn are_commas_in_place(number: Str) -> Bool {
-  groups = number.split(',').list().map(group => group.bytes.count(it => it.is_digit()))
-  groups.size == 1 or (1 <= groups[0] <= 3 and groups[1..].all(digits => digits == 3))
 }

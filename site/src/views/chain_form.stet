@@ -7,7 +7,7 @@ import widgets/dialog
 import ../desk
 import ../model/chain { Chain, Weeks }
 import ../model/days
-import ../model/entry { Mistake }
+import ../model/typing { Mistake }
 import ../wording/rejections
 
 data Link { position: Size, name: Text }
@@ -25,7 +25,7 @@ pub view ChainForm(on.close) {
     var changed = copy @seen
     changed.name = unicode.trim(@name)
     if changed.name.is_empty() { fail Mistake { message: "Give the chain a name." } }
-    changed.set_exchange(entry.read_day(@exchange
+    changed.set_exchange(typing.read_day(@exchange
       else fail Mistake { message: "Enter the exchange date." }))
     changed.weeks = @weeks else fail Mistake { message: "Say how many weeks to look ahead." }
     changed.rearrange(@links.map(link => link.position), desk.today) catch refused {

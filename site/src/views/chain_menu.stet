@@ -1,13 +1,12 @@
 // Switches between chains, and makes, copies, downloads, opens and deletes them.
 import browser
 import icons { Icon }
-import json
 import widgets/dialog
 import widgets/menus { MenuItem }
 import widgets/toasts
 import ../desk
 import ../model/chain { Chain }
-import ../model/entry
+import ../model/chain_file
 import ./forms
 
 // A new key replaces the file field, so that the same file can be chosen again.
@@ -57,13 +56,13 @@ fn duplicate() {
 }
 
 fn download() {
-  Files.download(File([json.encode(desk.chain)], "{desk.chain.name}.json"))
+  Files.download(File([chain_file.write(desk.chain)], "{desk.chain.name}.json"))
 }
 
 action open_file(file: File) {
   queue if running
 
-  if await Files.read_text(file) is some(text) and entry.read_file(text) is some(opened) {
+  if await Files.read_text(file) is some(text) and chain_file.read(text) is some(opened) {
     desk.add(opened)
   } else {
     toasts.show("That isn’t a chain that was downloaded from this page.", kind: :error)

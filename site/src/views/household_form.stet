@@ -7,7 +7,8 @@ import widgets/toasts
 import ../desk
 import ../model/availability { Span }
 import ../model/chain { Chain, Household }
-import ../model/entry { Entry, Mistake }
+import ../model/entry { Entry }
+import ../model/typing { Mistake }
 import ../wording/dates { typed_date }
 import ../wording/rejections
 
