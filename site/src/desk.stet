@@ -6,7 +6,7 @@ import extra/undo
 import widgets/toasts
 import ./model/cabinet { Cabinet, Matter }
 import ./model/asks { Ask }
-import ./model/chain { Chain, Topic }
+import ./model/chain { AlreadyCompleted, Chain, Topic }
 import ./model/concessions { Suggestion }
 import ./model/conflicts
 import ./model/days { Day }
@@ -94,10 +94,7 @@ fn save(take changed: Chain) {
   }
 
   @history.clear()
-  toasts.show(
-    "That wasn’t saved, because this chain has been changed in another tab.",
-    kind: :error,
-  )
+  toasts.show(rejections.not_saved, kind: :error)
 }
 
 // Every change to the open chain goes through here, and is one step to undo.
@@ -107,13 +104,27 @@ pub fn change<E>(make_change: fn(edit Chain) fails E) {
   save(changed)
 }
 
-// Saves what a form has made of the chain that it saw when it opened. Another tab's change may only
-// come to light in the save, so this goes by what the chain is afterward.
-pub fn replace_chain(seen: Chain, changed: Chain) {
-  if seen == @chain { change(it => it = changed) }
-  if changed != @chain {
-    fail Mistake { message: "This chain has been changed in another tab. Cancel, and try again." }
+// Tries a change to this chain. If it's turned down, this gives the sentence that says why.
+fn attempt(chain: Chain, make_change: fn() fails Mistake | AlreadyCompleted) -> Text? {
+  make_change() catch failure {
+    return match failure {
+      Mistake(it) => it.message
+      AlreadyCompleted(it) => rejections.already_completed(chain, @today, it.sale)
+    }
   }
+
+  none
+}
+
+// Makes a form's change to the chain that it saw when it opened. If that's turned down, nothing is
+// saved, and this gives the sentence for the form to show.
+pub fn submit(seen: Chain, make_change: fn(edit Chain) fails Mistake | AlreadyCompleted) -> Text? {
+  var changed = copy seen
+  if attempt(seen, () => make_change(edit changed)) is some(problem) { return problem }
+  if seen == @chain { change(it => it = copy changed) }
+
+  // Another tab's change may only come to light in the save, so this goes by the chain afterward.
+  if changed == @chain { none } else { rejections.form_is_stale }
 }
 
 pub fn undo_change() {
@@ -127,13 +138,8 @@ pub fn redo_change() {
 }
 
 pub fn toggle_pin(sale: Size, day: Day) {
-  change(it => it.toggle_pin(sale, day, @today)) catch refused {
-    toasts.show(
-      rejections.already_completed(@chain, @today, refused.sale),
-      kind: :error,
-      duration: 10s,
-    )
-  }
+  problem = attempt(@chain, () => change(it => it.toggle_pin(sale, day, @today))) else return
+  toasts.show(problem, kind: :error, duration: 10s)
 }
 
 pub fn unpin(sale: Size) { change(it => it.pin(sale, none)) }

@@ -8,7 +8,6 @@ import ../desk
 import ../model/chain { Chain, Weeks }
 import ../model/days
 import ../model/typing { Mistake }
-import ../wording/rejections
 
 data Link { position: Size, name: Text }
 
@@ -28,10 +27,7 @@ pub view ChainForm(on.close) {
     changed.set_exchange(typing.read_day(@exchange
       else fail Mistake { message: "Enter the exchange date." }))
     changed.weeks = @weeks else fail Mistake { message: "Say how many weeks to look ahead." }
-    changed.rearrange(@links.map(link => link.position), desk.today) catch refused {
-      fail Mistake { message: rejections.already_completed(@seen, desk.today, refused.sale) }
-    }
-
+    changed.rearrange(@links.map(link => link.position), desk.today)
     changed
   }
 
@@ -42,12 +38,12 @@ pub view ChainForm(on.close) {
   }
 
   fn save() {
-    desk.replace_chain(@seen, edited_chain())
-    on.close()
+    @problem = desk.submit(@seen, it => it = edited_chain())
+    if @problem is none { on.close() }
   }
 
   <dialog.AlertDialog class="form-dialog" aria-label="Chain details" on.close={on.close()}>
-    <form on.submit={save() catch mistake { @problem = mistake.message }}>
+    <form on.submit={save()}>
       <h2>"Chain details"</h2>
       <label>"Name or reference" <input autofocus autocomplete="off" value={edit @name}/></label>
       <div class="fields">

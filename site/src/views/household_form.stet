@@ -8,9 +8,7 @@ import ../desk
 import ../model/availability { Span }
 import ../model/chain { Chain, Household }
 import ../model/entry { Entry }
-import ../model/typing { Mistake }
 import ../wording/dates { typed_date }
-import ../wording/rejections
 
 // `position` is none for a new household. A click outside doesn't close this, and lose the typing.
 pub view HouseholdForm(position: Size?, on.close) {
@@ -29,35 +27,20 @@ pub view HouseholdForm(position: Size?, on.close) {
   }
 
   fn save() {
-    {
-      household = (copy @typed).finish(@original, @seen.households.filter(it => it != @original))
-      var changed = copy @seen
+    @problem = desk.submit(@seen, chain => {
+      household = (copy @typed).finish(@original, chain.households.filter(it => it != @original))
       match position {
-        some(at) => changed.households[at] = household
-        none => changed.insert(@place, household, desk.today) catch refused {
-          fail Mistake { message: rejections.already_completed(@seen, desk.today, refused.sale) }
-        }
+        some(at) => chain.households[at] = household
+        none => chain.insert(@place, household, desk.today)
       }
+    })
 
-      desk.replace_chain(@seen, changed)
-      on.close()
-    } catch mistake {
-      @problem = mistake.message
-    }
+    if @problem is none { on.close() }
   }
 
   fn remove(at: Size) {
-    var changed = copy @seen
-    changed.remove(at, desk.today) catch refused {
-      @problem = rejections.already_completed(@seen, desk.today, refused.sale)
-      return
-    }
-
-    desk.replace_chain(@seen, changed) catch mistake {
-      @problem = mistake.message
-      return
-    }
-
+    @problem = desk.submit(@seen, it => it.remove(at, desk.today))
+    if @problem is not none { return }
     toasts.show("Removed {@original.name}. Undo brings them back.")
     on.close()
   }
