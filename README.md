@@ -1,149 +1,210 @@
 # House Chain Moving Day
 
-A web page that finds a completion date for a chain of linked home sales. If no single day suits everyone, it splits the chain and says who would rent in between, or buy first and own both homes. It lists the payments in order, and up to three concessions that would get a stuck chain moving or bring a split one down to one day. It has no server, and keeps your chains in your browser.
+This web page helps a conveyancer, the lawyer who handles a home sale, to find moving days for a chain of linked sales. It looks for one day that suits everyone. If there's none, it splits the chain across several days, lists the payments in order, and suggests who could give way. It has no server, and keeps your chains in your browser.
 
-It's written in Stet, whose pages are experimental, and has only been tried in Chromium.
+- A **chain** is a line of households, each of which buys the next one's home. The first, at the bottom, only buys, and the last, at the top, only sells.
+- **Exchange** is the day on which the contracts become binding. A sale **completes** later, when the money is paid and the keys are handed over.
+- A **plan** gives each sale a day. A household whose sale and purchase are on different days has a **gap**, in which it either rents or, if it **buys first**, owns both homes.
+- A **pin** fixes a sale to a date that has been agreed, and the rest of the chain is planned around it.
+- A **concession** is one or more things to ask of named households, such as shorter notice, that would give a stuck chain a plan, or bring a split chain down to one day.
+
+## Running it
+
+The page is written in Stet, whose pages are experimental, and has only been tried in Chromium.
 
     stet run --watch    # serves it at http://127.0.0.1:8080 (needs Node 22.15 or later)
     stet test           # most page tests need Chromium
     stet prove
 
-## Using it
+## An example
 
-1. The first visit shows an example. Start your own chain from the menu at the top, and add its households from the first buyer to the last seller.
-2. Click a house to set its dates, notice, mortgage offer, money, and the nights that it would rent or own both homes. You can also click or drag over its days in the calendar.
-3. Pin dates as they're agreed, and the rest is planned around them. A ring in the calendar marks another day that would work.
-4. Point at a concession to see its plan in the calendar. Copy it into an email, and then record "Agreed" or "Said no".
-5. Once the exchange date or a pin has passed, say whether it happened. There's no plan, payment, concession or ring until you have.
+Ann is buying Bob's home, and Bob is buying Cat's. The example is set in 2099, so that none of its dates has passed when you try it. [A test](site/src/readme_example.tests) follows these steps.
 
-Changes to a chain can be undone until you reload or open another chain, or another tab changes that one. The browser asks before you leave the page with work unsaved, but Escape cancels a form without asking. A chain can be printed, copied, or downloaded for a colleague to open. A long calendar prints in one piece, so it's cramped beyond about six weeks, and at 26 its dates can't be read.
+1. Your first visit shows a sample chain. Click its name at the top, and choose "Start a new chain". Set "Exchange of contracts" to 2 March 2099, which is a Monday, and save.
+2. Click "Add household" for each of these in turn. Leave the other fields as they are, and save.
 
-A household's listed days are either those that it can't move on, or the only ones that it can. Changing that choice starts with no days listed, and changing back before you save restores the earlier list. Dates that are typed but not yet added go with their list, and only the chosen list is saved. The choice can't be changed while a field is half typed.
+   | Name | Home they’re selling | Sale price (£) | Days’ notice | Mortgage offer expires |
+   |-|-|-|-|-|
+   | Ann | | | | 6 March 2099 |
+   | Bob | 1 Birch Row | 300,000 | | |
+   | Cat | 2 Cedar Way | 400,000 | 7 | |
 
-An amount is in whole pounds, and may have a £ in front. Commas are optional, but if there are any, they have to mark off every three digits from the right.
+3. The page says "No plan works yet", because Ann has to buy by Friday and Cat can't move until the Monday after. Under "Who could give way" are three concessions:
+   - Cat: Shorten notice to 4 days
+   - Ann: Get the mortgage offer extended to Mon 9 Mar
+   - Bob: Rent for 3 nights between homes
+4. Suppose that Bob says yes, and click "Agreed" under his. The page now says "Two moving days: Friday 6 March and Monday 9 March".
+5. Read the "Order of payments":
 
-A household's listed days, an offer's last day and the exchange date show their year when it isn't this one.
+   | No. | Date | From | To | For | Price | Waits for |
+   |-|-|-|-|-|-|-|
+   | 1 | Fri 6 Mar | Ann | Bob | 1 Birch Row | £300,000 | Nothing |
+   | 2 | Mon 9 Mar | Bob | Cat | 2 Cedar Way | £400,000 | No. 1, held 3 nights |
 
-## Buying before selling
+From here, you can click a house to change its entries, or click or drag over its days in the calendar to rule them in or out. Click a sale's date, in the calendar or between the houses, to pin or unpin it. Point at a concession to see its plan in the calendar, use "Copy request" to put it in an email, and record the answer with "Agreed" or "Said no".
 
-- **A household's four figures** are the price that it pays, its money without its sale, what it owes on its home, and its own sale price. A blank is unknown. A blank loan, cost or nights are 0.
-- **A buyer is short** if the price that they pay, plus what they owe, is more than their own money plus their sale price. For the first household, only the price that they pay and their own money count. The page names everyone who's short, with or without a plan, unless a figure in their sum is unknown. That doesn't stop a plan in the usual order.
-- **Interest, the lender's fee and the extra tax on a second home belong in "Cost of buying first".** It's one fixed sum, however many nights they own both homes, and is due on the day of their purchase. A later refund of the tax isn't counted. Only a household that buys first pays it, so it never changes who's named as short, or by how much.
-- **The loan that they need** is the price that they pay, plus that cost, less their own money, or none if that's enough.
-- **They can afford to buy first** if all four figures are known, and their own money and sale price together meet the price that they pay, that cost and what they owe. So a cost can stop someone buying first who isn't short, whatever loan is agreed.
-- **They're covered** if they can afford it, and need no more loan than is agreed. Only then can they buy before they sell, by no more than their nights with both homes. Their purchase is then their first move, so their notice has to have run by that day.
-- **Whenever there's no plan, the page says why a household can't buy first,** if it isn't covered and either has nights with both homes agreed or has a completed purchase that conflicts with its own sale. It gives the first reason that applies: each of the four figures that's blank; how much they lack to afford it, cost included; or the loan that they need and the one that's agreed. That's shown in print too, and while a question is open, but never for the first or last household. Putting it right may not be enough to give a plan.
-- **The best plan** has the fewest households with a gap, whether they rent or own both homes. Ties go to the fewest loans, then the fewest nights in all gaps together, then the earliest date for the top sale, and so on down. Looking further ahead is offered when it gives a plan, or fewer gaps.
-- **Payments** are listed by date, and within a day from the bottom up. Each waits for its payer's sale, unless the purchase comes first. Then it shows the loan that's needed, which may be less than is agreed, and the payment for their sale shows it being repaid.
-- **A concession** can ask for a larger loan, or for more nights with both homes, but only of a household that can afford to buy first.
-- **Any cost is given** wherever the page says that someone "would own both homes": below the headline, in a concession's outcome, in a copied request, and in an offer to look further ahead. A payment's price is just the price.
+## What is proved, and what is only tested
 
-## Dates that have passed
+Each rule below is listed as one or the other. A **proved** rule holds for every chain and every date. The main promises are proved: no purchase comes before its money or after its mortgage offer expires, nobody has a longer gap than they've agreed to, and each concession names who gives way and leads to a plan that works.
 
-- **A date before today only counts once you confirm it.** The page asks about the exchange date and each pin, in any chain that has a sale. "Not yet" opens Chain details for a new date, and "Didn't complete" unpins the sale.
-- **A confirmation belongs to its date.** It goes if the date changes or the pin goes, and doesn't come back with the date. It can be undone, and is kept when a chain is saved, copied or downloaded. A chain from an earlier version of the page has nothing confirmed.
-- **A completed sale** has its payment marked "Paid". It has no rings, and "Clear pins" leaves it. To correct a mistake, unpin it by itself, by clicking its date in the calendar or between the houses.
-- **It keeps its buyer, seller and date** until you unpin it, use Undo or Redo, or delete the chain. Another day for it is refused, and so is any adding, removing or reordering that would part its buyer and seller. Nothing changes, any form stays open, and the sale is named, or the lowest if there are several. Either side's name and other entries can still be corrected.
-- **Nobody is asked to move a completed sale, or to give way over it.** If it conflicts with an entry, the page names both, even while other questions are open, and there's no plan until one is corrected. The entry may be the exchange date, the weeks to look ahead, either side's days or notice, the buyer's mortgage offer or nights, or any earlier sale that hadn't completed by then. A sale on a day that isn't a working day is named too.
-- A sale before exchange also conflicts with the notice of either side that needs any. Nights are only counted between sales that you've confirmed.
-- **A covered household's completed purchase** doesn't conflict with its own sale's being later, or with any sale below that. Nor does a completed sale further up, since its money didn't have to come from below that household.
-- Until that household's sale completes, it can be asked for more nights with both homes. After that, too many nights is a conflict, and is named under that sale. Nobody is asked for a loan on a completed purchase.
+The proofs cover the calculations in site/src/model. Reading what you type, passing on the right chain and day, showing and wording the answers, and storing them are **only tested**. The proofs also say that an answer is right, and not that the page never stops with an error before giving one.
 
-## When there's nothing to ask for
+- Page tests work the controls and read back what's shown. The layout in print has only been checked by eye.
+- A slow model tries every plan for thousands of chains of up to five households and two weeks, and has to agree on the plans, concessions, rings and conflicts.
+- A slow calendar checks every working day from 2000 to 2100, and six of those years are checked against the published bank holidays.
+- Generated chains, runs of changes and extreme dates look for errors, and the answers for 15,000 chains are compared with a record of them.
 
-- **The page only advises what you could do:** looking further ahead if the calendar is under 26 weeks, removing a pin if a sale that hasn't completed has one, and going back to someone if anyone has said no. It doesn't check that these would help. An offer headed "Looking further ahead would help" has been checked.
-- **A split chain with a completed sale** says instead that a single day is no longer possible.
-- **Once 26 weeks from exchange have passed,** a chain with no plan says that this is the limit, and that moving the exchange date restarts everyone's notice. It isn't advised to look further ahead, however short its calendar is.
+## The rules
 
-## Questions that the brief leaves open
+[SPEC.md](SPEC.md) leaves some questions open: when notice starts, whether an offer can be used on its last day, which days count, whether a pin overrides a limit, how much "Said no" covers, how many concessions are found, how the ends of a chain are treated, and what happens if someone can't afford the cost of buying first. The answers below were chosen for it, and the owner may want others.
 
-- **What if the cost of buying first is more than a household has to spare?** Then it doesn't buy first, and isn't asked to, since its sale couldn't both pay off what it owes and repay the loan. That goes for someone who needs no loan too, if the cost would leave too little to pay off what they owe. They aren't named as short. If there's no plan, the page can say how much they lack, as above.
-- **When does notice start?** At exchange of contracts, which is one date for the whole chain. It's counted in calendar days.
-- **Can an offer be used on the day that it expires?** Yes.
-- **Which days count?** Working days in England and Wales. The regular bank holidays are worked out, but one-off or moved ones aren't known, and a chain has no closed days of its own. If you mark one as unavailable, a concession may still ask for it. Today counts until midnight, with no bank cut-off.
-- **Does a pin override anyone's limits?** No. A pin that doesn't suit someone leads to a concession.
-- **How much does "Said no" cover?** That household and that subject, such as its dates or its notice, until you choose "Ask again".
-- **Are there always three concessions if three exist?** No. The first is always found, and the second and third are best effort.
-- **What about the ends of the chain?** The first household only buys and the last only sells. The page warns if the first has a home to sell or the last has a mortgage offer, but plans as if they hadn't. Neither has a gap, so their nights, loans, costs of buying first and what they owe are ignored. Chains that branch aren't covered.
+### A plan
 
-A chain has up to 15 households, and its calendar up to 26 weeks. A payment shows the sale's price and any bridging loan, and not deposits, redemptions or fees.
+A chain has up to 15 households. Its calendar runs for up to 26 weeks from exchange, which is one date for the whole chain.
 
-## The rules that it keeps
+**Proved:**
 
-[rules.stet](site/src/model/rules.stet) says what it means for a plan to work, and [concession_rules.stet](site/src/model/concession_rules.stet) what may be asked of a household. Below, a "gap" is time spent renting or owning both homes, and a date that has passed is "confirmed" once you've said that it happened.
-
-**Proved of the plan:**
-
-- Nobody buys before they sell unless they're covered: their own money and agreed loan pay the price and the cost of buying first, and their sale price repays both that loan and what they owe.
-- No purchase comes after its buyer's mortgage offer expires.
-- Nobody is between homes, or owns both, for more nights than they've agreed to.
-- Each sale is on a working day in the calendar, when both sides are free and have had their notice.
-- Pinned dates are kept, and no other date is in the past.
-- There's no plan, ring, concession or offer to look further ahead until the exchange date and every pin that has passed are confirmed. You're asked about just the ones that aren't.
-- After that, if any plan works within the calendar, the best one is found. It has the fewest households with a gap, so the chain is only split if no single day works. Ties go to the fewest loans, then the fewest nights, then the earliest dates from the top sale down. The best plan needn't be the cheapest, since amounts aren't compared.
-- Looking further ahead is offered just when 26 weeks would give a stuck chain a plan, or a split one fewer gaps. The weeks that it offers give the plan that it promises.
-
-**Proved of the money:**
-
-- Every sale has one payment. They're listed by date, and within a day from the bottom up.
-- Anyone who is selling is paid before they pay, unless they buy first. Then they borrow just what they need, and repay the same amount from their sale.
-- A payment is marked as paid just when its date has passed and you've confirmed it.
-- A buyer whose figures are known is listed as short just when they are, with the exact amount. The cost of buying first isn't counted in that.
-- Only a household that buys first is charged that cost. Changing anyone else's leaves the plan working, with the same loans, though another plan may become the best.
-- With a cost of 0, the loan is just the part of the price that their own money doesn't meet.
-- If no household has both its own money and what it owes filled in, nobody buys first.
-- A reason why a household can't buy first is found for just the households described above. It's the first that applies, with every blank figure or the exact amounts, and no plan that works has that household buy first. That it's shown just when there's no plan is only tested.
-
-**Proved of the concessions:**
-
-- Each names at least one household, only loosens limits that have been set, and asks for nothing that's been refused. That it asks for no more than it needs is only tested.
-- Each shows the plan that you'll get once it's agreed, and that plan keeps the rules above. For a split chain, it has one day and moves no pin.
-- Wherever that plan goes past a household's limit, the concession asks that household to go at least that far.
-- A loan, or nights with both homes, are only asked of a household that can afford to buy first. The loan is just what they'd need, including the cost.
-- A completed sale stays where it is, and no other is moved into the past. Nobody has to give way over a move that they've made, or borrow more for a completed purchase. They can still be asked to lengthen a gap that hasn't ended.
-- Agreeing to one changes just what it asked for. All other limits, figures, pins and refusals stay as they were.
-- Once everything is confirmed, a stuck or split chain gets at least one if the calendar has any way out that keeps these rules. For a stuck chain, that includes moving a pin. A chain that already fits one day gets none.
-
-**Proved of a completed sale's conflicts:**
-
-- An entry is listed just when the sale's date breaks the rule for it, and no plan works while any is listed. Amounts are never listed: if a buyer who bought first isn't covered, the conflict names their own sale.
-- If none is listed and everything is confirmed, that sale keeps every rule of a plan. The exception is its buyer's nights with both homes, which are checked when their own sale completes.
-
-**Proved of changes to a chain:**
-
-- Confirming a date records that date, and changes nothing else.
-- When you set the exchange date, pin, reorder or agree to move a pin, a confirmation is kept just if its date stays.
-- "Clear pins" removes every pin except those of completed sales.
-- Pinning a sale changes nobody's limits, and no other sale's pin.
-- Choosing another day for a sale, clearing pins, and adding, removing or reordering households all leave each completed sale with its buyer, seller and date. Choosing its own day unpins it.
-- Another day is refused just if the sale has completed, and adding, removing or reordering just if it would part a completed sale's buyer and seller. A refused change leaves the chain as it was. Which sale is named is only tested.
-- Reordering that's accepted keeps a pin just when its sale keeps its buyer.
-- Marking, listing or unlisting a household's days changes no other day.
-- Changing what the listed days mean leaves each choice with the days that were entered for it. That the other choice starts with none, and that only the chosen days are saved, is only tested.
-- Saving or deleting one chain leaves the others alone.
-- If another tab has changed or deleted a chain since you saw it, your change to it is refused, and otherwise it's accepted. Deleting a chain has no such check.
-
-**Where the proofs stop:**
-
-- A plan that works isn't proof that everyone can pay. Someone who's short, or whose figures are unknown, is still planned to buy once they've sold. A loan's repayment also assumes that the borrower's own buyer pays.
-- The proofs are about the calculations in site/src/model. Reading what you type, passing on the right chain and day, showing the answers and storing them in the browser are only tested.
-- A weekend is proved never to be a working day. Bank holidays are only tested, and the rules take them from the same code as the planner.
-- They say that an answer is right, but not that the page never stops with an error before giving one. Tests look for that, with generated chains and extreme dates.
-- Moving a pin needs both sides of the sale. The proofs only cover asking the seller, and that the page names the buyer too is only tested.
+- Each sale is on a working day in the calendar, when both sides are free and have had their notice. Notice is counted in calendar days from exchange to a household's first move, whether that's its sale or its purchase.
+- No purchase comes after the last day of its buyer's mortgage offer. The offer can be used on that day.
+- Nobody rents, or owns both homes, for more nights than they've agreed to.
+- Pinned dates are kept, and no other date is before today. A pin overrides nobody's limits, so one that doesn't suit someone leaves the chain stuck.
+- The first and last households have no gap, so their nights, loans, costs of buying first and what they owe are ignored.
+- If any plan works, the best is found. It has the fewest households with a gap, so the chain is only split if no single day works. Ties go to the fewest loans, then the fewest nights in all the gaps together, then the earliest date for the top sale, and so on down.
+- "Looking further ahead would help" is offered just when 26 weeks would give a stuck chain a plan, or a split one fewer gaps. The weeks that it offers give the plan that it promises.
+- A weekend is never a working day.
 
 **Only tested:**
 
-- Against a slow calendar: every working day from 2000 to 2100. Six of those years are also checked against the published bank holidays.
-- Against a slow model that tries every plan: none of a concession's asks can be left out, and its nights with both homes are just what its plan needs; those that move the fewest pins come first, and then those with the fewest asks; none repeats an earlier one; the rings are on the right days, and a completed sale has none; and a conflict is listed just when the completed sales fit no plan, and then there's no concession. Its chains have up to five households and two weeks, with figures and costs and without, some over Easter, Christmas or a leap day, and today is anywhere from before exchange to after the calendar's end.
-- Against the build before anyone could buy first: 5,000 of the chains without figures have the same plans, payments and concessions, in the same order.
-- Against the build before buying first had a cost: 5,000 of the chains with figures but no cost have the same plans, payments, loans, shortfalls and concessions.
-- Against the build before the page said why someone can't buy first: 5,000 of the chains with figures and costs have the same plans, payments, loans, shortfalls and concessions.
-- By drawn cases: no run of changes to the pins and the order loses a completed sale, including "Pin all dates" and "Agreed"; an amount is saved just when its commas and £ are in place, for every mix of up to eight characters; and each piece of advice is given just when it applies.
-- By examples: the rest of the concessions' order, which is a judgment, in `burden` in [concessions.stet](site/src/model/concessions.stet), and that a second and a third are found. The search for those two is limited, and can miss one.
-- Everything that the page shows and does, including the wording of each question, conflict, reason, refusal and concession, where a cost is mentioned, the years in dates, what "Agreed" and "Said no" save, the forms, opening a file, where a household is added and which is removed, storage, undo and two tabs at once. The layout in print has only been checked by eye, on a screen and as PDFs.
+- The regular bank holidays of England and Wales aren't working days. The proofs take them from the same code as the planner.
+- A ring in the calendar marks each other day to which a sale could be pinned and still leave a plan.
+- The page warns if the first household has a home to sell, or the last has a mortgage offer, but plans as if they hadn't.
+
+### Money, and buying first
+
+A buyer's **four figures** are the price that they pay, their money without their sale, what they owe on their home, and their own sale price. A blank figure is unknown. Their **cost of buying first** is one fixed sum for interest, the lender's fee and the extra tax on a second home. It's due on the day of their purchase, however many nights they own both homes, and a later refund of the tax isn't counted.
+
+**Proved:**
+
+- Nobody buys first unless they're **covered**, which takes all three of these:
+  1. Their four figures are known.
+  2. They can **afford** it, because their own money and their sale price together meet the price, the cost and what they owe. That goes for someone who needs no loan too.
+  3. They need no larger a loan than is agreed. The loan that they need is the price and the cost less their own money, or none if that's enough.
+- A household that isn't covered is given a reason if it has nights with both homes agreed, or a completed purchase that conflicts with its own sale. The first and last households never are. The reason is the first of the three that fails, with each blank figure, or how much they lack, or the loan that's needed and the one that's agreed.
+- Only a household that buys first pays the cost. Changing anyone else's leaves the plan working, with the same loans, though another plan may become the best.
+- A buyer is named as **short**, with the exact amount, just when the price and what they owe come to more than their own money and their sale price. For the first household, only the price and their own money count. Nobody is named while a figure in their sum is unknown. The cost isn't in that sum, so it can stop someone buying first who isn't short.
+
+**Only tested:**
+
+- Those who are short are shown with or without a plan. The reasons are shown just when there's no plan, which includes while a date is waiting to be confirmed. Both are printed. Putting a reason right may not be enough to give a plan.
+- Any cost is given wherever the page says that someone "would own both homes": below the headline, in a concession's outcome, in a copied request, and in an offer to look further ahead.
+
+### Payments
+
+**Proved:**
+
+- Every sale has one payment, for its price alone, without deposits, redemptions, fees or the cost of buying first. Payments are listed by date, and within a day from the bottom up.
+- Each waits for its payer's sale, unless they buy first. Then it carries the loan that they need, which may be less than is agreed, and the payment for their sale repays that same amount.
+- A payment is marked "Paid" just when its sale has completed.
+
+### Dates that have passed
+
+**Proved:**
+
+- A date before today only counts once you **confirm** it. In any chain that has a sale, you're asked about just the exchange date and the pins that have passed and aren't confirmed. Until you've answered, there's no plan, ring, concession or offer to look further ahead, and so there are no payments.
+- Confirming records that date, and changes nothing else. The confirmation goes if the date changes or the pin goes, and doesn't come back with the date.
+
+**Only tested:**
+
+- "Not yet" opens Chain details for a new exchange date, and "Didn't complete" unpins the sale.
+- A confirmation can be undone, and is kept when a chain is saved, copied or downloaded.
+
+### A completed sale
+
+A sale has completed once its pinned date has passed and you've confirmed it.
+
+**Proved:**
+
+- It keeps its buyer, seller and date when you choose another day for it, clear the pins, agree to a concession, or add, remove or reorder households. Another day is turned down just if the sale has completed, and a change of households just if it would part a completed sale's buyer and seller. The chain is then left as it was.
+- To correct a mistake, you can unpin it by choosing its own day.
+- Nobody is asked to give way over a move that they've made, or to borrow for a completed purchase. They can still be asked to lengthen a gap that hasn't ended.
+- Instead, the sale is listed with just the entries that it **conflicts** with, and there's no plan while any is listed. Those can be the exchange date, the weeks to look ahead, a day that isn't a working day, either side's days or notice, the buyer's mortgage offer or nights of renting, the seller's nights with both homes, or an earlier sale that hadn't completed by then.
+  - A sale before exchange also conflicts with the notice of either side that needs any.
+  - Nights are only counted between sales that are both confirmed, so a household's nights with both homes are checked when its own sale completes.
+  - A covered household's purchase doesn't conflict with its own sale's being later, or with any sale below that. Nor does a completed sale further up, since its money didn't have to come from below that household.
+  - Amounts are never listed. If someone who has bought first isn't covered, the conflict names their own sale.
+- If nothing is listed and everything is confirmed, the sale keeps every rule of a plan, apart from any nights with both homes that are still to be checked.
+
+**Only tested:**
+
+- Nothing else loses it, including "Pin all dates", except Undo, Redo or deleting the chain. Either side's name and other entries can still be corrected.
+- When a change is turned down, any form stays open, and the sale is named. If there are several, the lowest is.
+- It has no rings. Its conflicts are shown even while other dates are waiting to be confirmed, and then no concession is offered.
+
+### Concessions
+
+**Proved:**
+
+- A stuck or split chain gets from one to three if the calendar has any way out that keeps these rules. A chain that fits one day gets none.
+- Each names at least one household, only loosens limits that have been set, and moves no sale into the past. Wherever its plan goes past a household's limit, it asks that household to go at least that far.
+- Each shows the very plan that you'll get once it's agreed. For a split chain, that plan has one day and moves no pin. For a stuck chain, it may move a pin.
+- None asks a household about a subject, such as its dates or its notice, on which it has said no.
+- A larger loan, or more nights with both homes, is only asked of a household that can afford to buy first. The loan is just what they'd need.
+- Agreeing changes just what was asked for, and no other limit, figure, pin or refusal.
+
+**Only tested:**
+
+- A concession asks for no more than it needs, and doesn't repeat an earlier one. Those that move the fewest pins come first, and then those with the fewest asks. The rest of the order is a judgment, made by `burden` in [concessions.stet](site/src/model/concessions.stet).
+- The search for a second and a third is limited, and can miss one.
+- Moving a pin names both the buyer and the seller. The proofs only cover asking the seller.
+- "Said no" is recorded for that household and that subject, until you choose "Ask again".
+
+### Advice when there's nothing to ask for
+
+**Only tested:**
+
+- The page advises looking further ahead if the calendar is under 26 weeks, removing a pin if a sale that hasn't completed has one, and going back to someone if anyone has said no. It doesn't check that these would help.
+- A split chain with a completed sale is told instead that a single day is no longer possible.
+- Once 26 weeks from exchange have passed, a chain with no plan is told that this is the limit, and that moving the exchange date restarts everyone's notice. It isn't advised to look further ahead, however short its calendar is.
+
+### Entering, changing and keeping a chain
+
+**Proved:**
+
+- Pinning a sale changes nobody's limits, and no other sale's pin. "Clear pins" removes the pin of every sale that hasn't completed. Reordering keeps a pin just when its sale keeps its buyer.
+- A household's listed days are either those that it can't move on, or the only ones that it can. In its form each choice keeps its own days, including any that are typed but not yet added, so changing back restores them. Marking, listing or unlisting days changes no other day.
+- Saving or deleting one chain leaves the others alone. Your change to a chain is turned down just if another tab has changed or deleted that chain since you saw it.
+
+**Only tested:**
+
+- The other choice of listed days starts with none, and only the chosen list is saved. The choice can't be changed while a field is half typed.
+- An amount is in whole pounds, and may have a £ in front. Commas are optional, but if there are any, they have to mark off every three digits from the right. A blank loan, cost or number of nights is 0.
+- Listed days, an offer's last day and the exchange date show their year when it isn't this one.
+- Changes can be undone until you reload or open another chain, or another tab changes that one.
+- The browser asks before you leave the page with work unsaved, but Escape cancels a form without asking.
+- A chain can be printed, copied, or downloaded for a colleague to open. One from an earlier version of the page still opens, and has nothing confirmed if that version didn't ask.
+
+## Known limits
+
+- **A plan that works isn't proof that everyone can pay.** Someone who's short, or whose figures are unknown, is still planned to buy once they've sold, and the next household's loan assumes that they will. A blank figure hides even a shortfall that's certain.
+- **A sale that can't pay off its own mortgage isn't named,** unless its seller is short overall. The page can't tell how much of their money only arrives with their purchase, and it takes the last household's debt without a warning.
+- **The best plan needn't be the cheapest,** since amounts aren't compared. One night with both homes and no loan beats two nights' renting, whatever it costs.
+- **Today counts until midnight,** with no bank cut-off. A sale that completed this morning can't be confirmed until tomorrow, and until then a concession may ask to move it.
+- **One-off or moved bank holidays aren't known,** and a chain has no closed days of its own. If you mark one as unavailable, a concession may still ask for it.
+- **Some chains can't be planned:** one that branches, or one that's still under way more than 26 weeks after exchange, as a new build may be.
+- **A copied request can give away a client's borrowing,** since it says what loan is agreed at present.
+- **Chains can be hard to tell apart or get back.** A file that's opened twice gives two with the same name. Deleting can't be undone, and goes ahead even if another tab has just changed that chain. If the browser's saved text is damaged, every chain goes, and so does the warning at the next change. The text is kept, but the page has no way to reach it.
+- **A browser that crashes can lose the last minute or so of changes** without a word, because it delays writing them to disk.
+- **A long calendar prints in one piece,** so it's cramped beyond about six weeks, and at 26 its dates can't be read. With long names and loans, the payments can run past their border.
 
 ## The code
 
-site/src/model has the rules, with no vars or views. site/src/desk.stet has the state, and site/src/views draws it.
+| In site/src | What it holds |
+|-|-|
+| model/ | It has the calculations, with no vars or views. They're proved against [rules.stet](site/src/model/rules.stet) for a plan, [concession_rules.stet](site/src/model/concession_rules.stet) for a concession, and [chain_rules.stet](site/src/model/chain_rules.stet) for a change to a chain. |
+| wording/ | It puts the model's answers into sentences, with a file for each kind. |
+| desk.stet | It has the state, saves each change, and says why if one is turned down. |
+| views/ | They draw the page, and keep only their own labels, hints and questions. |
 
-The page uses Stet's look, icons, data_table, sortable, undo, dialog, menus, toasts, tooltips and shortcuts. The calendar doesn't use data_table or its grid, which show one kind of record with a column for each field. Its columns are dates, its rows are of two kinds, and a line is drawn across them. It leaves out uploads too, since its one file is chosen from a menu item and is never sent anywhere.
+A file's tests are beside it. The page tests of a subject that crosses several views, such as buying_first.tests, are at the top of site/src, with the steps that all page tests share in page_helpers.tests. In the code, a household *refuses* a concession, and the page *turns down* a change.
+
+The page uses Stet's look, icons, data_table, sortable, undo, dialog, menus, toasts, tooltips and shortcuts. The calendar doesn't use data_table or its grid, which show one kind of record with a column for each field. Its columns are dates, its rows are of two kinds, and a line is drawn across them. The page leaves out uploads too, since its one file is chosen from a menu item and is never sent anywhere.
