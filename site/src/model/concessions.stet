@@ -195,7 +195,8 @@ fn cost(
   var total: Cost = if (previous else day) == day { 0 } else { cost_of_a_gap }
   for ask in asks.for_sale(chain, sale, previous, day) {
     if is_too_late(chain, today, day, ask) { return none }
-    if ask.is_refused(chain) or spared.has((ask.who, ask.topic())) { return none }
+    if ask.is_refused(chain) { return none }
+    if spared.any(((who, topic)) => who == ask.who and topic == ask.topic()) { return none }
     total += burden(chain, ask)
   }
 
